@@ -1,0 +1,148 @@
+// Finds the mistakes in a trip's records. A trip that has one isn't planned, since a slip with a
+// mistyped child or activity could be hiding a guardian's no.
+
+import ./trip { Slip, Trip }
+
+pub type ProblemKind =
+  | blank_id
+  | damaged_text
+  | duplicate_id
+  | no_guardian
+  | unknown_child
+  | not_a_guardian
+  | unknown_activity
+  | dated_in_future
+
+// `path` says where the mistake is, as in slips[3].child, and `detail` is what was found there.
+pub data Problem { kind: ProblemKind, path: Text, detail: Text }
+
+// Returns every mistake, so that they can all be corrected at once.
+pub fn find(trip: Trip) -> List<Problem> {
+  claim if result.is_empty() { trip.children.all_distinct(child => child.id) }
+  claim if result.is_empty() { trip.volunteers.all_distinct(volunteer => volunteer.id) }
+  claim if result.is_empty() {
+    every slip in trip.slips { is_from_guardian(trip, slip) }
+  }
+
+  in_ids("children", trip.children.map(child => child.id))
+    + in_ids("volunteers", trip.volunteers.map(volunteer => volunteer.id))
+    + in_ids("slips", trip.slips.map(slip => slip.id))
+    + in_ids("stops", trip.stops.map(stop => stop.id))
+    + in_ids("buses", trip.buses.map(bus => bus.id))
+    + in_guardians(trip)
+    + in_activities(trip)
+    + in_slip_senders(trip)
+    + in_slip_contents(trip)
+}
+
+pub spec fn is_from_guardian(trip: Trip, slip: Slip) -> Bool {
+  any child in trip.children {
+    child.id == slip.child and child.guardians.has(slip.guardian)
+  }
+}
+
+fn in_ids(list: Str, ids: [Text]) -> List<Problem> {
+  claim if result.is_empty() { ids.all_distinct(id => id) }
+
+  var problems = List<Problem>(), seen = Set<Text>()
+  for at, id in ids {
+    invariant every earlier in ids[..at] { seen.has(earlier) }
+    invariant if problems.is_empty() { ids[..at].all_distinct(each => each) }
+
+    path = "{list}[{at}]"
+    if id.is_blank() { problems.push(Problem { kind: :blank_id, path, detail: id }) }
+    if is_damaged(id) {
+      problems.push(Problem { kind: :damaged_text, path, detail: id })
+    }
+
+    if not seen.add(id) {
+      problems.push(Problem { kind: :duplicate_id, path, detail: id })
+    }
+  }
+
+  problems
+}
+
+// Go's JSON writes U+FFFD for bytes that aren't UTF-8, which can make two people's names the same.
+fn is_damaged(text: Str) -> Bool { text.contains("\u{FFFD}") }
+
+fn in_guardians(trip: Trip) -> List<Problem> {
+  var problems = List<Problem>()
+  for at, child in trip.children {
+    path = "children[{at}].guardians"
+    problems.append(in_ids(path, child.guardians))
+    if child.guardians.is_empty() {
+      problems.push(Problem { kind: :no_guardian, path, detail: child.id })
+    }
+  }
+
+  problems
+}
+
+fn in_activities(trip: Trip) -> List<Problem> {
+  var problems = List<Problem>()
+  for at, stop in trip.stops {
+    problems.append(in_ids("stops[{at}].activities", stop.activities.map(activity => activity.id)))
+  }
+
+  known = trip.activity_ids()
+  for at, slip in trip.slips {
+    problems.append(unknown_activities("slips[{at}].activities", slip.activities.keys(), known))
+  }
+
+  for at, volunteer in trip.volunteers {
+    problems.append(unknown_activities("volunteers[{at}].declines", volunteer.declines, known))
+  }
+
+  problems
+}
+
+fn unknown_activities(path: Str, ids: [Text], known: Set<Text>) -> List<Problem> {
+  ids
+    .filter(id => not known.has(id))
+    .map(id => Problem { kind: :unknown_activity, path, detail: id })
+}
+
+fn in_slip_senders(trip: Trip) -> List<Problem> {
+  claim if result.is_empty() {
+    every slip in trip.slips { is_from_guardian(trip, slip) }
+  }
+
+  guardians_of = Map.of(trip.children, child => (child.id, child.guardians))
+  var problems = List<Problem>()
+  for at, slip in trip.slips {
+    invariant if problems.is_empty() {
+      every earlier in trip.slips[..at] { is_from_guardian(trip, earlier) }
+    }
+
+    guardians = guardians_of.get(slip.child) else {
+      problems.push(Problem { kind: :unknown_child, path: "slips[{at}].child", detail: slip.child })
+      continue
+    }
+
+    if not guardians.has(slip.guardian) {
+      path = "slips[{at}].guardian"
+      problems.push(Problem { kind: :not_a_guardian, path, detail: slip.guardian })
+    }
+  }
+
+  problems
+}
+
+fn in_slip_contents(trip: Trip) -> List<Problem> {
+  var problems = List<Problem>()
+  for at, slip in trip.slips {
+    // A mistyped year would let this slip override everything that its guardian sends afterward.
+    if slip.dated > trip.as_of {
+      path = "slips[{at}].dated"
+      problems.push(Problem { kind: :dated_in_future, path, detail: "{slip.dated}" })
+    }
+
+    if is_damaged(slip.pickup) {
+      path = "slips[{at}].pickup"
+      problems.push(Problem { kind: :damaged_text, path, detail: slip.pickup })
+    }
+  }
+
+  problems
+}

@@ -1,0 +1,73 @@
+import ./samples { day, harbor_trip }
+import ./trip { Child }
+
+fn found(trip: Trip) -> List<Text> {
+  find(trip).map(problem => "{problem.path} {problem.kind.name} {problem.detail}")
+}
+
+test "sound records have no problems" { expect found(harbor_trip()) == [] }
+
+test "an ID can't be used twice in one list" {
+  var trip = harbor_trip()
+  trip.children.push(trip.children[0])
+  trip.children[1].guardians.push("bo's mom")
+  trip.volunteers.push(trip.volunteers[1])
+  trip.slips.push(trip.slips[0])
+  trip.stops[0].activities.push(trip.stops[0].activities[0])
+  trip.stops[1].id = "town"
+  trip.buses.push(trip.buses[0])
+  expect found(trip) == [
+    "children[2] duplicate_id ann",
+    "volunteers[3] duplicate_id vic",
+    "slips[2] duplicate_id ann's slip",
+    "stops[1] duplicate_id town",
+    "buses[1] duplicate_id yellow",
+    "children[1].guardians[2] duplicate_id bo's mom",
+    "stops[0].activities[1] duplicate_id museum",
+  ]
+}
+
+test "an activity may be offered at two stops" {
+  var trip = harbor_trip()
+  trip.stops[0].activities.push(trip.stops[1].activities[1])
+  expect found(trip) == []
+}
+
+test "a slip has to come from a guardian of a child on the roster" {
+  var trip = harbor_trip()
+  trip.slips[0].child = "anne"
+  trip.slips[1].guardian = "ann's mom"
+  expect found(trip)
+    == ["slips[0].child unknown_child anne", "slips[1].guardian not_a_guardian ann's mom"]
+}
+
+test "a no for a mistyped activity isn't lost" {
+  var trip = harbor_trip()
+  trip.slips[0].activities["baot"] = :no
+  trip.volunteers[2].declines = ["boat", "Beach"]
+  expect found(trip) == [
+    "slips[0].activities unknown_activity baot",
+    "volunteers[2].declines unknown_activity Beach",
+  ]
+}
+
+test "a slip may be dated now, but no later" {
+  var trip = harbor_trip()
+  trip.slips[0].dated = day(9)
+  trip.slips[1].dated = day(9) + 1s
+  expect found(trip) == ["slips[1].dated dated_in_future {day(9) + 1s}"]
+}
+
+test "blank IDs, damaged text and a child with nobody to contact are found" {
+  var trip = harbor_trip()
+  trip.volunteers[0].id = ""
+  trip.volunteers[1].id = "Jos\u{FFFD}"
+  trip.slips[0].pickup = "Ren\u{FFFD}"
+  trip.children.push(Child { id: "cy" })
+  expect found(trip) == [
+    "volunteers[0] blank_id ",
+    "volunteers[1] damaged_text Jos\u{FFFD}",
+    "children[2].guardians no_guardian cy",
+    "slips[0].pickup damaged_text Ren\u{FFFD}",
+  ]
+}

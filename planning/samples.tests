@@ -1,0 +1,48 @@
+// Builds the records that tests start from.
+
+import ./trip { Activity, Answer, Bus, Child, Headcount, Slip, Stop, Supervision, Trip, Volunteer }
+
+pub fn day(number: Int) -> Moment { Moment.from_seconds(1_800_000_000 + number * 86_400) }
+
+pub fn child(id: Str) -> Child { Child { id, guardians: ["{id}'s mom", "{id}'s dad"] } }
+
+// A signed slip from the child's mom, which allows the trip.
+pub fn slip(child_id: Str, answers: [(Text, Answer)]) -> Slip {
+  Slip {
+    id: "{child_id}'s slip",
+    child: child_id,
+    guardian: "{child_id}'s mom",
+    dated: day(1),
+    is_signed: true,
+    trip: :yes,
+    activities: Map.of_pairs(answers),
+  }
+}
+
+pub fn activity(
+  id: Str,
+  max_children: Headcount,
+  adults: Headcount,
+  capacity: Size? = none,
+) -> Activity {
+  Activity { id, supervision: Supervision { max_children, adults }, capacity }
+}
+
+// Ann may do everything, and Bo may not go on the boat. Nothing is missing.
+pub fn harbor_trip() -> Trip {
+  Trip {
+    as_of: day(9),
+    children: [child("ann"), child("bo")],
+    slips: [
+      slip("ann", [("museum", :yes), ("boat", :yes), ("beach", :yes)]),
+      slip("bo", [("museum", :yes), ("boat", :no), ("beach", :yes)]),
+    ],
+    stops: [
+      Stop { id: "town", activities: [activity("museum", 8, 1)] },
+      Stop { id: "harbor", activities: [activity("boat", 6, 2), activity("beach", 8, 1)] },
+    ],
+    sitting_out: Supervision { max_children: 10, adults: 1 },
+    volunteers: [Volunteer { id: "uma" }, Volunteer { id: "vic" }, Volunteer { id: "wes" }],
+    buses: [Bus { id: "yellow", seats: 20, adults: 2 }],
+  }
+}
