@@ -1,0 +1,177 @@
+// Works out where one child's slips leave each question. Every function here takes the slips of
+// just that child, in any order.
+
+import unicode
+
+import ./trip { Answer, Slip }
+
+// What a slip answers with a yes or a no.
+pub type Question = trip | activity(Text)
+
+pub type Status =
+  // A signed slip says yes, or names an adult for pickup, and nothing contradicts it.
+  | granted
+  // A signed slip says no, and nothing contradicts it.
+  | refused
+  | unanswered
+  // The latest answer needs a signature.
+  | unsigned
+  | conflicting
+
+// `slips` has the IDs of the slips whose answers still stand, so that the office can pull them.
+pub data Decision { status: Status, slips: List<Text> }
+
+// `adult` is the name on the slip, and is there only if the decision is granted.
+pub data Pickup { decision: Decision, adult: Text? }
+
+pub fn Status.is_unresolved(self) -> Bool {
+  match self {
+    :granted | :refused => false
+    :unanswered | :unsigned | :conflicting => true
+  }
+}
+
+pub fn decide(slips: [Slip], question: Question) -> Decision {
+  claim (result.status == :granted) == is_permitted(slips, question)
+  claim if guardians_disagree(slips, question) { result.status == :conflicting }
+
+  marks = slips.map(slip => mark(slip, reply_to(slip, question)))
+  prove every at, slip in slips {
+    identical(marks[at].slip, slip)
+      and (marks[at].reply == :yes) == says(slip, question, :yes)
+      and (marks[at].reply == :no) == says(slip, question, :no)
+      and marks[at].reply is not :adult(_)
+  }
+
+  kept = standing(marks)
+  prove every at, slip in slips {
+    is_last_word(slips, slip, question, :yes)
+      == (marks[at].reply == :yes and stands(marks, marks[at]))
+  }
+
+  prove every at, slip in slips {
+    is_last_word(slips, slip, question, :no)
+      == (marks[at].reply == :no and stands(marks, marks[at]))
+  }
+
+  settle(kept)
+}
+
+pub fn decide_pickup(slips: [Slip]) -> Pickup {
+  claim if result.adult is some(name) { may_pick_up(slips, name) }
+
+  marks = standing(slips.map(slip => mark(slip, pickup_reply(slip))))
+  decision = settle(marks)
+  signed = marks.first_where(each => each.slip.is_signed)
+  Pickup { decision, adult: if decision.status == :granted { signed?.slip.pickup } else { none } }
+}
+
+// An adult's name is held as a key, so that "grandma rosa" agrees with "Grandma Rosa".
+type Reply = blank | yes | no | adult(Text)
+
+// What one slip says to the question at hand.
+type Mark { slip: read Slip, reply: Reply }
+
+fn mark(slip: Slip, take reply: Reply) -> Mark { Mark { slip, reply } }
+
+fn reply_to(slip: Slip, question: Question) -> Reply {
+  answer = match question {
+    :trip => slip.trip
+    :activity(id) => slip.activities.get(id) else Answer.blank
+  }
+
+  match answer {
+    :blank => :blank
+    :yes => :yes
+    :no => :no
+  }
+}
+
+fn pickup_reply(slip: Slip) -> Reply {
+  key = unicode.name_key(slip.pickup)
+  if key.is_empty() { :blank } else { :adult(key) }
+}
+
+// Returns the answers that haven't been replaced.
+fn standing(marks: [Mark]) -> List<Mark> { marks.filter(each => stands(marks, each)) }
+
+fn stands(marks: [Mark], one: Mark) -> Bool {
+  one.reply != :blank and not marks.any(other => other.replaces(one))
+}
+
+// Slips with the same date don't replace each other, since nobody knows which came last.
+fn Mark.replaces(self, earlier: Mark) -> Bool {
+  @reply != :blank
+    and @slip.is_signed
+    and @slip.guardian == earlier.slip.guardian
+    and @slip.dated > earlier.slip.dated
+}
+
+// A guardian's unsigned change of mind isn't a conflict, since their signature would settle it.
+fn Mark.conflicts_with(self, other: Mark) -> Bool {
+  @reply != other.reply
+    and (@slip.guardian != other.slip.guardian or (@slip.is_signed and other.slip.is_signed))
+}
+
+fn settle(marks: [Mark]) -> Decision {
+  Decision { status: status_of(marks), slips: marks.map(each => each.slip.id) }
+}
+
+fn status_of(marks: [Mark]) -> Status {
+  if marks.is_empty() { return :unanswered }
+  if marks.any(one => marks.any(other => one.conflicts_with(other))) { return :conflicting }
+  signed = marks.first_where(each => each.slip.is_signed) else return :unsigned
+  if marks.any(each => each.reply != signed.reply) { return :unsigned }
+  if signed.reply == :no { :refused } else { :granted }
+}
+
+// The rest states the rules for the claims, and shares nothing with the code above.
+
+// Some guardian's last word is a signed yes, and no guardian's is a no, signed or not.
+pub spec fn is_permitted(slips: [Slip], question: Question) -> Bool {
+  has_yes = any slip in slips { slip.is_signed and is_last_word(slips, slip, question, :yes) }
+  has_no = any slip in slips { is_last_word(slips, slip, question, :no) }
+  has_yes and not has_no
+}
+
+pub spec fn guardians_disagree(slips: [Slip], question: Question) -> Bool {
+  any one in slips {
+    any other in slips {
+      one.guardian != other.guardian
+        and is_last_word(slips, one, question, :yes)
+        and is_last_word(slips, other, question, :no)
+    }
+  }
+}
+
+// The slip gives this answer, and its guardian has signed no later one.
+pub spec fn is_last_word(slips: [Slip], slip: Slip, question: Question, answer: Answer) -> Bool {
+  says(slip, question, answer) and every later in slips {
+    if is_signed_after(later, slip) {
+      not says(later, question, :yes) and not says(later, question, :no)
+    }
+  }
+}
+
+pub spec fn says(slip: Slip, question: Question, answer: Answer) -> Bool {
+  match question {
+    :trip => slip.trip == answer
+    :activity(id) => slip.activities.get(id) == answer
+  }
+}
+
+pub spec fn is_signed_after(later: Slip, slip: Slip) -> Bool {
+  later.is_signed and later.guardian == slip.guardian and later.dated > slip.dated
+}
+
+// A signed slip has this name, and any guardian who named someone else has since signed for
+// another.
+pub spec fn may_pick_up(slips: [Slip], name: Str) -> Bool {
+  (any slip in slips { slip.is_signed and slip.pickup == name }) and every slip in slips {
+    unicode.name_key(slip.pickup).is_empty()
+      or unicode.name_key(slip.pickup) == unicode.name_key(name)
+      or any later in slips {
+        is_signed_after(later, slip) and not unicode.name_key(later.pickup).is_empty()
+      }
+  }
+}

@@ -1,0 +1,90 @@
+import ./samples { day }
+
+fn signed(guardian: Str, on: Int, boat: Answer, pickup: Str = "") -> Slip {
+  Slip {
+    id: "{guardian} {on}",
+    child: "ann",
+    guardian,
+    dated: day(on),
+    is_signed: true,
+    activities: Map.of_pairs([("boat", boat)]),
+    pickup,
+  }
+}
+
+fn unsigned(guardian: Str, on: Int, boat: Answer, pickup: Str = "") -> Slip {
+  Slip { ..signed(guardian, on, boat, pickup), is_signed: false }
+}
+
+fn boat(slips: [Slip]) -> Status {
+  status = decide(slips, :activity("boat")).status
+  expect decide(slips.reversed(), :activity("boat")).status == status
+  status
+}
+
+test "one signed answer settles a question" {
+  expect boat([signed("mom", 1, :yes)]) == :granted
+  expect boat([signed("mom", 1, :no)]) == :refused
+  expect boat([signed("mom", 1, :yes), signed("dad", 2, :blank)]) == :granted
+}
+
+test "silence isn't a yes" {
+  expect boat([]) == :unanswered
+  expect boat([signed("mom", 1, :blank)]) == :unanswered
+  expect decide([signed("mom", 1, :yes)], :activity("zoo")).status == :unanswered
+  expect decide([signed("mom", 1, :yes)], :trip).status == :unanswered
+}
+
+test "a guardian's later answer replaces their earlier one, but a blank doesn't" {
+  expect boat([signed("mom", 1, :yes), signed("mom", 2, :no)]) == :refused
+  expect boat([signed("mom", 1, :no), signed("mom", 2, :yes)]) == :granted
+  expect boat([signed("mom", 1, :no), signed("mom", 2, :blank)]) == :refused
+}
+
+test "guardians who disagree leave it unresolved, until one changes their own answer" {
+  expect boat([signed("dad", 1, :no), signed("mom", 2, :yes)]) == :conflicting
+  expect boat([unsigned("dad", 1, :no), signed("mom", 2, :yes)]) == :conflicting
+  expect boat([signed("dad", 1, :no), signed("mom", 2, :yes), signed("dad", 3, :yes)]) == :granted
+}
+
+test "a yes and a no with the same date conflict" {
+  expect boat([signed("mom", 1, :yes), signed("mom", 1, :no)]) == :conflicting
+}
+
+test "an unsigned slip grants nothing, but its no suspends a yes" {
+  expect boat([unsigned("mom", 1, :yes)]) == :unsigned
+  expect boat([signed("mom", 1, :no), unsigned("mom", 2, :yes)]) == :unsigned
+  expect boat([signed("mom", 1, :yes), unsigned("mom", 2, :no)]) == :unsigned
+  expect boat([unsigned("mom", 1, :no), signed("mom", 2, :yes)]) == :granted
+  expect boat([signed("mom", 1, :yes), unsigned("dad", 2, :yes)]) == :granted
+}
+
+test "a decision names the slips that still stand" {
+  slips = [
+    signed("mom", 1, :no),
+    signed("dad", 2, :no),
+    signed("mom", 3, :yes),
+    signed("dad", 4, :blank),
+  ]
+  expect decide(slips, :activity("boat")).slips == ["dad 2", "mom 3"]
+}
+
+test "pickup goes to the adult on the latest signed slip" {
+  first = signed("mom", 1, :blank, "Aunt Jo")
+  expect decide_pickup([first, signed("mom", 2, :yes, " ")]).adult == "Aunt Jo"
+  expect decide_pickup([first, signed("mom", 2, :blank, "Rosa")]).adult == "Rosa"
+  expect decide_pickup([unsigned("dad", 2, :blank, " aunt jo"), first]).adult == "Aunt Jo"
+}
+
+fn doubtful_pickup(slips: [Slip]) -> Status {
+  pickup = decide_pickup(slips)
+  expect pickup.adult is none
+  pickup.decision.status
+}
+
+test "nobody is named for pickup while it's in doubt" {
+  first = signed("mom", 1, :blank, "Aunt Jo")
+  expect doubtful_pickup([]) == :unanswered
+  expect doubtful_pickup([first, signed("dad", 2, :blank, "Rosa")]) == :conflicting
+  expect doubtful_pickup([first, unsigned("mom", 2, :blank, "Rosa")]) == :unsigned
+}
