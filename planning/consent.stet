@@ -129,12 +129,14 @@ fn status_of(marks: [Mark]) -> Status {
 
 // Some guardian's last word is a signed yes, and no guardian's is a no, signed or not.
 pub spec fn is_permitted(slips: [Slip], question: Question) -> Bool {
+  opaque
   has_yes = any slip in slips { slip.is_signed and is_last_word(slips, slip, question, :yes) }
   has_no = any slip in slips { is_last_word(slips, slip, question, :no) }
   has_yes and not has_no
 }
 
 pub spec fn guardians_disagree(slips: [Slip], question: Question) -> Bool {
+  opaque
   any one in slips {
     any other in slips {
       one.guardian != other.guardian
@@ -167,6 +169,7 @@ pub spec fn is_signed_after(later: Slip, slip: Slip) -> Bool {
 // A signed slip has this name, and any guardian who named someone else has since signed for
 // another.
 pub spec fn may_pick_up(slips: [Slip], name: Str) -> Bool {
+  opaque
   (any slip in slips { slip.is_signed and slip.pickup == name }) and every slip in slips {
     unicode.name_key(slip.pickup).is_empty()
       or unicode.name_key(slip.pickup) == unicode.name_key(name)
