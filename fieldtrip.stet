@@ -1,5 +1,7 @@
 // Turns permission slips into activity groups, chaperone assignments and bus lists.
 
+import json { Json }
+
 import ./planning/problems { Problem }
 import ./planning/roster { Permissions }
 import ./planning/trip { Trip }
@@ -28,4 +30,22 @@ pub fn plan(trip: Trip) -> Plan fails InvalidTrip {
   if not found.is_empty() { fail InvalidTrip { problems: found } }
 
   Plan { children: roster.resolve(trip) }
+}
+
+pub type Response = plan(Plan) | invalid(InvalidTrip)
+
+pub Response is Json { tag = :member("outcome") }
+
+// Does what `plan` does, for a caller in another language. It takes a Trip as JSON, and returns a
+// Response as JSON.
+export fn plan_json(request: [u8]) -> Text { json.encode(respond(request)) }
+
+fn respond(request: [u8]) -> Response {
+  // Reading is strict, since a misspelled field could be hiding a no.
+  trip = json.decode_strict<Trip>(request) catch error {
+    problem = Problem { kind: :malformed, path: error.path, detail: "{error.reason}" }
+    return :invalid(InvalidTrip { problems: [problem] })
+  }
+
+  :plan(plan(trip) catch invalid { return :invalid(invalid) })
 }

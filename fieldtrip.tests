@@ -21,3 +21,26 @@ test "a trip with a mistake in its records isn't planned" {
   trip.slips[1].child = "beau"
   expect plan(trip) fails InvalidTrip { problems: [Problem { kind: :unknown_child, .. }] }
 }
+
+test "a trip in JSON gets the same plan" {
+  response = plan_json(json.encode(harbor_trip()))
+  expect json.decode<Response>(response) == :plan(plan(harbor_trip()))
+}
+
+// Returns where the JSON is refused, once some text in it has been replaced.
+fn malformed_at(sound: Str, broken: Str) -> Text? {
+  request = json.encode(harbor_trip()).replace(sound, broken)
+  :invalid(invalid) = json.decode<Response>(plan_json(request)) else return none
+  expect invalid.problems.map(problem => problem.kind) == [:malformed]
+  invalid.problems[0].path
+}
+
+test "JSON that isn't a trip is refused, with the place" {
+  expect malformed_at(`"seats":20`, `"seats":2`) == "buses[0]"
+  expect malformed_at(`"max_children":6`, `"max_children":0`)
+    == "stops[1].activities[0].supervision.max_children"
+  expect malformed_at(`"boat":"no"`, `"boat":"nope"`) == "slips[1].activities.boat"
+  expect malformed_at(`"boat":"no"`, `"boat":"no","boat":"yes"`) is not none
+  expect malformed_at(`"is_absent"`, `"absent"`) is not none
+  expect malformed_at(`"boat":"no"`, `"boat":""`) is none
+}

@@ -4,6 +4,8 @@
 import ./trip { Slip, Trip }
 
 pub type ProblemKind =
+  // The JSON isn't a trip: a field is missing or unknown, or a value is out of range.
+  | malformed
   | blank_id
   | damaged_text
   | duplicate_id

@@ -1,9 +1,11 @@
 // What the office passes in. People and things are known by the caller's own IDs, which are
 // compared exactly, so names and phone numbers can stay with the caller.
 
+import json { Json }
+
 pub type Headcount = Int where 1 <= it <= 4_294_967_295
 
-pub data Trip {
+pub data Trip is Json {
   // When the plan is made. A slip can't be dated later than this.
   as_of: Moment,
   // The roster. Children who are next to each other here tend to share a group and a bus.
@@ -20,6 +22,9 @@ pub data Trip {
 pub data Child { id: Text, guardians: List<Text> = [], is_absent: Bool = false }
 
 pub type Answer = blank | yes | no
+
+// A blank is the zero value in Go.
+pub Answer is Json { blank as "" }
 
 // One guardian's answers for one child.
 pub data Slip {
