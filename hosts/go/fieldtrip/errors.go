@@ -1,0 +1,54 @@
+package fieldtrip
+
+import (
+	"fmt"
+	"strings"
+)
+
+// ProblemKind is a kind of mistake in a trip's records.
+type ProblemKind string
+
+const (
+	// Malformed means that a required field is missing, or a value is out of range.
+	Malformed ProblemKind = "malformed"
+	BlankID   ProblemKind = "blank_id"
+	// DamagedText means that an ID or a name isn't UTF-8, or has the replacement character U+FFFD.
+	DamagedText     ProblemKind = "damaged_text"
+	DuplicateID     ProblemKind = "duplicate_id"
+	NoGuardian      ProblemKind = "no_guardian"
+	UnknownChild    ProblemKind = "unknown_child"
+	NotAGuardian    ProblemKind = "not_a_guardian"
+	UnknownActivity ProblemKind = "unknown_activity"
+	DatedInFuture   ProblemKind = "dated_in_future"
+)
+
+// Problem is one mistake in a trip's records.
+type Problem struct {
+	Kind ProblemKind `json:"kind"`
+	// Path says where it is, as in slips[3].child.
+	Path string `json:"path"`
+	// Detail is the value that was found there, or for Malformed, what's wrong with it.
+	Detail string `json:"detail"`
+}
+
+func (p Problem) String() string {
+	if p.Kind == Malformed {
+		return fmt.Sprintf("%s: %s", p.Path, p.Detail)
+	}
+	return fmt.Sprintf("%s: %s %q", p.Path, strings.ReplaceAll(string(p.Kind), "_", " "), p.Detail)
+}
+
+// InvalidTripError lists the mistakes that keep a trip from being planned. A Malformed one is
+// reported alone, and the others are reported all at once.
+type InvalidTripError struct {
+	Problems []Problem
+}
+
+func (e *InvalidTripError) Error() string {
+	var message strings.Builder
+	message.WriteString("the trip's records have mistakes:")
+	for _, problem := range e.Problems {
+		message.WriteString("\n  " + problem.String())
+	}
+	return message.String()
+}

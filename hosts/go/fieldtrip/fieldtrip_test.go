@@ -1,0 +1,122 @@
+package fieldtrip
+
+import (
+	"errors"
+	"reflect"
+	"testing"
+	"time"
+)
+
+func day(number int) time.Time { return time.Date(2027, time.March, number, 0, 0, 0, 0, time.UTC) }
+
+// Ann may do everything. Bo's guardians disagree about the boat, and Cy's slip isn't signed.
+func harborTrip() Trip {
+	all := func() map[string]Answer { return map[string]Answer{"boat": Yes, "beach": Yes} }
+	return Trip{
+		AsOf: day(9),
+		Children: []Child{
+			{ID: "ann", Guardians: []string{"ida"}},
+			{ID: "bo", Guardians: []string{"jan", "kim"}},
+			{ID: "cy", Guardians: []string{"lee"}},
+		},
+		Slips: []Slip{
+			{ID: "1", Child: "ann", Guardian: "ida", Dated: day(1), IsSigned: true, Trip: Yes, Activities: all(), Pickup: "Tía Inés"},
+			{ID: "2", Child: "bo", Guardian: "jan", Dated: day(2), IsSigned: true, Trip: Yes, Activities: all()},
+			{ID: "3", Child: "bo", Guardian: "kim", Dated: day(1), IsSigned: true, Activities: map[string]Answer{"boat": No, "beach": Blank}},
+			{ID: "4", Child: "cy", Guardian: "lee", Dated: day(1), Trip: Yes, Activities: all()},
+		},
+		Stops: []Stop{{ID: "harbor", Activities: []Activity{
+			{ID: "boat", Supervision: Supervision{MaxChildren: 6, Adults: 2}},
+			{ID: "beach", Supervision: Supervision{MaxChildren: 8, Adults: 1}},
+		}}},
+		SittingOut: Supervision{MaxChildren: 10, Adults: 1},
+		Volunteers: []Volunteer{{ID: "uma", Declines: []string{"boat"}}, {ID: "vic"}},
+		Buses:      []Bus{{ID: "van", Seats: 8, Adults: 1}},
+	}
+}
+
+func mustPlan(t *testing.T, trip Trip) *Plan {
+	t.Helper()
+	plan, err := MakePlan(trip)
+	if err != nil {
+		t.Fatal(err)
+	}
+	return plan
+}
+
+func expectEqual[T any](t *testing.T, got, want T) {
+	t.Helper()
+	if !reflect.DeepEqual(got, want) {
+		t.Errorf("got  %+v\nwant %+v", got, want)
+	}
+}
+
+func TestPermissions(t *testing.T) {
+	children := mustPlan(t, harborTrip()).Children
+	expectEqual(t, children[0].Pickup, Pickup{Decision{Granted, []string{"1"}}, "Tía Inés"})
+	expectEqual(t, children[1], Permissions{
+		Child:       "bo",
+		IsAttending: true,
+		Trip:        Decision{Granted, []string{"2"}},
+		Activities: map[string]Decision{
+			"boat":  {Conflicting, []string{"2", "3"}},
+			"beach": {Granted, []string{"2"}},
+		},
+		Pickup: Pickup{Decision: Decision{Unanswered, []string{}}},
+	})
+	expectEqual(t, children[2].Trip.Status, Unsigned)
+}
+
+func TestDatesAreComparedAsInstants(t *testing.T) {
+	trip := harborTrip()
+	trip.AsOf = day(9).Add(123456789 * time.Nanosecond)
+	// Its clock reads earlier than the first slip's, but it was signed an hour after.
+	later := day(1).Add(time.Hour).In(time.FixedZone("", -5*60*60))
+	trip.Slips = append(trip.Slips, Slip{ID: "5", Child: "ann", Guardian: "ida", Dated: later, IsSigned: true, Trip: No})
+	expectEqual(t, mustPlan(t, trip).Children[0].Trip.Status, Refused)
+}
+
+func TestMistakes(t *testing.T) {
+	for _, c := range []struct {
+		kind   ProblemKind
+		path   string
+		change func(*Trip)
+	}{
+		{Malformed, "as_of", func(trip *Trip) { *trip = Trip{SittingOut: trip.SittingOut} }},
+		{Malformed, "slips[2].dated", func(trip *Trip) { trip.Slips[2].Dated = time.Time{} }},
+		{Malformed, "slips[0].trip", func(trip *Trip) { trip.Slips[0].Trip = "Y" }},
+		{Malformed, "sitting_out.adults", func(trip *Trip) { trip.SittingOut.Adults = 0 }},
+		{Malformed, "buses[0].seats", func(trip *Trip) { trip.Buses[0].Seats = -1 }},
+		{BlankID, "buses[0]", func(trip *Trip) { trip.Buses[0].ID = "" }},
+		{DamagedText, "volunteers[1]", func(trip *Trip) { trip.Volunteers[1].ID = "Jos\xe9" }},
+		{DuplicateID, "slips[1]", func(trip *Trip) { trip.Slips[1].ID = "1" }},
+		{NoGuardian, "children[3].guardians", func(trip *Trip) { trip.Children = append(trip.Children, Child{ID: "di"}) }},
+		{UnknownChild, "slips[0].child", func(trip *Trip) { trip.Slips[0].Child = "Ann" }},
+		{NotAGuardian, "slips[0].guardian", func(trip *Trip) { trip.Slips[0].Guardian = "jan" }},
+		{UnknownActivity, "slips[0].activities", func(trip *Trip) { trip.Slips[0].Activities["baot"] = No }},
+		{DatedInFuture, "slips[0].dated", func(trip *Trip) { trip.Slips[0].Dated = day(10) }},
+	} {
+		trip := harborTrip()
+		c.change(&trip)
+		plan, err := MakePlan(trip)
+		var invalid *InvalidTripError
+		if plan != nil || !errors.As(err, &invalid) || len(invalid.Problems) != 1 ||
+			invalid.Problems[0].Kind != c.kind || invalid.Problems[0].Path != c.path {
+			t.Errorf("want just %s at %s, got: %v", c.kind, c.path, err)
+		}
+	}
+}
+
+func TestCallsAtTheSameTime(t *testing.T) {
+	for _, name := range []string{"Ada", "Ben", "Cal", "Dee", "Eli", "Fay"} {
+		trip := harborTrip()
+		trip.Slips[0].Pickup = name
+		want := mustPlan(t, trip)
+		t.Run(name, func(t *testing.T) {
+			t.Parallel()
+			for range 200 {
+				expectEqual(t, mustPlan(t, trip), want)
+			}
+		})
+	}
+}

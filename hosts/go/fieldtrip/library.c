@@ -1,0 +1,2 @@
+#include "lib/fieldtrip_rt.c"
+#include "lib/fieldtrip_try.c"

@@ -1,0 +1,3 @@
+module school.example/fieldtrips
+
+go 1.24
