@@ -1,0 +1,78 @@
+// Shares out places that have limited room among people who can each take only some of them.
+
+import graph { Network }
+
+// Returns a place for each person, or none. `choices` has the places that each person can take, in
+// rising order, and `room` has how many people each place takes.
+//
+// It places as many people as possible, and of the ways to do that, takes one that fills the
+// earlier places most. Among people with the same choices, the earlier ones get the earlier places.
+pub fn assign(choices: [List<Size>], room: [Size]) -> List<Size?> {
+  claim result.size == choices.size
+  claim every person, place in result {
+    if place is some(given) { choices[person].has(given) }
+  }
+
+  var quotas = share_out(choices, room), places = List<Size?>()
+  for person, own in choices {
+    invariant places.size == person
+    invariant every earlier, place in places {
+      if place is some(given) { choices[earlier].has(given) }
+    }
+
+    edit quota = quotas.get(own) else panic("each list of choices has a quota")
+    found = own.find_where(place => quota[place] > 0)
+    if found is some(at) {
+      quota[own[at]] -= 1
+      places.push(own[at])
+    } else {
+      places.push(none)
+    }
+  }
+
+  places
+}
+
+// For each distinct list of choices, returns how many of its people go to each place. People with
+// the same choices are one node of the network, so its size doesn't grow with the roster.
+fn share_out(choices: [List<Size>], room: [Size]) -> Map<List<Size>, List<Int>> {
+  var headcounts = Map<List<Size>, Int>()
+  for own in choices { headcounts.increment(own) }
+  kinds = headcounts.keys()
+
+  // The nodes are the places, then the lists of choices, then the source and the sink.
+  source = room.size + kinds.size
+  sink = source + 1
+  var edges = List<Edge>()
+  for place, size in room {
+    edges.push(Edge {
+      from: place,
+      to: sink,
+      capacity: u32(min(size, choices.size)),
+      cost: u32(place),
+    })
+  }
+
+  for at, own in kinds {
+    node = room.size + at
+    capacity = u32(headcounts[own])
+    edges.push(Edge { from: source, to: node, capacity })
+    for place in own { edges.push(Edge { from: node, to: place, capacity }) }
+  }
+
+  network = Network.from_edges(sink + 1, edges.map(edge => (edge.from, edge.to)))
+    else panic("each choice is one of the places")
+  capacities = edges.map(edge => edge.capacity)
+  flow = network.min_cost_flow(source, sink, capacities, edges.map(edge => edge.cost), choices.size)
+
+  var quotas = Map.of(kinds, own => (own, List.filled(room.size, 0)))
+  for at, edge in edges {
+    if edge.to < room.size {
+      quotas[kinds[edge.from - room.size]][edge.to] = flow.edge_flows[at]
+    }
+  }
+
+  quotas
+}
+
+type Edge { from: Int, to: Int, capacity: u32, cost: u32 = 0 }
