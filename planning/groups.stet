@@ -1,0 +1,99 @@
+// Splits the children who are doing the same thing into groups, and deals out their adults.
+
+import ./trip { Supervision }
+
+pub data Group {
+  // None if these children are sitting the stop out.
+  activity: Text?,
+  children: List<Text>,
+  adults: List<Text>,
+  adults_missing: Int,
+  // True if the group has all of its adults.
+  is_ready: Bool,
+}
+
+// How many adults it takes to supervise this many children.
+pub fn adults_needed(children: Size, supervision: Supervision) -> Int {
+  children.ceil_div(supervision.max_children) * supervision.adults
+}
+
+// Makes as few groups as the rule allows, as even as possible. If adults are short, the earlier
+// groups get theirs in full, so that as many groups as possible are ready.
+pub fn split(
+  activity: Text?,
+  supervision: Supervision,
+  children: [Text],
+  adults: [Text],
+) -> List<Group> {
+  claim every group in result { group.activity == activity and follows(group, supervision) }
+  claim every group in result {
+    every child in group.children { children.has(child) }
+  }
+
+  claim every group in result {
+    every adult in group.adults { adults.has(adult) }
+  }
+
+  claim every id: Text { times_as_child(result, id) == children.count_of(id) }
+  claim every id: Text { times_as_adult(result, id) <= adults.count_of(id) }
+
+  var groups = List<Group>(), child_at = 0, adult_at = 0
+  while child_at < children.size {
+    decreases children.size - child_at
+    invariant 0 <= child_at <= children.size and 0 <= adult_at <= adults.size
+    invariant every group in groups { group.activity == activity and follows(group, supervision) }
+    invariant every group in groups {
+      every child in group.children { children.has(child) }
+    }
+
+    invariant every group in groups {
+      every adult in group.adults { adults.has(adult) }
+    }
+
+    invariant every id: Text {
+      times_as_child(groups, id) == children[..child_at].count_of(id)
+    }
+
+    invariant every id: Text {
+      times_as_adult(groups, id) == adults[..adult_at].count_of(id)
+    }
+
+    size = next_size(children.size - child_at, supervision)
+    staff = min(supervision.adults, adults.size - adult_at)
+    groups.push(Group {
+      activity,
+      children: children[child_at..child_at + size],
+      adults: adults[adult_at..adult_at + staff],
+      adults_missing: supervision.adults - staff,
+      is_ready: staff == supervision.adults,
+    })
+
+    child_at += size
+    adult_at += staff
+  }
+
+  groups
+}
+
+fn next_size(children_left: Size, supervision: Supervision) -> Size {
+  require children_left > 0
+  claim 1 <= result <= min(children_left, supervision.max_children)
+
+  groups_left = children_left.ceil_div(supervision.max_children)
+  children_left.ceil_div(groups_left)
+}
+
+// The group isn't empty or too large, and it says truly whether it has enough adults.
+pub spec fn follows(group: Group, supervision: Supervision) -> Bool {
+  1 <= group.children.size <= supervision.max_children
+    and group.is_ready == (group.adults.size >= supervision.adults)
+    and group.adults_missing == max(supervision.adults - group.adults.size, 0)
+}
+
+pub spec fn times_as_child(groups: [Group], id: Text) -> Int {
+  groups.sum(group => group.children.count_of(id))
+}
+
+pub spec fn times_as_adult(groups: [Group], id: Text) -> Int {
+  groups.sum(group => group.adults.count_of(id))
+}
