@@ -1,0 +1,162 @@
+// Decides what each child and adult does at one stop.
+//
+// A place is a position in the stop's list of activities, or one past the last for sitting out.
+
+import ./groups { Group }
+import ./matching
+import ./roster { Permissions }
+import ./trip { Stop, Supervision, Trip, Volunteer }
+
+pub data StopPlan {
+  stop: Text,
+  // In the order of the stop's activities, with the children who sit out last.
+  groups: List<Group>,
+  // The volunteers who aren't in any group here.
+  spare_adults: List<Text>,
+}
+
+// `children` are the ones who attend.
+pub fn plan(trip: Trip, stop: Stop, children: [Permissions]) -> StopPlan {
+  claim is_sound(result, trip, stop, children)
+
+  placed = place_children(stop, children)
+  posted = post_adults(trip, stop, placed)
+  var formed = List<Group>()
+  for place in 0..stop.activities.size + 1 {
+    invariant every group in formed { has_permission(group, children) }
+    invariant every group in formed { is_supervised(group, trip, stop) }
+    invariant every id: Text {
+      groups.times_as_child(formed, id)
+        == placed.count(each => each.id == id and each.place < place)
+    }
+
+    invariant every id: Text {
+      groups.times_as_adult(formed, id)
+        <= posted.count(each => each.id == id and each.place < place)
+    }
+
+    activity = stop.activities.get(place)?.id
+    supervision = supervision_at(trip, stop, place)
+    formed.append(groups.split(activity, supervision, ids_at(placed, place), ids_at(posted, place)))
+  }
+
+  StopPlan { stop: stop.id, groups: formed, spare_adults: ids_at(posted, spare_place(stop)) }
+}
+
+type Placement { id: Text, place: Size }
+
+fn ids_at(placements: [Placement], place: Size) -> List<Text> {
+  claim every id: Text {
+    result.count_of(id) == placements.count(each => each.id == id and each.place == place)
+  }
+
+  claim every id in result {
+    any each in placements { each.id == id and each.place == place }
+  }
+
+  placements.filter(each => each.place == place).map(each => each.id)
+}
+
+// Where the adults go who have no group. No child is ever there.
+fn spare_place(stop: Stop) -> Size { stop.activities.size + 1 }
+
+fn supervision_at(trip: Trip, stop: Stop, place: Size) -> Supervision {
+  stop.activities.get(place)?.supervision else trip.sitting_out
+}
+
+fn place_children(stop: Stop, children: [Permissions]) -> List<Placement> {
+  claim result.size == children.size
+  claim every at, each in result {
+    each.id == children[at].child and each.place <= stop.activities.size
+  }
+
+  claim every at, each in result {
+    if each.place < stop.activities.size {
+      is_granted(children[at], stop.activities[each.place].id)
+    }
+  }
+
+  choices = children.map(child => {
+    first_places(stop.activities.size)
+      .filter(place => child.decision(stop.activities[place].id).status == :granted)
+  })
+
+  room: List<Size> = stop.activities.map(activity => activity.capacity else children.size)
+  places = matching.assign(choices, room)
+  List.filled_by(children.size, at => {
+    Placement { id: children[at].child, place: places[at] else stop.activities.size }
+  })
+}
+
+fn post_adults(trip: Trip, stop: Stop, children: [Placement]) -> List<Placement> {
+  claim result.size == trip.volunteers.size
+  claim every at, each in result { each.id == trip.volunteers[at].id }
+  claim every at, each in result {
+    if each.place < stop.activities.size {
+      not trip.volunteers[at].declines.has(stop.activities[each.place].id)
+    }
+  }
+
+  place_count = stop.activities.size + 1
+  choices = trip.volunteers.map(volunteer => {
+    first_places(place_count).filter(place => is_willing(volunteer, stop, place))
+  })
+
+  room: List<Size> = List.filled_by(place_count, place => {
+    headcount = children.count(child => child.place == place)
+    min(groups.adults_needed(headcount, supervision_at(trip, stop, place)), trip.volunteers.size)
+  })
+
+  places = matching.assign(choices, room)
+  List.filled_by(trip.volunteers.size, at => {
+    Placement { id: trip.volunteers[at].id, place: places[at] else spare_place(stop) }
+  })
+}
+
+fn is_willing(volunteer: Volunteer, stop: Stop, place: Size) -> Bool {
+  activity = stop.activities.get(place) else return true
+  not volunteer.declines.has(activity.id)
+}
+
+fn first_places(count: Size) -> List<Size> { List.filled_by(count, place => place) }
+
+// The rest states the rules for the claims.
+
+pub spec fn is_sound(result: StopPlan, trip: Trip, stop: Stop, children: [Permissions]) -> Bool {
+  result.stop == stop.id
+    and (every group in result.groups { has_permission(group, children) })
+    and (every group in result.groups { is_supervised(group, trip, stop) })
+    and (every id: Text {
+      groups.times_as_child(result.groups, id) == children.count(child => child.child == id)
+    })
+    and (every id: Text {
+      groups.times_as_adult(result.groups, id) <= trip.volunteers.count(adult => adult.id == id)
+    })
+}
+
+pub spec fn is_granted(child: Permissions, activity: Text) -> Bool {
+  child.activities.get(activity) is some(decision) and decision.status == :granted
+}
+
+pub spec fn has_permission(group: Group, children: [Permissions]) -> Bool {
+  if group.activity is some(activity) {
+    every id in group.children {
+      any child in children { child.child == id and is_granted(child, activity) }
+    }
+  }
+}
+
+// The group is held to the rule of its own activity, and its adults are willing volunteers.
+pub spec fn is_supervised(group: Group, trip: Trip, stop: Stop) -> Bool {
+  match group.activity {
+    none => groups.follows(group, trip.sitting_out)
+    some(id) => (any activity in stop.activities {
+      activity.id == id and groups.follows(group, activity.supervision)
+    })
+      and every adult in group.adults {
+        any volunteer in trip.volunteers {
+          volunteer.id == adult and not volunteer.declines.has(id)
+        }
+      }
+  }
+}
