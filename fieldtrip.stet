@@ -4,11 +4,14 @@ import json { Json }
 
 import ./planning/problems { Problem }
 import ./planning/roster { Permissions }
+import ./planning/rules
+import ./planning/stops { StopPlan }
 import ./planning/trip { Trip }
 
 pub data Plan {
   // Every child on the roster, in its order.
   children: List<Permissions>,
+  stops: List<StopPlan>,
 }
 
 pub data InvalidTrip { problems: List<Problem> }
@@ -20,16 +23,28 @@ pub fn plan(trip: Trip) -> Plan fails InvalidTrip {
     every slip in trip.slips { problems.is_from_guardian(trip, slip) }
   }
 
+  claim if succeeds { rules.follows_slips(trip, result.children) }
+  claim if succeeds { result.stops.size == trip.stops.size }
   claim if succeeds {
-    result.children.size == trip.children.size and every at, child in trip.children {
-      roster.is_true_to(result.children[at], child, roster.slips_for(trip, child.id))
-    }
+    every at, lists in result.stops { rules.hold_at_stop(trip, trip.stops[at], lists) }
   }
 
   found = problems.find(trip)
   if not found.is_empty() { fail InvalidTrip { problems: found } }
 
-  Plan { children: roster.resolve(trip) }
+  children = roster.resolve(trip)
+  attending = children.filter(child => child.is_attending)
+  var stop_plans = List<StopPlan>()
+  for at, stop in trip.stops {
+    invariant stop_plans.size == at
+    invariant every done, each in stop_plans { rules.hold_at_stop(trip, trip.stops[done], each) }
+
+    lists = stops.plan(trip, stop, attending)
+    proof rules.sound_stop_keeps_them(trip, children, stop, lists)
+    stop_plans.push(lists)
+  }
+
+  Plan { children, stops: stop_plans }
 }
 
 pub type Response = plan(Plan) | invalid(InvalidTrip)

@@ -16,6 +16,13 @@ test "a child attends only with a signed yes for the trip, and if not absent" {
   expect plan(trip).children.map(each => each.is_attending) == [true, false, false, false]
 }
 
+test "only the children who attend are in groups" {
+  var trip = harbor_trip()
+  trip.slips[0].trip = :no
+  lists = plan(trip).stops.map(stop => stop.groups.flat_map(group => group.children))
+  expect lists == [["bo"], ["bo"]]
+}
+
 test "a trip with a mistake in its records isn't planned" {
   var trip = harbor_trip()
   trip.slips[1].child = "beau"

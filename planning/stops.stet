@@ -2,6 +2,7 @@
 //
 // A place is a position in the stop's list of activities, or one past the last for sitting out.
 
+import ./consent { Status }
 import ./groups { Group }
 import ./matching
 import ./roster { Permissions }
@@ -11,9 +12,17 @@ pub data StopPlan {
   stop: Text,
   // In the order of the stop's activities, with the children who sit out last.
   groups: List<Group>,
+  // The children who aren't in the stop's main activity.
+  alternatives: List<Alternative>,
   // The volunteers who aren't in any group here.
   spare_adults: List<Text>,
 }
+
+// `activity` is what the child does instead, or none if they sit out.
+pub data Alternative { child: Text, reason: Reason, activity: Text? }
+
+// Why a child isn't in the main activity. If they have permission, there was no room.
+pub type Reason = no_room | refused | unanswered | unsigned | conflicting
 
 // `children` are the ones who attend.
 pub fn plan(trip: Trip, stop: Stop, children: [Permissions]) -> StopPlan {
@@ -40,7 +49,35 @@ pub fn plan(trip: Trip, stop: Stop, children: [Permissions]) -> StopPlan {
     formed.append(groups.split(activity, supervision, ids_at(placed, place), ids_at(posted, place)))
   }
 
-  StopPlan { stop: stop.id, groups: formed, spare_adults: ids_at(posted, spare_place(stop)) }
+  StopPlan {
+    stop: stop.id,
+    groups: formed,
+    alternatives: alternatives(stop, children, placed),
+    spare_adults: ids_at(posted, spare_place(stop)),
+  }
+}
+
+fn alternatives(stop: Stop, children: [Permissions], placed: [Placement]) -> List<Alternative> {
+  main = stop.activities.first() else return []
+  var found = List<Alternative>()
+  for at, child in children {
+    if placed[at].place == 0 { continue }
+    found.push(Alternative {
+      child: child.child,
+      reason: reason_for(child.decision(main.id).status),
+      activity: stop.activities.get(placed[at].place)?.id,
+    })
+  }
+
+  found
+}
+
+table reason_for(status: Status) -> Reason {
+  :granted     => :no_room
+  :refused     => :refused
+  :unanswered  => :unanswered
+  :unsigned    => :unsigned
+  :conflicting => :conflicting
 }
 
 type Placement { id: Text, place: Size }

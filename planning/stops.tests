@@ -52,3 +52,16 @@ test "a spare adult who declines the boat doesn't make it ready" {
   expect at_harbor(trip).groups.map(group => group.is_ready) == [false, true]
   expect at_harbor(trip).spare_adults == ["vic"]
 }
+
+test "each child who misses the main activity is listed, with the reason" {
+  var trip = harbor_trip()
+  trip.children.push(child("cy"))
+  trip.slips.push(slip("cy", []))
+  trip.stops[1].activities[0].capacity = 0
+  expect at_harbor(trip).alternatives == [
+    Alternative { child: "ann", reason: :no_room, activity: "beach" },
+    Alternative { child: "bo", reason: :refused, activity: "beach" },
+    Alternative { child: "cy", reason: :unanswered, activity: none },
+  ]
+  expect at_harbor(harbor_trip()).alternatives.map(each => each.child) == ["bo"]
+}

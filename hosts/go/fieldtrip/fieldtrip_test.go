@@ -67,6 +67,27 @@ func TestPermissions(t *testing.T) {
 	expectEqual(t, children[2].Trip.Status, Unsigned)
 }
 
+func TestGroups(t *testing.T) {
+	expectEqual(t, mustPlan(t, harborTrip()).Stops, []StopPlan{{
+		Stop: "harbor",
+		Groups: []Group{
+			{Activity: "boat", Children: []string{"ann"}, Adults: []string{"vic"}, AdultsMissing: 1},
+			{Activity: "beach", Children: []string{"bo"}, Adults: []string{"uma"}, IsReady: true},
+		},
+		Alternatives: []Alternative{{Child: "bo", Reason: ReasonConflicting, Activity: "beach"}},
+		SpareAdults:  []string{},
+	}})
+}
+
+func TestCapacityOfZeroIsNotUnlimited(t *testing.T) {
+	trip := harborTrip()
+	trip.Stops[0].Activities[0].Capacity = new(int)
+	trip.Slips[0].Activities["beach"] = No
+	stop := mustPlan(t, trip).Stops[0]
+	expectEqual(t, stop.Alternatives[0], Alternative{Child: "ann", Reason: ReasonNoRoom})
+	expectEqual(t, stop.Groups[1], Group{Children: []string{"ann"}, Adults: []string{"vic"}, IsReady: true})
+}
+
 func TestDatesAreComparedAsInstants(t *testing.T) {
 	trip := harborTrip()
 	trip.AsOf = day(9).Add(123456789 * time.Nanosecond)

@@ -4,6 +4,7 @@ package fieldtrip
 type Plan struct {
 	// Children has every child on the roster, in its order.
 	Children []Permissions `json:"children"`
+	Stops    []StopPlan    `json:"stops"`
 }
 
 // Status is where a child's slips leave one question. Only Granted is a yes.
@@ -44,4 +45,46 @@ type Permissions struct {
 	// Activities has a decision for every activity of the trip, by its ID.
 	Activities map[string]Decision `json:"activities"`
 	Pickup     Pickup              `json:"pickup"`
+}
+
+// StopPlan has the lists for one stop. Every attending child is in exactly one of its groups.
+type StopPlan struct {
+	Stop string `json:"stop"`
+	// Groups are in the order of the stop's activities, with the children who sit out last.
+	Groups []Group `json:"groups"`
+	// Alternatives has the children who aren't in the stop's main activity.
+	Alternatives []Alternative `json:"alternatives"`
+	// SpareAdults are the volunteers who aren't in any group here.
+	SpareAdults []string `json:"spare_adults"`
+}
+
+// Group is some children and the adults who look after them.
+type Group struct {
+	// Activity is empty if these children are sitting the stop out.
+	Activity      string   `json:"activity,omitempty"`
+	Children      []string `json:"children"`
+	Adults        []string `json:"adults"`
+	AdultsMissing int      `json:"adults_missing"`
+	// IsReady is true if the group has all of its adults.
+	IsReady bool `json:"is_ready"`
+}
+
+// Reason is why a child isn't in a stop's main activity.
+type Reason string
+
+const (
+	// ReasonNoRoom means that the child has permission, but the activity is full or called off.
+	ReasonNoRoom      Reason = "no_room"
+	ReasonRefused     Reason = "refused"
+	ReasonUnanswered  Reason = "unanswered"
+	ReasonUnsigned    Reason = "unsigned"
+	ReasonConflicting Reason = "conflicting"
+)
+
+// Alternative says what a child does in place of a stop's main activity, and why.
+type Alternative struct {
+	Child  string `json:"child"`
+	Reason Reason `json:"reason"`
+	// Activity is empty if the child sits out.
+	Activity string `json:"activity,omitempty"`
 }

@@ -1,0 +1,93 @@
+// The rules that every plan keeps, stated in terms of the trip that was passed in. None of this
+// runs.
+
+import ./consent
+import ./groups
+import ./roster { Permissions }
+import ./stops { StopPlan }
+import ./trip { Stop, Trip }
+
+pub spec fn follows_slips(trip: Trip, children: [Permissions]) -> Bool {
+  children.size == trip.children.size and every at, child in trip.children {
+    roster.is_true_to(children[at], child, roster.slips_for(trip, child.id))
+  }
+}
+
+pub spec fn hold_at_stop(trip: Trip, stop: Stop, lists: StopPlan) -> Bool {
+  opaque
+  lists.stop == stop.id
+    and has_only_permitted_children(trip, lists)
+    and has_each_child_once(trip, lists)
+    and has_enough_adults_where_ready(trip, stop, lists)
+}
+
+pub spec fn attends(trip: Trip, id: Text) -> Bool {
+  (any child in trip.children { child.id == id and not child.is_absent })
+    and consent.is_permitted(roster.slips_for(trip, id), :trip)
+}
+
+pub spec fn has_only_permitted_children(trip: Trip, lists: StopPlan) -> Bool {
+  every group in lists.groups {
+    if group.activity is some(activity) {
+      every child in group.children {
+        consent.is_permitted(roster.slips_for(trip, child), :activity(activity))
+      }
+    }
+  }
+}
+
+pub spec fn has_each_child_once(trip: Trip, lists: StopPlan) -> Bool {
+  every id: Text {
+    groups.times_as_child(lists.groups, id) == if attends(trip, id) { 1 } else { 0 }
+  }
+}
+
+// Only volunteers count as adults, and each of them only once.
+pub spec fn has_enough_adults_where_ready(trip: Trip, stop: Stop, lists: StopPlan) -> Bool {
+  (every group in lists.groups { stops.is_supervised(group, trip, stop) }) and every id: Text {
+    groups.times_as_adult(lists.groups, id)
+      <= if trip.volunteers.any(adult => adult.id == id) { 1 } else { 0 }
+  }
+}
+
+// What `stops.plan` claims in terms of the resolved permissions also holds in terms of the slips.
+pub proof fn sound_stop_keeps_them(
+  trip: Trip,
+  children: [Permissions],
+  stop: Stop,
+  lists: StopPlan,
+) {
+  require follows_slips(trip, children), trip.children.all_distinct(child => child.id)
+  require trip.volunteers.all_distinct(volunteer => volunteer.id)
+  require stops.is_sound(lists, trip, stop, children.filter(child => child.is_attending))
+  claim hold_at_stop(trip, stop, lists)
+
+  prove every child in children {
+    every activity: Text {
+      if stops.is_granted(child, activity) {
+        consent.is_permitted(roster.slips_for(trip, child.child), :activity(activity))
+      }
+    }
+  }
+
+  prove has_only_permitted_children(trip, lists)
+  prove every id: Text {
+    children.filter(child => child.is_attending).count(child => child.child == id)
+      == if attends(trip, id) { 1 } else { 0 }
+  } by {
+    attends_once(trip, children, id)
+  }
+
+  prove has_each_child_once(trip, lists)
+  prove has_enough_adults_where_ready(trip, stop, lists)
+}
+
+proof fn attends_once(trip: Trip, children: [Permissions], id: Text) {
+  require follows_slips(trip, children), trip.children.all_distinct(child => child.id)
+  claim children.filter(child => child.is_attending).count(child => child.child == id)
+    == if attends(trip, id) { 1 } else { 0 }
+
+  prove children.all_distinct(child => child.child)
+  prove children.count(child => child.child == id) <= 1
+  prove attends(trip, id) == children.any(child => child.is_attending and child.child == id)
+}
