@@ -1,4 +1,4 @@
-fn names(prefix: Str, count: Size) -> List<Text> { List.filled_by(count, at => "{prefix}{at}") }
+import ./samples { names }
 
 const boat_rule = Supervision { max_children: 4, adults: 2 }
 

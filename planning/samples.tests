@@ -46,3 +46,5 @@ pub fn harbor_trip() -> Trip {
     buses: [Bus { id: "yellow", seats: 20, adults: 2 }],
   }
 }
+
+pub fn names(prefix: Str, count: Size) -> List<Text> { List.filled_by(count, at => "{prefix}{at}") }

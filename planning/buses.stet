@@ -1,0 +1,121 @@
+// Seats everyone on as few of the buses as it takes. They keep their bus for the whole trip.
+
+import ./trip { Bus }
+
+pub data BusList {
+  bus: Text,
+  children: List<Text>,
+  adults: List<Text>,
+  // Seats are kept for these adults.
+  adults_missing: Int,
+  // True if the bus has all of its adults.
+  is_ready: Bool,
+}
+
+pub data Seating {
+  // The buses that are needed, which are the first few of the trip's.
+  buses: List<BusList>,
+  children_without_seats: List<Text>,
+  adults_without_seats: List<Text>,
+}
+
+// The buses to use, and how far short they and their adults fall.
+pub data Fleet { buses: List<Bus>, adults_missing: Int, seats_missing: Int }
+
+// Takes buses in order until there's room for everyone. That includes the adults who have yet to be
+// found, whether for groups or for the buses themselves, so that finding them can't cause a new
+// shortage.
+pub fn choose(buses: [Bus], children: Size, adults: Size, missing_for_groups: Int) -> Fleet {
+  claim result.buses.is_prefix_of(buses)
+
+  var count = 0, seats = 0, bus_adults = 0
+  loop {
+    invariant 0 <= count <= buses.size
+    decreases buses.size - count
+
+    all_adults = max(adults + missing_for_groups, bus_adults)
+    seats_missing = max(children + all_adults - seats, 0)
+    if seats_missing == 0 or count == buses.size {
+      return Fleet { buses: buses[..count], adults_missing: all_adults - adults, seats_missing }
+    }
+
+    seats += buses[count].seats
+    bus_adults += buses[count].adults
+    count += 1
+  }
+}
+
+// Each bus first gets the adults that it needs. The other adults, and then the children, are spread
+// over the seats that are left. So if seats are short, the last children on the roster go without.
+pub fn seat(buses: [Bus], children: [Text], adults: [Text]) -> Seating {
+  claim result.buses.size == buses.size
+  claim every at, list in result.buses { fits(list, buses[at]) }
+  claim result.buses.flat_map(list => list.children) + result.children_without_seats == children
+  claim result.buses.flat_map(list => list.adults) + result.adults_without_seats == adults
+
+  other_adults = max(adults.size - buses.sum(bus => bus.adults), 0)
+  extra_adults = spread(other_adults, buses.map(bus => bus.seats - bus.adults))
+  child_seats: List<Size> =
+    List.filled_by(buses.size, at => buses[at].seats - buses[at].adults - extra_adults[at])
+  child_counts = spread(children.size, child_seats)
+
+  var lists = List<BusList>(), child_at = 0, adult_at = 0
+  for at, bus in buses {
+    invariant lists.size == at and 0 <= adult_at <= adults.size
+    invariant child_at == child_counts[..at].sum()
+    invariant every done, list in lists { fits(list, buses[done]) }
+    invariant lists.flat_map(list => list.children) == children[..child_at]
+    invariant lists.flat_map(list => list.adults) == adults[..adult_at]
+
+    staff = min(bus.adults + extra_adults[at], adults.size - adult_at)
+    lists.push(BusList {
+      bus: bus.id,
+      children: children[child_at..child_at + child_counts[at]],
+      adults: adults[adult_at..adult_at + staff],
+      adults_missing: max(bus.adults - staff, 0),
+      is_ready: staff >= bus.adults,
+    })
+
+    child_at += child_counts[at]
+    adult_at += staff
+  }
+
+  Seating {
+    buses: lists,
+    children_without_seats: children[child_at..],
+    adults_without_seats: adults[adult_at..],
+  }
+}
+
+// Shares out as many people as fit, in proportion to each bus's free seats.
+fn spread(people: Size, free: [Size]) -> List<Size> {
+  claim result.size == free.size and every at, share in result { share <= free[at] }
+  claim result.sum() <= people
+
+  var shares = List<Size>(), seats_left = free.sum(), people_left = people
+  for at, seats in free {
+    invariant shares.size == at and every done, share in shares { share <= free[done] }
+    invariant shares.sum() + people_left == people
+
+    share = if people_left >= seats_left {
+      seats
+    } else {
+      (people_left * seats).ceil_div(seats_left)
+    }
+
+    shares.push(share)
+    people_left -= share
+    seats_left -= seats
+  }
+
+  shares
+}
+
+// The bus has a seat for each rider and each missing adult, and says truly whether it has its
+// adults.
+pub spec fn fits(list: BusList, bus: Bus) -> Bool {
+  list.bus == bus.id
+    and list.children.size + list.adults.size + list.adults_missing <= bus.seats
+    and list.is_ready == (list.adults.size >= bus.adults)
+    and list.adults_missing == max(bus.adults - list.adults.size, 0)
+}
