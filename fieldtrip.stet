@@ -2,6 +2,9 @@
 
 import json { Json }
 
+import ./planning/buses { Seating }
+import ./planning/families
+import ./planning/missing { Missing }
 import ./planning/problems { Problem }
 import ./planning/roster { Permissions }
 import ./planning/rules
@@ -9,9 +12,13 @@ import ./planning/stops { StopPlan }
 import ./planning/trip { Trip }
 
 pub data Plan {
+  // True if nothing is missing.
+  is_ready: Bool,
+  missing: Missing,
   // Every child on the roster, in its order.
   children: List<Permissions>,
   stops: List<StopPlan>,
+  seating: Seating,
 }
 
 pub data InvalidTrip { problems: List<Problem> }
@@ -29,6 +36,11 @@ pub fn plan(trip: Trip) -> Plan fails InvalidTrip {
     every at, lists in result.stops { rules.hold_at_stop(trip, trip.stops[at], lists) }
   }
 
+  claim if succeeds { rules.hold_on_buses(trip, result.seating) }
+  claim if succeeds and result.is_ready {
+    result.missing.families.is_empty() and rules.lack_nobody(result.stops, result.seating)
+  }
+
   found = problems.find(trip)
   if not found.is_empty() { fail InvalidTrip { problems: found } }
 
@@ -44,7 +56,22 @@ pub fn plan(trip: Trip) -> Plan fails InvalidTrip {
     stop_plans.push(lists)
   }
 
-  Plan { children, stops: stop_plans }
+  adults = trip.volunteers.map(volunteer => volunteer.id)
+  fleet =
+    buses.choose(trip.buses, attending.size, adults.size, missing.adults_for_groups(stop_plans))
+  seating = buses.seat(fleet.buses, attending.map(child => child.child), adults)
+  proof rules.sound_seating_keeps_them(trip, children, seating)
+
+  to_contact = families.to_contact(trip, children, stop_plans)
+  Plan {
+    is_ready: to_contact.is_empty()
+      and stop_plans.all(each => each.is_ready())
+      and seating.is_ready(),
+    missing: missing.gather(to_contact, stop_plans, seating.buses, fleet),
+    children,
+    stops: stop_plans,
+    seating,
+  }
 }
 
 pub type Response = plan(Plan) | invalid(InvalidTrip)

@@ -1,3 +1,4 @@
+import ./planning/missing { ShortBus, ShortGroup }
 import ./planning/samples { child, harbor_trip, slip }
 
 test "each child's permissions come from their own slips" {
@@ -21,6 +22,38 @@ test "only the children who attend are in groups" {
   trip.slips[0].trip = :no
   lists = plan(trip).stops.map(stop => stop.groups.flat_map(group => group.children))
   expect lists == [["bo"], ["bo"]]
+}
+
+test "a trip that has everything is ready" {
+  result = plan(harbor_trip())
+  expect result.is_ready
+  expect result.missing == Missing { families: [], groups: [], buses: [], adults: 0, seats: 0 }
+  expect result.seating.buses.map(list => list.children + list.adults)
+    == [["ann", "bo", "uma", "vic", "wes"]]
+}
+
+test "the adults to find are those of the worst stop, and not the sum" {
+  var trip = harbor_trip()
+  trip.volunteers = []
+  result = plan(trip)
+  expect not result.is_ready and result.missing.adults == 3
+  expect result.missing.groups == [
+    ShortGroup { stop: "town", group: 0, activity: "museum", adults: 1 },
+    ShortGroup { stop: "harbor", group: 0, activity: "boat", adults: 2 },
+    ShortGroup { stop: "harbor", group: 1, activity: "beach", adults: 1 },
+  ]
+  expect result.missing.buses == [ShortBus { bus: "yellow", adults: 2 }]
+}
+
+test "one slip or one seat short isn't ready" {
+  var trip = harbor_trip()
+  trip.children.push(child("cy"))
+  expect not plan(trip).is_ready and plan(trip).missing.families.size == 1
+
+  trip = harbor_trip()
+  trip.buses[0].seats = 4
+  expect not plan(trip).is_ready and plan(trip).missing.seats == 1
+  expect plan(trip).seating.children_without_seats == ["bo"]
 }
 
 test "a trip with a mistake in its records isn't planned" {

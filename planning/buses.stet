@@ -19,6 +19,12 @@ pub data Seating {
   adults_without_seats: List<Text>,
 }
 
+pub fn Seating.is_ready(self) -> Bool {
+  @buses.all(list => list.is_ready)
+    and @children_without_seats.is_empty()
+    and @adults_without_seats.is_empty()
+}
+
 // The buses to use, and how far short they and their adults fall.
 pub data Fleet { buses: List<Bus>, adults_missing: Int, seats_missing: Int }
 
@@ -33,10 +39,10 @@ pub fn choose(buses: [Bus], children: Size, adults: Size, missing_for_groups: In
     invariant 0 <= count <= buses.size
     decreases buses.size - count
 
-    all_adults = max(adults + missing_for_groups, bus_adults)
-    seats_missing = max(children + all_adults - seats, 0)
+    needed = max(adults + missing_for_groups, bus_adults)
+    seats_missing = max(children + needed - seats, 0)
     if seats_missing == 0 or count == buses.size {
-      return Fleet { buses: buses[..count], adults_missing: all_adults - adults, seats_missing }
+      return Fleet { buses: buses[..count], adults_missing: needed - adults, seats_missing }
     }
 
     seats += buses[count].seats
@@ -50,8 +56,7 @@ pub fn choose(buses: [Bus], children: Size, adults: Size, missing_for_groups: In
 pub fn seat(buses: [Bus], children: [Text], adults: [Text]) -> Seating {
   claim result.buses.size == buses.size
   claim every at, list in result.buses { fits(list, buses[at]) }
-  claim result.buses.flat_map(list => list.children) + result.children_without_seats == children
-  claim result.buses.flat_map(list => list.adults) + result.adults_without_seats == adults
+  claim all_children(result) == children and all_adults(result) == adults
 
   other_adults = max(adults.size - buses.sum(bus => bus.adults), 0)
   extra_adults = spread(other_adults, buses.map(bus => bus.seats - bus.adults))
@@ -118,4 +123,12 @@ pub spec fn fits(list: BusList, bus: Bus) -> Bool {
     and list.children.size + list.adults.size + list.adults_missing <= bus.seats
     and list.is_ready == (list.adults.size >= bus.adults)
     and list.adults_missing == max(bus.adults - list.adults.size, 0)
+}
+
+pub spec fn all_children(seating: Seating) -> [Text] {
+  seating.buses.flat_map(list => list.children) + seating.children_without_seats
+}
+
+pub spec fn all_adults(seating: Seating) -> [Text] {
+  seating.buses.flat_map(list => list.adults) + seating.adults_without_seats
 }

@@ -1,6 +1,7 @@
 // The rules that every plan keeps, stated in terms of the trip that was passed in. None of this
 // runs.
 
+import ./buses { Seating }
 import ./consent
 import ./groups
 import ./roster { Permissions }
@@ -50,6 +51,25 @@ pub spec fn has_enough_adults_where_ready(trip: Trip, stop: Stop, lists: StopPla
   }
 }
 
+// No bus is overfull, and each traveler is listed once, on a bus or as having no seat.
+pub spec fn hold_on_buses(trip: Trip, seating: Seating) -> Bool {
+  opaque
+  seating.buses.size <= trip.buses.size
+    and (every at, list in seating.buses { buses.fits(list, trip.buses[at]) })
+    and (every id: Text {
+      buses.all_children(seating).count_of(id) == if attends(trip, id) { 1 } else { 0 }
+    })
+    and buses.all_adults(seating) == trip.volunteers.map(volunteer => volunteer.id)
+}
+
+pub spec fn lack_nobody(stop_plans: [StopPlan], seating: Seating) -> Bool {
+  (every lists in stop_plans {
+    every group in lists.groups { group.is_ready }
+  })
+    and (every list in seating.buses { list.is_ready })
+    and seating.children_without_seats.size + seating.adults_without_seats.size == 0
+}
+
 // What `stops.plan` claims in terms of the resolved permissions also holds in terms of the slips.
 pub proof fn sound_stop_keeps_them(
   trip: Trip,
@@ -80,6 +100,23 @@ pub proof fn sound_stop_keeps_them(
 
   prove has_each_child_once(trip, lists)
   prove has_enough_adults_where_ready(trip, stop, lists)
+}
+
+// The same goes for `buses.seat`.
+pub proof fn sound_seating_keeps_them(trip: Trip, children: [Permissions], seating: Seating) {
+  require follows_slips(trip, children), trip.children.all_distinct(child => child.id)
+  require seating.buses.size <= trip.buses.size
+  require every at, list in seating.buses { buses.fits(list, trip.buses[at]) }
+  require buses.all_children(seating)
+    == children.filter(child => child.is_attending).map(child => child.child)
+  require buses.all_adults(seating) == trip.volunteers.map(volunteer => volunteer.id)
+  claim hold_on_buses(trip, seating)
+
+  prove every id: Text {
+    buses.all_children(seating).count_of(id) == if attends(trip, id) { 1 } else { 0 }
+  } by {
+    attends_once(trip, children, id)
+  }
 }
 
 proof fn attends_once(trip: Trip, children: [Permissions], id: Text) {

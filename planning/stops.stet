@@ -24,6 +24,8 @@ pub data Alternative { child: Text, reason: Reason, activity: Text? }
 // Why a child isn't in the main activity. If they have permission, there was no room.
 pub type Reason = no_room | refused | unanswered | unsigned | conflicting
 
+pub fn StopPlan.is_ready(self) -> Bool { @groups.all(group => group.is_ready) }
+
 // `children` are the ones who attend.
 pub fn plan(trip: Trip, stop: Stop, children: [Permissions]) -> StopPlan {
   claim is_sound(result, trip, stop, children)

@@ -88,6 +88,33 @@ func TestCapacityOfZeroIsNotUnlimited(t *testing.T) {
 	expectEqual(t, stop.Groups[1], Group{Children: []string{"ann"}, Adults: []string{"vic"}, IsReady: true})
 }
 
+func TestWhatIsMissing(t *testing.T) {
+	trip := harborTrip()
+	trip.Buses[0] = Bus{ID: "van", Seats: 4, Adults: 3}
+	plan := mustPlan(t, trip)
+	expectEqual(t, plan.IsReady, false)
+	expectEqual(t, plan.Seating, Seating{
+		Buses:                []BusList{{Bus: "van", Children: []string{"ann"}, Adults: []string{"uma", "vic"}, AdultsMissing: 1}},
+		ChildrenWithoutSeats: []string{"bo"},
+		AdultsWithoutSeats:   []string{},
+	})
+	unsigned := Decision{Unsigned, []string{"4"}}
+	expectEqual(t, plan.Missing, Missing{
+		Families: []Family{
+			{[]string{"jan", "kim"}, []Need{{"bo", TopicActivity, "boat", Decision{Conflicting, []string{"2", "3"}}}}},
+			{[]string{"lee"}, []Need{
+				{"cy", TopicTrip, "", unsigned},
+				{"cy", TopicActivity, "boat", unsigned},
+				{"cy", TopicActivity, "beach", unsigned},
+			}},
+		},
+		Groups: []ShortGroup{{Stop: "harbor", Group: 0, Activity: "boat", Adults: 1}},
+		Buses:  []ShortBus{{Bus: "van", Adults: 1}},
+		Adults: 1,
+		Seats:  1,
+	})
+}
+
 func TestDatesAreComparedAsInstants(t *testing.T) {
 	trip := harborTrip()
 	trip.AsOf = day(9).Add(123456789 * time.Nanosecond)

@@ -2,9 +2,13 @@ package fieldtrip
 
 // Plan is the answer for one Trip. It refers to people and things by the trip's IDs.
 type Plan struct {
+	// IsReady is true if nothing is missing.
+	IsReady bool    `json:"is_ready"`
+	Missing Missing `json:"missing"`
 	// Children has every child on the roster, in its order.
 	Children []Permissions `json:"children"`
 	Stops    []StopPlan    `json:"stops"`
+	Seating  Seating       `json:"seating"`
 }
 
 // Status is where a child's slips leave one question. Only Granted is a yes.
@@ -87,4 +91,23 @@ type Alternative struct {
 	Reason Reason `json:"reason"`
 	// Activity is empty if the child sits out.
 	Activity string `json:"activity,omitempty"`
+}
+
+// Seating says who rides which bus, for the whole trip.
+type Seating struct {
+	// Buses has the ones that are needed, which are the first few of the trip's.
+	Buses                []BusList `json:"buses"`
+	ChildrenWithoutSeats []string  `json:"children_without_seats"`
+	AdultsWithoutSeats   []string  `json:"adults_without_seats"`
+}
+
+// BusList is one bus's riders.
+type BusList struct {
+	Bus      string   `json:"bus"`
+	Children []string `json:"children"`
+	Adults   []string `json:"adults"`
+	// AdultsMissing is how many more adults it needs. Seats are kept for them.
+	AdultsMissing int `json:"adults_missing"`
+	// IsReady is true if the bus has all of its adults.
+	IsReady bool `json:"is_ready"`
 }
