@@ -1,0 +1,63 @@
+package main
+
+import (
+	"os"
+	"path/filepath"
+	"strings"
+	"testing"
+)
+
+func read(t *testing.T, path string) string {
+	t.Helper()
+	contents, err := os.ReadFile(path)
+	if err != nil {
+		t.Fatal(err)
+	}
+	return string(contents)
+}
+
+// runChanged runs the program on the sample trip, with some pairs of old and new text swapped.
+func runChanged(t *testing.T, changes ...string) (string, error) {
+	t.Helper()
+	path := filepath.Join(t.TempDir(), "trip.json")
+	trip := strings.NewReplacer(changes...).Replace(read(t, "testdata/harbor.json"))
+	if err := os.WriteFile(path, []byte(trip), 0o600); err != nil {
+		t.Fatal(err)
+	}
+	var out strings.Builder
+	err := run([]string{path}, &out)
+	return out.String(), err
+}
+
+func TestSampleReport(t *testing.T) {
+	got, err := runChanged(t)
+	if err != nil || got != read(t, "testdata/harbor.txt") {
+		t.Errorf("error: %v, report:\n%s", err, got)
+	}
+}
+
+func TestReadyOnceTheListIsWorkedThrough(t *testing.T) {
+	got, err := runChanged(t,
+		`"boat ride": "no", "tide pools": "yes"`, `"tide pools": "yes"`, // Luis drops his no.
+		`["Tom Novak"]`, `["Tom Novak"], "is_absent": true`,
+		`{"id": "Mr. Bell"}`, `{"id": "Mr. Bell"}, {"id": "Mx. Roy"}`,
+		`"seats": 8`, `"seats": 9`,
+	)
+	if err != nil || !strings.HasPrefix(got, "READY") || strings.Contains(got, "NOT READY") {
+		t.Errorf("error: %v, report:\n%s", err, got)
+	}
+}
+
+func TestNothingIsPrintedForBadRecords(t *testing.T) {
+	for _, c := range []struct{ old, new, want string }{
+		{`"child": "Fay Lund"`, `"child": "Faye Lund"`, `slips[7].child: unknown child "Faye Lund"`},
+		{`"trip": "no"`, `"trp": "no"`, `unknown field "trp"`},
+		{`"seats": 8`, `"seats": 2`, `buses[0]: needs more seats than adults`},
+		{`"adults": 2}]`, `"adults": 2}]} {"slips": []`, `there's more after the trip`},
+	} {
+		got, err := runChanged(t, c.old, c.new)
+		if got != "" || err == nil || !strings.Contains(err.Error(), c.want) {
+			t.Errorf("want an error with %q, got: %v\n%s", c.want, err, got)
+		}
+	}
+}

@@ -1,0 +1,122 @@
+package main
+
+import (
+	"cmp"
+	"fmt"
+	"strings"
+
+	"school.example/fieldtrips/fieldtrip"
+)
+
+// report lays a plan out for printing. A real office program would look up names by their IDs.
+func report(plan *fieldtrip.Plan) string {
+	var p page
+	if plan.IsReady {
+		p.line("READY: nothing is missing")
+	} else {
+		p.missing(plan.Missing)
+	}
+	for _, stop := range plan.Stops {
+		p.stop(stop)
+	}
+	p.seating(plan.Seating)
+	p.children(plan.Children)
+	return p.String()
+}
+
+type page struct{ strings.Builder }
+
+func (p *page) line(format string, args ...any) { fmt.Fprintf(p, format+"\n", args...) }
+
+// section prints a title and its lines, unless there are none.
+func (p *page) section(title string, lines []string) {
+	if len(lines) > 0 {
+		p.line("\n%s\n  %s", title, strings.Join(lines, "\n  "))
+	}
+}
+
+func (p *page) missing(missing fieldtrip.Missing) {
+	p.line("NOT READY")
+	for _, family := range missing.Families {
+		p.line("  Contact %s", list(family.Guardians))
+		for _, need := range family.Needs {
+			slips := ""
+			if len(need.Decision.Slips) > 0 {
+				slips = " (see " + list(need.Decision.Slips) + ")"
+			}
+			p.line("    %s, %s: %s%s", need.Child, cmp.Or(need.Activity, string(need.Topic)), need.Decision.Status, slips)
+		}
+	}
+	if missing.Adults > 0 {
+		p.line("  Find %s", more(missing.Adults, "adult"))
+	}
+	for _, group := range missing.Groups {
+		p.line("    %s, group %d (%s): %s", group.Stop, group.Group+1, doing(group.Activity), more(group.Adults, "adult"))
+	}
+	for _, bus := range missing.Buses {
+		p.line("    %s: %s", bus.Bus, more(bus.Adults, "adult"))
+	}
+	if missing.Seats > 0 {
+		p.line("  Find %s", more(missing.Seats, "seat"))
+	}
+}
+
+func (p *page) stop(stop fieldtrip.StopPlan) {
+	p.line("\nStop: %s", stop.Stop)
+	for i, group := range stop.Groups {
+		p.line("  Group %d, %s: %s", i+1, doing(group.Activity), readiness(group.IsReady, group.AdultsMissing))
+		p.line("    Adults: %s\n    Children: %s", list(group.Adults), list(group.Children))
+	}
+	for _, other := range stop.Alternatives {
+		reason := strings.ReplaceAll(string(other.Reason), "_", " ")
+		p.line("  Instead: %s, %s (%s)", other.Child, doing(other.Activity), reason)
+	}
+	if len(stop.SpareAdults) > 0 {
+		p.line("  Spare adults: %s", list(stop.SpareAdults))
+	}
+}
+
+func (p *page) seating(seating fieldtrip.Seating) {
+	for _, bus := range seating.Buses {
+		p.line("\n%s: %s", bus.Bus, readiness(bus.IsReady, bus.AdultsMissing))
+		p.line("  Adults: %s\n  Children: %s", list(bus.Adults), list(bus.Children))
+	}
+	p.section("Children without a seat", seating.ChildrenWithoutSeats)
+	p.section("Adults without a seat", seating.AdultsWithoutSeats)
+}
+
+func (p *page) children(children []fieldtrip.Permissions) {
+	var pickups, staying []string
+	for _, child := range children {
+		switch pickup := child.Pickup.Decision.Status; {
+		case !child.IsAttending && child.Trip.Status == fieldtrip.Granted:
+			staying = append(staying, child.Child+" (absent)")
+		case !child.IsAttending:
+			staying = append(staying, fmt.Sprintf("%s (%s)", child.Child, child.Trip.Status))
+		case pickup == fieldtrip.Granted:
+			pickups = append(pickups, child.Child+": "+child.Pickup.Adult)
+		case pickup != fieldtrip.Unanswered:
+			pickups = append(pickups, fmt.Sprintf("%s: UNRESOLVED (%s)", child.Child, pickup))
+		}
+	}
+	p.section("Pickup changes", pickups)
+	p.section("Not attending", staying)
+}
+
+func doing(activity string) string { return cmp.Or(activity, "sitting out") }
+
+func list(ids []string) string { return cmp.Or(strings.Join(ids, ", "), "none") }
+
+func more(count int, noun string) string {
+	if count != 1 {
+		noun += "s"
+	}
+	return fmt.Sprintf("%d more %s", count, noun)
+}
+
+func readiness(isReady bool, adultsMissing int) string {
+	if isReady {
+		return "ready"
+	}
+	return "NOT READY, needs " + more(adultsMissing, "adult")
+}
