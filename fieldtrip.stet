@@ -80,7 +80,7 @@ pub Response is Json { tag = :member("outcome") }
 
 // Does what `plan` does, for a caller in another language. It takes a Trip as JSON, and returns a
 // Response as JSON.
-export fn plan_json(request: [u8]) -> Text { json.encode(respond(request)) }
+export fn plan_json(request: [u8]) -> Text uses nothing { json.encode(respond(request)) }
 
 fn respond(request: [u8]) -> Response {
   // Reading is strict, since a misspelled field could be hiding a no.

@@ -56,10 +56,21 @@ test "one slip or one seat short isn't ready" {
   expect plan(trip).seating.children_without_seats == ["bo"]
 }
 
+test "a trip with no stops needs only its bus's adults" {
+  expect plan(Trip {
+    ..harbor_trip(),
+    stops: [],
+    slips: [slip("ann", [])],
+    volunteers: [],
+  }).missing.adults == 2
+}
+
 test "a trip with a mistake in its records isn't planned" {
   var trip = harbor_trip()
   trip.slips[1].child = "beau"
   expect plan(trip) fails InvalidTrip { problems: [Problem { kind: :unknown_child, .. }] }
+  expect json.decode<Response>(plan_json(json.encode(trip)))
+    == :invalid(InvalidTrip { problems: problems.find(trip) })
 }
 
 test "a trip in JSON gets the same plan" {

@@ -15,7 +15,9 @@ pub data Permissions {
 }
 
 pub fn Permissions.decision(self, activity: Str) -> read Decision {
-  @activities.get(activity) else panic("each of the trip's activities has a decision")
+  require @activities.has(activity), "the activity has to be one of the trip's"
+
+  @activities[activity]
 }
 
 // Returns the children's permissions in the roster's order.
