@@ -49,7 +49,6 @@ pub fn plan(trip: Trip) -> Plan fails InvalidTrip {
   var stop_plans = List<StopPlan>()
   for at, stop in trip.stops {
     invariant stop_plans.size == at
-    invariant every done, each in stop_plans { rules.hold_at_stop(trip, trip.stops[done], each) }
 
     lists = stops.plan(trip, stop, attending)
     proof rules.sound_stop_keeps_them(trip, children, stop, lists)

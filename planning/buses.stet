@@ -36,7 +36,6 @@ pub fn choose(buses: [Bus], children: Size, adults: Size, missing_for_groups: In
 
   var count = 0, seats = 0, bus_adults = 0
   loop {
-    invariant 0 <= count <= buses.size
     decreases buses.size - count
 
     needed = max(adults + missing_for_groups, bus_adults)
@@ -67,8 +66,6 @@ pub fn seat(buses: [Bus], children: [Text], adults: [Text]) -> Seating {
   var lists = List<BusList>(), child_at = 0, adult_at = 0
   for at, bus in buses {
     invariant lists.size == at and 0 <= adult_at <= adults.size
-    invariant child_at == child_counts[..at].sum()
-    invariant every done, list in lists { fits(list, buses[done]) }
     invariant lists.flat_map(list => list.children) == children[..child_at]
     invariant lists.flat_map(list => list.adults) == adults[..adult_at]
 

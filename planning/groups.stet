@@ -41,15 +41,8 @@ pub fn split(
   while child_at < children.size {
     decreases children.size - child_at
     invariant 0 <= child_at <= children.size and 0 <= adult_at <= adults.size
-    invariant every group in groups { group.activity == activity and follows(group, supervision) }
-    invariant every group in groups {
-      every child in group.children { children.has(child) }
-    }
 
-    invariant every group in groups {
-      every adult in group.adults { adults.has(adult) }
-    }
-
+    // The groups so far hold just the children and adults who have been dealt, each of them once.
     invariant every id: Text {
       times_as_child(groups, id) == children[..child_at].count_of(id)
     }

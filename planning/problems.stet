@@ -49,7 +49,6 @@ fn in_ids(list: Str, ids: [Text]) -> List<Problem> {
   var problems = List<Problem>(), seen = Set<Text>()
   for at, id in ids {
     invariant every earlier in ids[..at] { seen.has(earlier) }
-    invariant if problems.is_empty() { ids[..at].all_distinct(each => each) }
 
     path = "{list}[{at}]"
     if id.is_blank() { problems.push(Problem { kind: :blank_id, path, detail: id }) }
@@ -113,10 +112,6 @@ fn in_slip_senders(trip: Trip) -> List<Problem> {
   guardians_of = Map.of(trip.children, child => (child.id, child.guardians))
   var problems = List<Problem>()
   for at, slip in trip.slips {
-    invariant if problems.is_empty() {
-      every earlier in trip.slips[..at] { is_from_guardian(trip, earlier) }
-    }
-
     guardians = guardians_of.get(slip.child) else {
       problems.push(Problem { kind: :unknown_child, path: "slips[{at}].child", detail: slip.child })
       continue

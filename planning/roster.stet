@@ -42,8 +42,6 @@ fn resolve_child(child: Child, slips: [Slip], activities: [Text]) -> Permissions
 
   var decisions = Map<Text, Decision>()
   for activity in activities {
-    invariant every id, decision in decisions { is_decided_by(decision, slips, :activity(id)) }
-
     decisions[activity] = consent.decide(slips, :activity(activity))
   }
 

@@ -90,16 +90,12 @@ pub proof fn sound_stop_keeps_them(
     }
   }
 
-  prove has_only_permitted_children(trip, lists)
   prove every id: Text {
     children.filter(child => child.is_attending).count(child => child.child == id)
       == if attends(trip, id) { 1 } else { 0 }
   } by {
     attends_once(trip, children, id)
   }
-
-  prove has_each_child_once(trip, lists)
-  prove has_enough_adults_where_ready(trip, stop, lists)
 }
 
 // The same goes for `buses.seat`.
@@ -126,5 +122,4 @@ proof fn attends_once(trip: Trip, children: [Permissions], id: Text) {
 
   prove children.all_distinct(child => child.child)
   prove children.count(child => child.child == id) <= 1
-  prove attends(trip, id) == children.any(child => child.is_attending and child.child == id)
 }

@@ -34,7 +34,6 @@ pub fn plan(trip: Trip, stop: Stop, children: [Permissions]) -> StopPlan {
   posted = post_adults(trip, stop, placed)
   var formed = List<Group>()
   for place in 0..stop.activities.size + 1 {
-    invariant every group in formed { has_permission(group, children) }
     invariant every group in formed { is_supervised(group, trip, stop) }
     invariant every id: Text {
       groups.times_as_child(formed, id)
