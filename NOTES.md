@@ -17,3 +17,31 @@ SPEC.md is a brief, so these were decided here. Each takes the side that keeps a
 5. No bus carries more people than it has seats, and every attending child is on one bus or is reported as having no seat.
 6. My child is only released to another adult on a signed slip that no guardian contradicts.
 7. The list of what's missing is exact: it asks for all that's needed, and for nothing else.
+
+## Other rules
+**Slips**
+- A yes and a no with the same date conflict, even from one guardian, so give a time of day to order slips from the same day.
+- A guardian's unsigned change to their own signed answer leaves the question "unsigned", which is unresolved.
+- One guardian can name an adult for pickup. Names are compared ignoring case and outer spaces. To withdraw one, a later slip names someone else, such as the guardian.
+- An unresolved pickup doesn't keep a child from attending.
+- A mistake in the records stops the whole plan, since it could hide a no: an unknown child or activity, a signer who isn't the child's guardian, a slip with no date or a future one, a child with no guardian, or an ID that's blank, repeated or not UTF-8.
+- To call an activity off, give it a capacity of 0, and to withdraw a child, mark them absent. Their old slips then stay valid.
+
+**Groups**
+- As few children sit out as possible, and after that the earlier activities are filled first. So a child who has an alternative can lose a place in a full activity to one who has none. Among children with the same permissions, the roster's order decides.
+- A child is never moved to another activity to save an adult. The shortage is reported.
+- If adults are short, the earlier activities and groups get theirs first, and the children who sit out get theirs last.
+- Groups are formed afresh at each stop and in each call, so one new slip can move other children. A volunteer isn't matched with their own child.
+- A group's readiness is about its adults alone. Seats are reported separately.
+
+**Buses**
+- Every volunteer comes and takes a seat, even if they're spare. A trip on foot isn't supported, and would be reported as lacking seats.
+- Buses are taken in the order given until everyone fits, counting the adults who have yet to be found. Riders are spread in proportion to the seats.
+- If seats are short, adults get theirs first, and the last children on the roster go without. Those children stay in their groups.
+- The adults that a bus not yet on the list would need aren't counted as missing.
+- Seats, group sizes and adults per group or bus are from 1 to 4,294,967,295.
+
+**Families**
+- A family isn't contacted about a child who is absent or refused the trip, or about an activity that's called off.
+- An alternative is asked about only if a yes could give the child something better than they have. An unresolved answer on any other still shows in their permissions, and doesn't keep the plan from being ready.
+- A child who sits out, with enough adults, doesn't keep the plan from being ready.
