@@ -61,6 +61,7 @@ proof fn permission_is_consent(trip: Trip, child: Text, activity: Text) {
   claim has_consent(trip, child, activity)
 
   slips = roster.slips_for(trip, child)
+  prove slips.size <= trip.slips.size
   prove every no in slips {
     if consent.says(no, :activity(activity), :no) {
       any yes in slips {
@@ -74,6 +75,7 @@ proof fn permission_is_consent(trip: Trip, child: Text, activity: Text) {
 
 // The last answer that the guardian signed after their no still stands, so it can only be a yes.
 proof fn no_was_withdrawn(slips: [Slip], no: Slip, question: consent.Question) {
+  require slips.size <= 1 << 48
   require consent.is_permitted(slips, question), slips.has(no), consent.says(no, question, :no)
   claim any yes in slips {
     consent.is_signed_after(yes, no) and consent.says(yes, question, :yes)
@@ -85,6 +87,9 @@ proof fn no_was_withdrawn(slips: [Slip], no: Slip, question: consent.Question) {
   })
 
   prove not consent.is_last_word(slips, no, question, :no)
+
+  // `max_by` is ordinary code, and without this step the search for its size limit is slow.
+  prove later.size <= slips.size <= 1 << 48
   if later.max_by(slip => slip.dated) is some(last) {
     prove not consent.is_last_word(slips, last, question, :no)
   }
