@@ -1,66 +1,10 @@
-// Plans random trips that are small and crowded, so that slips tie and clash, activities fill up,
-// and adults and seats run short.
+// Plans random trips, and checks the plans against the rules.
 
-import random { Rng }
-
+import ./trips { random_trip }
 import /fieldtrip { Plan, plan }
 import /planning/consent { Status }
-import /planning/samples { activity, child, day, names }
-import /planning/trip { Activity, Answer, Bus, Child, Slip, Stop, Supervision, Trip, Volunteer }
-
-const activity_ids: List<Text> = ["museum", "boat", "beach", "garden"]
-
-fn random_trip(seed: u64) -> Trip {
-  var rng = random.new(seed)
-  children =
-    names("child ", rng.below(9)).map(id => Child { ..child(id), is_absent: rng.below(9) == 0 })
-  var slips = List<Slip>()
-  for each in children {
-    for _ in 0..rng.below(5) { slips.push(random_slip(edit rng, "slip {slips.size}", each)) }
-  }
-
-  Trip {
-    as_of: day(5),
-    children,
-    slips,
-    stops: [
-      Stop {
-        id: "town",
-        activities: ["museum", "garden"].map(id => random_activity(edit rng, id)),
-      },
-      Stop {
-        id: "harbor",
-        activities: ["boat", "beach", "garden"].map(id => random_activity(edit rng, id)),
-      },
-    ],
-    sitting_out: Supervision { max_children: 1 + rng.below(4), adults: 1 },
-    volunteers: names("adult ", rng.below(9)).map(id => {
-      Volunteer { id, declines: activity_ids.filter(_ => rng.below(4) == 0) }
-    }),
-    buses: names("bus ", rng.below(4))
-      .map(id => Bus { id, seats: 4 + rng.below(6), adults: 1 + rng.below(3) }),
-  }
-}
-
-fn random_slip(edit rng: Rng, id: Str, of: Child) -> Slip {
-  answers: List<Answer> = [:yes, :yes, :yes, :yes, :blank, :no]
-  pickups: List<Text> = ["", "", "", "", "Aunt Jo", "Rosa"]
-  Slip {
-    id,
-    child: of.id,
-    guardian: of.guardians[rng.below(2)],
-    dated: day(rng.below(3)),
-    is_signed: rng.below(6) > 0,
-    trip: answers[rng.below(6)],
-    activities: Map.of(activity_ids, each => (each, answers[rng.below(6)])),
-    pickup: pickups[rng.below(6)],
-  }
-}
-
-fn random_activity(edit rng: Rng, id: Str) -> Activity {
-  capacity: Size? = if rng.below(2) == 0 { none } else { rng.below(4) }
-  activity(id, 1 + rng.below(4), 1 + rng.below(2), capacity)
-}
+import /planning/samples { day, names }
+import /planning/trip { Answer, Child, Slip, Trip, Volunteer }
 
 // A plain model. It reads each guardian's slips a day at a time, and a signed answer clears what
 // they said on earlier days.
@@ -70,7 +14,10 @@ fn model_status(trip: Trip, of: Child, answer: fn(Slip) -> Answer) -> Status {
     var own = List<Slip>()
     for number in 0..=5 {
       today = trip.slips.filter(slip => {
-        slip.guardian == guardian and slip.dated == day(number) and answer(slip) != :blank
+        slip.child == of.id
+          and slip.guardian == guardian
+          and slip.dated == day(number)
+          and answer(slip) != :blank
       })
 
       if today.any(slip => slip.is_signed) { own.clear() }
@@ -97,8 +44,8 @@ test "permissions agree with a plain model" (seed: u64) {
   trip = random_trip(seed)
   for at, resolved in plan(trip).children {
     expect resolved.trip.status == model_status(trip, trip.children[at], slip => slip.trip)
-    for id in activity_ids {
-      expected = model_status(trip, trip.children[at], slip => slip.activities[id])
+    for id in trip.activity_ids() {
+      expected = model_status(trip, trip.children[at], slip => slip.activities.get(id) else :blank)
       expect resolved.activities[id].status == expected
     }
   }
@@ -191,7 +138,7 @@ test "one round of calls settles every family, and nobody else is left waiting" 
   }
 
   for at, lists in result.stops {
-    if trip.stops[at].activities[0].capacity != 0 {
+    if trip.stops[at].activities.first()?.capacity != 0 {
       expect lists.alternatives.all(each => each.reason is :refused | :no_room)
     }
   }

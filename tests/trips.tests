@@ -1,0 +1,71 @@
+// Makes random trips that are small and crowded, so that slips tie and clash, activities fill up,
+// and adults and seats run short.
+
+import random { Rng }
+
+import /planning/samples { activity, day, names }
+import /planning/trip { Activity, Answer, Bus, Child, Slip, Stop, Supervision, Trip, Volunteer }
+
+pub fn random_trip(seed: u64) -> Trip {
+  var rng = random.new(seed)
+  stops = names("stop ", rng.below(4)).map(id => random_stop(edit rng, id))
+  offered = Set.of(stops.flat_map(stop => stop.activities.map(each => each.id))).keys()
+  children = names("child ", rng.below(9)).map(id => random_child(edit rng, id))
+  var slips = List<Slip>()
+  for each in children {
+    for _ in 0..rng.below(5) {
+      slips.push(random_slip(edit rng, "slip {slips.size}", each, offered))
+    }
+  }
+
+  rng.shuffle(edit slips)
+  Trip {
+    as_of: day(5),
+    children,
+    slips,
+    stops,
+    sitting_out: Supervision { max_children: 1 + rng.below(4), adults: 1 + rng.below(2) },
+    volunteers: names("adult ", rng.below(9)).map(id => {
+      Volunteer { id, declines: offered.filter(_ => rng.below(4) == 0) }
+    }),
+    buses: names("bus ", rng.below(4))
+      .map(id => Bus { id, seats: 4 + rng.below(6), adults: 1 + rng.below(3) }),
+  }
+}
+
+// Stops draw on the same few activities, so one is often offered twice, in a different position.
+fn random_stop(edit rng: Rng, id: Str) -> Stop {
+  var ids: List<Text> = ["museum", "boat", "beach", "garden", "zoo"]
+  rng.shuffle(edit ids)
+  ids.truncate(rng.below(6))
+  Stop { id, activities: ids.map(each => random_activity(edit rng, each)) }
+}
+
+fn random_activity(edit rng: Rng, id: Str) -> Activity {
+  capacity: Size? = if rng.below(3) == 0 { none } else { rng.below(4) }
+  activity(id, 1 + rng.below(4), 1 + rng.below(2), capacity)
+}
+
+// There are few guardians, so children share some or all of theirs, listed in any order.
+fn random_child(edit rng: Rng, id: Str) -> Child {
+  var guardians = names("guardian ", 4)
+  rng.shuffle(edit guardians)
+  guardians.truncate(1 + rng.below(3))
+  Child { id, guardians, is_absent: rng.below(9) == 0 }
+}
+
+fn random_slip(edit rng: Rng, id: Str, of: Child, offered: [Text]) -> Slip {
+  answers: List<Answer> = [:yes, :yes, :yes, :yes, :blank, :no]
+  pickups: List<Text> = ["", "", " ", "Aunt Jo", "Aunt Jo", "Rosa"]
+  answered = offered.filter(_ => rng.below(5) > 0)
+  Slip {
+    id,
+    child: of.id,
+    guardian: of.guardians[rng.below(of.guardians.size)],
+    dated: day(rng.below(3)),
+    is_signed: rng.below(6) > 0,
+    trip: answers[rng.below(6)],
+    activities: Map.of(answered, each => (each, answers[rng.below(6)])),
+    pickup: pickups[rng.below(6)],
+  }
+}
