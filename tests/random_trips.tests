@@ -1,53 +1,30 @@
 // Plans random trips, and checks the plans against the rules.
 
+import ./model
 import ./trips { random_trip }
 import /fieldtrip { Plan, plan }
-import /planning/consent { Status }
 import /planning/samples { day, names }
-import /planning/trip { Answer, Child, Slip, Trip, Volunteer }
-
-// A plain model. It reads each guardian's slips a day at a time, and a signed answer clears what
-// they said on earlier days.
-fn model_status(trip: Trip, of: Child, answer: fn(Slip) -> Answer) -> Status {
-  var standing = List<Slip>()
-  for guardian in of.guardians {
-    var own = List<Slip>()
-    for number in 0..=5 {
-      today = trip.slips.filter(slip => {
-        slip.child == of.id
-          and slip.guardian == guardian
-          and slip.dated == day(number)
-          and answer(slip) != :blank
-      })
-
-      if today.any(slip => slip.is_signed) { own.clear() }
-      own.extend(today)
-    }
-
-    standing.append(own)
-  }
-
-  yeses = standing.filter(slip => answer(slip) == :yes)
-  noes = standing.filter(slip => answer(slip) == :no)
-  if standing.is_empty() { return :unanswered }
-  if yeses.is_empty() or noes.is_empty() {
-    if not standing.any(slip => slip.is_signed) { return :unsigned }
-    return if noes.is_empty() { :granted } else { :refused }
-  }
-
-  is_one_guardian = standing.all(slip => slip.guardian == standing[0].guardian)
-  are_both_signed = yeses.any(slip => slip.is_signed) and noes.any(slip => slip.is_signed)
-  if is_one_guardian and not are_both_signed { :unsigned } else { :conflicting }
-}
+import /planning/trip { Slip, Trip, Volunteer }
 
 test "permissions agree with a plain model" (seed: u64) {
   trip = random_trip(seed)
+  children = plan(trip).children
+  expect children.map(each => each.child) == trip.children.map(each => each.id)
+  for at, child in trip.children {
+    expect children[at].is_attending == model.attends(trip, child)
+    expect children[at].trip == model.trip_decision(trip, child)
+    expect children[at].activities == Map.of(trip.stops.flat_map(stop => stop.activities), each => {
+      (each.id, model.activity_decision(trip, child, each.id))
+    })
+  }
+}
+
+test "pickup agrees with a plain model" (seed: u64) {
+  trip = random_trip(seed)
   for at, resolved in plan(trip).children {
-    expect resolved.trip.status == model_status(trip, trip.children[at], slip => slip.trip)
-    for id in trip.activity_ids() {
-      expected = model_status(trip, trip.children[at], slip => slip.activities.get(id) else :blank)
-      expect resolved.activities[id].status == expected
-    }
+    expect resolved.pickup.decision == model.pickup_decision(trip, trip.children[at])
+    expect resolved.pickup.adult.map(name => model.plain_name(name))
+      == model.pickup_adult(trip, trip.children[at])
   }
 }
 

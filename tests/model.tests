@@ -1,0 +1,71 @@
+// A plain model of the rules in NOTES.md. It's slow and obvious, and calls none of the planner.
+
+import /planning/consent { Decision, Status }
+import /planning/samples { day }
+import /planning/trip { Answer, Child, Slip, Trip }
+
+pub fn trip_decision(trip: Trip, of: Child) -> Decision {
+  decision(trip, of, slip => word(slip.trip))
+}
+
+pub fn activity_decision(trip: Trip, of: Child, id: Str) -> Decision {
+  decision(trip, of, slip => word(slip.activities.get(id) else :blank))
+}
+
+pub fn pickup_decision(trip: Trip, of: Child) -> Decision {
+  decision(trip, of, slip => plain_name(slip.pickup))
+}
+
+// The adult who may pick the child up, as a plain name.
+pub fn pickup_adult(trip: Trip, of: Child) -> Text? {
+  if pickup_decision(trip, of).status != :granted { return none }
+  plain_name(standing(trip, of, slip => plain_name(slip.pickup))[0].pickup)
+}
+
+pub fn plain_name(name: Str) -> Text { name.trim().lower_ascii() }
+
+pub fn attends(trip: Trip, child: Child) -> Bool {
+  not child.is_absent and trip_decision(trip, child).status == :granted
+}
+
+fn word(answer: Answer) -> Text {
+  if answer == :blank { "" } else { answer.name }
+}
+
+// `answer` gives a slip's yes, no or name, and is empty for a blank.
+fn decision(trip: Trip, of: Child, answer: fn(Slip) -> Text) -> Decision {
+  slips = standing(trip, of, answer)
+  Decision { status: status(slips, answer), slips: slips.map(slip => slip.id) }
+}
+
+// Reads each guardian's slips a day at a time. A signed answer clears what they said on earlier
+// days.
+fn standing(trip: Trip, of: Child, answer: fn(Slip) -> Text) -> List<Slip> {
+  var kept = Set<Text>()
+  for guardian in of.guardians {
+    sent = trip.slips.filter(slip => slip.child == of.id and slip.guardian == guardian)
+    var own = List<Slip>()
+    for number in 0..=5 {
+      today = sent.filter(slip => slip.dated == day(number) and answer(slip) != "")
+      if today.any(slip => slip.is_signed) { own.clear() }
+      own.extend(today)
+    }
+
+    kept.extend(own.map(slip => slip.id))
+  }
+
+  trip.slips.filter(slip => kept.has(slip.id))
+}
+
+fn status(slips: [Slip], answer: fn(Slip) -> Text) -> Status {
+  if slips.is_empty() { return :unanswered }
+
+  signed = slips.filter(slip => slip.is_signed)
+  if Set.of(slips.map(answer)).size == 1 {
+    if signed.is_empty() { return :unsigned }
+    return if answer(slips[0]) == "no" { :refused } else { :granted }
+  }
+
+  is_one_guardian = slips.all(slip => slip.guardian == slips[0].guardian)
+  if is_one_guardian and Set.of(signed.map(answer)).size <= 1 { :unsigned } else { :conflicting }
+}
