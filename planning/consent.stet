@@ -62,8 +62,11 @@ pub fn decide_pickup(slips: [Slip]) -> Pickup {
 
   marks = standing(slips.map(slip => mark(slip, pickup_reply(slip))))
   decision = settle(marks)
-  signed = marks.first_where(each => each.slip.is_signed)
-  Pickup { decision, adult: if decision.status == :granted { signed?.slip.pickup } else { none } }
+
+  // Slips that agree may spell the name differently, and their order mustn't decide which is shown.
+  signed = marks.filter(each => each.slip.is_signed)
+  latest = signed.max_by(each => (each.slip.dated, each.slip.pickup[..]))
+  Pickup { decision, adult: if decision.status == :granted { latest?.slip.pickup } else { none } }
 }
 
 // An adult's name is held as a key, so that "grandma rosa" agrees with "Grandma Rosa".

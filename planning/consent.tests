@@ -76,6 +76,15 @@ test "pickup goes to the adult on the latest signed slip" {
   expect decide_pickup([unsigned("dad", 2, :blank, " aunt jo"), first]).adult == "Aunt Jo"
 }
 
+test "a name's spelling doesn't depend on the order of the slips" {
+  slips = [signed("mom", 1, :blank, "aunt jo"), signed("dad", 2, :blank, "Aunt Jo")]
+  expect decide_pickup(slips).adult == "Aunt Jo"
+  expect decide_pickup(slips.reversed()).adult == "Aunt Jo"
+
+  tied = [signed("mom", 1, :blank, "aunt jo"), signed("dad", 1, :blank, "Aunt Jo")]
+  expect decide_pickup(tied).adult == decide_pickup(tied.reversed()).adult
+}
+
 fn doubtful_pickup(slips: [Slip]) -> Status {
   pickup = decide_pickup(slips)
   expect pickup.adult is none

@@ -56,7 +56,7 @@ fn random_child(edit rng: Rng, id: Str) -> Child {
 
 fn random_slip(edit rng: Rng, id: Str, of: Child, offered: [Text]) -> Slip {
   answers: List<Answer> = [:yes, :yes, :yes, :yes, :blank, :no]
-  pickups: List<Text> = ["", "", " ", "Aunt Jo", "Aunt Jo", "Rosa"]
+  pickups: List<Text> = ["", "", " ", "Aunt Jo", " aunt JO", "Rosa"]
   answered = offered.filter(_ => rng.below(5) > 0)
   Slip {
     id,
