@@ -43,5 +43,7 @@ SPEC.md is a brief, so these were decided here. Each takes the side that keeps a
 
 **Families**
 - A family isn't contacted about a child who is absent or refused the trip, or about an activity that's called off.
-- An alternative is asked about only if a yes could give the child something better than they have. An unresolved answer on any other still shows in their permissions, and doesn't keep the plan from being ready.
+- An activity is asked about only if a yes could give the child something better than they have: it comes before their own at that stop, or they sit out. That's so even if it's full for now. An unresolved answer on any other still shows in their permissions, and doesn't keep the plan from being ready.
+- While the trip itself is unresolved, the same call asks about pickup, and about the activities that come before the first one that the child may do at each stop. If that one turns out to be full, a later plan asks about the rest.
+- Pickup is asked about only if it's unsigned or conflicting.
 - A child who sits out, with enough adults, doesn't keep the plan from being ready.

@@ -1,4 +1,4 @@
-import ./samples { child, harbor_trip, slip }
+import ./samples { activity, child, harbor_trip, slip }
 import ./trip { Child, Slip }
 
 fn calls(trip: Trip) -> List<Family> {
@@ -48,6 +48,28 @@ test "a child who's waiting on the trip itself isn't asked about alternatives th
   var trip = harbor_trip()
   trip.slips[0] = Slip { ..slip("ann", [("boat", :yes)]), trip: :blank }
   expect asks(trip) == ["ann trip unanswered", "ann museum unanswered"]
+}
+
+test "every alternative is asked about, however many there are" {
+  var trip = harbor_trip()
+  trip.stops[1].activities.extend([activity("pier", 8, 1), activity("fort", 8, 1)])
+  trip.slips[1].activities["beach"] = :no
+  expect asks(trip) == ["bo pier unanswered", "bo fort unanswered"]
+}
+
+test "a full activity is still asked about, since places are shared out afresh" {
+  var trip = harbor_trip()
+  trip.slips[1].activities["boat"] = :blank
+  trip.stops[1].activities[0].capacity = 1
+  expect asks(trip) == ["bo boat unanswered"]
+}
+
+test "an unresolved pickup is raised in the same call as the trip itself" {
+  var trip = harbor_trip()
+  trip.stops = []
+  trip.slips[0].pickup = "Aunt Jo"
+  trip.slips[0].is_signed = false
+  expect asks(trip) == ["ann trip unsigned", "ann pickup unsigned"]
 }
 
 test "an activity that's called off isn't asked about" {

@@ -1,8 +1,10 @@
 // A plain model of the rules in NOTES.md. It's slow and obvious, and calls none of the planner.
 
 import /planning/consent { Decision, Status }
+import /planning/families { Family, Need }
 import /planning/samples { day }
-import /planning/trip { Answer, Child, Slip, Trip }
+import /planning/stops { StopPlan }
+import /planning/trip { Answer, Child, Slip, Stop, Trip }
 
 pub fn trip_decision(trip: Trip, of: Child) -> Decision {
   decision(trip, of, slip => word(slip.trip))
@@ -68,4 +70,64 @@ fn status(slips: [Slip], answer: fn(Slip) -> Text) -> Status {
 
   is_one_guardian = slips.all(slip => slip.guardian == slips[0].guardian)
   if is_one_guardian and Set.of(signed.map(answer)).size <= 1 { :unsigned } else { :conflicting }
+}
+
+// The calls to make, given who is in which group.
+pub fn families(trip: Trip, stop_plans: [StopPlan]) -> List<Family> {
+  var calls = List<Family>()
+  for child in trip.children {
+    for need in needs(trip, stop_plans, child) {
+      match calls.find_where(call => Set.of(call.guardians) == Set.of(child.guardians)) {
+        some(at) => calls[at].needs.push(need)
+        none => calls.push(Family { guardians: child.guardians.sorted(), needs: [need] })
+      }
+    }
+  }
+
+  calls
+}
+
+fn needs(trip: Trip, stop_plans: [StopPlan], of: Child) -> List<Need> {
+  going = trip_decision(trip, of)
+  if of.is_absent or going.status == :refused { return [] }
+
+  var found = List<Need>()
+  if going.status != :granted {
+    found.push(Need { child: of.id, topic: :trip, decision: going })
+  }
+
+  for at, stop in trip.stops {
+    for activity in stop.activities {
+      if activity.capacity == 0 { continue }
+      if activity.id == own_activity(trip, stop, stop_plans[at], of) { break }
+
+      answer = activity_decision(trip, of, activity.id)
+      if answer.status is :unanswered | :unsigned | :conflicting {
+        found.push_unique(Need {
+          child: of.id,
+          topic: :activity,
+          activity: activity.id,
+          decision: answer,
+        })
+      }
+    }
+  }
+
+  pickup = pickup_decision(trip, of)
+  if pickup.status is :unsigned | :conflicting {
+    found.push(Need { child: of.id, topic: :pickup, decision: pickup })
+  }
+
+  found
+}
+
+// What the child does at the stop, or would do if they came and there were room.
+fn own_activity(trip: Trip, stop: Stop, lists: StopPlan, of: Child) -> Text? {
+  if attends(trip, of) {
+    return lists.groups.first_where(group => group.children.has(of.id))?.activity
+  }
+
+  stop.activities.first_where(activity => {
+    activity.capacity != 0 and activity_decision(trip, of, activity.id).status == :granted
+  })?.id
 }

@@ -28,6 +28,12 @@ test "pickup agrees with a plain model" (seed: u64) {
   }
 }
 
+test "the families to contact, and what to ask them, agree with a plain model" (seed: u64) {
+  trip = random_trip(seed)
+  result = plan(trip)
+  expect result.missing.families == model.families(trip, result.stops)
+}
+
 test "a child misses a permitted activity only when it's full, and none is overfull" (seed: u64) {
   trip = random_trip(seed)
   result = plan(trip)
