@@ -4,7 +4,7 @@ import /planning/consent { Decision, Status }
 import /planning/families { Family, Need }
 import /planning/samples { day }
 import /planning/stops { StopPlan }
-import /planning/trip { Answer, Child, Slip, Stop, Trip }
+import /planning/trip { Activity, Answer, Child, Slip, Stop, Trip }
 
 pub fn trip_decision(trip: Trip, of: Child) -> Decision {
   decision(trip, of, slip => word(slip.trip))
@@ -130,4 +130,23 @@ fn own_activity(trip: Trip, stop: Stop, lists: StopPlan, of: Child) -> Text? {
   stop.activities.first_where(activity => {
     activity.capacity != 0 and activity_decision(trip, of, activity.id).status == :granted
   })?.id
+}
+
+// The fewest children who can sit a stop out. Any set of its activities leaves out the children who
+// may do nothing else, beyond those that it has room for. By Hall's theorem, the worst set decides.
+pub fn fewest_sitting_out(trip: Trip, stop: Stop) -> Int {
+  permitted = trip.children.filter(child => attends(trip, child)).map(child => {
+    stop.activities.filter(each => activity_decision(trip, child, each.id).status == :granted)
+  })
+
+  var subsets: List<List<Activity>> = [[]]
+  for activity in stop.activities { subsets += subsets.map(subset => subset + [activity]) }
+
+  subsets
+      .map(subset => {
+        confined = permitted.count(own => own.all(each => subset.has(each)))
+        confined - subset.sum(each => each.capacity else permitted.size)
+      })
+      .max()
+    else 0
 }

@@ -52,6 +52,46 @@ test "a child misses a permitted activity only when it's full, and none is overf
   }
 }
 
+test "no other plan sits fewer children out" (seed: u64) {
+  trip = random_trip(seed)
+  for at, lists in plan(trip).stops {
+    out = lists.groups.filter(group => group.activity is none).sum(group => group.children.size)
+    expect out == model.fewest_sitting_out(trip, trip.stops[at])
+  }
+}
+
+test "each child who misses the main activity is listed, with what they do and why" (seed: u64) {
+  trip = random_trip(seed)
+  for at, lists in plan(trip).stops {
+    var expected = List<Text>()
+    for child in trip.children {
+      main = trip.stops[at].activities.first() else continue
+      group = lists.groups.first_where(each => each.children.has(child.id)) else continue
+      if group.activity == main.id { continue }
+
+      status = model.activity_decision(trip, child, main.id).status
+      reason = if status == :granted { "no_room" } else { status.name }
+      expected.push("{child.id} {group.activity else "out"} {reason}")
+    }
+
+    expect lists.alternatives.map(
+      each => "{each.child} {each.activity else "out"} {each.reason.name}"
+    ) == expected
+  }
+}
+
+test "a group is short only if each willing adult is in it or in an earlier one" (seed: u64) {
+  trip = random_trip(seed)
+  for lists in plan(trip).stops {
+    var free = copy trip.volunteers
+    for group in lists.groups {
+      free.retain(volunteer => not group.adults.has(volunteer.id))
+      if group.is_ready { continue }
+      expect free.all(volunteer => volunteer.declines.any(id => group.activity == id))
+    }
+  }
+}
+
 test "every volunteer is in a group or spare, at each stop" (seed: u64) {
   trip = random_trip(seed)
   for lists in plan(trip).stops {
@@ -79,6 +119,22 @@ test "the adults that are asked for are enough, and one fewer isn't" (seed: u64)
     == missing.seats
   if missing.adults > 0 {
     expect lacks_adults(with_more_adults(trip, missing.adults - 1))
+  }
+}
+
+test "the last bus is needed, and only the last children go without seats" (seed: u64) {
+  trip = random_trip(seed)
+  result = plan(trip)
+  seating = result.seating
+  children = trip.children.filter(child => model.attends(trip, child)).map(child => child.id)
+  expect seating.children_without_seats == children.last_items(seating.children_without_seats.size)
+  if not seating.adults_without_seats.is_empty() {
+    expect seating.children_without_seats == children
+  }
+
+  if result.missing.seats > 0 { expect seating.buses.size == trip.buses.size }
+  if seating.buses.size > 0 {
+    expect plan(Trip { ..trip, buses: trip.buses[..seating.buses.size - 1] }).missing.seats > 0
   }
 }
 
