@@ -27,6 +27,8 @@ pub fn resolve(trip: Trip) -> List<Permissions> {
     is_true_to(result[at], child, slips_for(trip, child.id))
   }
 
+  claim every child in result { covers_the_activities(child, trip) }
+
   activities = trip.activity_ids().keys()
   slips_by_child = trip.slips.group_by(slip => slip.child)
   trip.children.map(child => {
@@ -39,6 +41,7 @@ pub fn resolve(trip: Trip) -> List<Permissions> {
 
 fn resolve_child(child: Child, slips: [Slip], activities: [Text]) -> Permissions {
   claim is_true_to(result, child, slips)
+  claim every id: Text { result.activities.has(id) == activities.has(id) }
 
   var decisions = Map<Text, Decision>()
   for activity in activities {
@@ -68,6 +71,11 @@ pub spec fn is_true_to(permissions: Permissions, child: Child, slips: [Slip]) ->
       is_decided_by(decision, slips, :activity(id))
     })
     and (if permissions.pickup.adult is some(name) { consent.may_pick_up(slips, name) })
+}
+
+// Every activity of the trip has a decision, and nothing else does.
+pub spec fn covers_the_activities(permissions: Permissions, trip: Trip) -> Bool {
+  every id: Text { permissions.activities.has(id) == trip.offers(id) }
 }
 
 pub spec fn is_decided_by(decision: Decision, slips: [Slip], question: consent.Question) -> Bool {

@@ -11,6 +11,7 @@ import ./trip { Stop, Trip }
 pub spec fn follows_slips(trip: Trip, children: [Permissions]) -> Bool {
   children.size == trip.children.size and every at, child in trip.children {
     roster.is_true_to(children[at], child, roster.slips_for(trip, child.id))
+      and roster.covers_the_activities(children[at], trip)
   }
 }
 

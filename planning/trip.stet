@@ -65,5 +65,13 @@ pub data Bus { id: Text, seats: Headcount, adults: Headcount }
 
 // Returns the ID of each activity once, in the order that they first appear.
 pub fn Trip.activity_ids(self) -> Set<Text> {
+  claim every id: Text { result.has(id) == @offers(id) }
+
   Set.of(@stops.flat_map(stop => stop.activities.map(activity => activity.id)))
+}
+
+pub spec fn Trip.offers(self, id: Text) -> Bool {
+  any stop in @stops {
+    any activity in stop.activities { activity.id == id }
+  }
 }
