@@ -1,6 +1,8 @@
 // Works out where one child's slips leave each question. Every function here takes the slips of
 // just that child, in any order.
 
+part proofs/consent
+
 import unicode
 
 import ./trip { Answer, Slip }
@@ -58,13 +60,19 @@ pub fn decide(slips: [Slip], question: Question) -> Decision {
 }
 
 pub fn decide_pickup(slips: [Slip]) -> Pickup {
+  claim is_pickup_by(result.decision, last_pickups(slips))
+  claim (result.adult is not none) == (result.decision.status == :granted)
   claim if result.adult is some(name) { may_pick_up(slips, name) }
 
-  marks = standing(slips.map(slip => mark(slip, pickup_reply(slip))))
-  decision = settle(marks)
+  marks = slips.map(slip => mark(slip, pickup_reply(slip)))
+  kept = standing(marks)
+  proof pickups_stand(marks, slips)
+
+  decision = settle(kept)
+  proof pickup_is_settled(kept, last_pickups(slips))
 
   // Slips that agree may spell the name differently, and their order mustn't decide which is shown.
-  signed = marks.filter(each => each.slip.is_signed)
+  signed = kept.filter(each => each.slip.is_signed)
   latest = signed.max_by(each => (each.slip.dated, each.slip.pickup[..]))
   Pickup { decision, adult: if decision.status == :granted { latest?.slip.pickup } else { none } }
 }
@@ -121,6 +129,10 @@ fn settle(marks: [Mark]) -> Decision {
 }
 
 fn status_of(marks: [Mark]) -> Status {
+  claim (result is :granted | :refused) == any one in marks {
+    one.slip.is_signed and every other in marks { other.reply == one.reply }
+  }
+
   if marks.is_empty() { return :unanswered }
   if marks.any(one => marks.any(other => one.conflicts_with(other))) { return :conflicting }
   signed = marks.first_where(each => each.slip.is_signed) else return :unsigned
@@ -167,6 +179,49 @@ pub spec fn says(slip: Slip, question: Question, answer: Answer) -> Bool {
 
 pub spec fn is_signed_after(later: Slip, slip: Slip) -> Bool {
   later.is_signed and later.guardian == slip.guardian and later.dated > slip.dated
+}
+
+// The decision is just what the guardians' last words on pickup call for. It's granted if one is
+// signed and all name the same adult.
+pub spec fn is_pickup_by(decision: Decision, last: [Slip]) -> Bool {
+  opaque
+  is_agreed = any one in last {
+    one.is_signed and every other in last { name_the_same_adult(one, other) }
+  }
+
+  is_disputed = any one in last {
+    any other in last {
+      not name_the_same_adult(one, other) and can_conflict(one, other)
+    }
+  }
+
+  (decision.status == :granted) == is_agreed
+    and (decision.status == :conflicting) == is_disputed
+    and (decision.status == :unanswered) == last.is_empty()
+    and decision.status != :refused
+    and decision.slips == last.map(slip => slip.id)
+}
+
+pub spec fn last_pickups(slips: [Slip]) -> [Slip] {
+  slips.filter(slip => is_last_pickup(slips, slip))
+}
+
+// They're from two guardians, or one guardian signed both.
+pub spec fn can_conflict(one: Slip, other: Slip) -> Bool {
+  one.guardian != other.guardian or (one.is_signed and other.is_signed)
+}
+
+// The slip names an adult, and its guardian has signed no later one that does.
+pub spec fn is_last_pickup(slips: [Slip], slip: Slip) -> Bool {
+  names_an_adult(slip) and every later in slips {
+    if is_signed_after(later, slip) { not names_an_adult(later) }
+  }
+}
+
+pub spec fn names_an_adult(slip: Slip) -> Bool { not unicode.name_key(slip.pickup).is_empty() }
+
+pub spec fn name_the_same_adult(one: Slip, other: Slip) -> Bool {
+  unicode.name_key(one.pickup) == unicode.name_key(other.pickup)
 }
 
 // A signed slip has this name, and any guardian who named someone else has since signed for

@@ -70,6 +70,8 @@ pub spec fn is_true_to(permissions: Permissions, child: Child, slips: [Slip]) ->
     and (every id, decision in permissions.activities {
       is_decided_by(decision, slips, :activity(id))
     })
+    and consent.is_pickup_by(permissions.pickup.decision, consent.last_pickups(slips))
+    and (permissions.pickup.adult is not none) == (permissions.pickup.decision.status == :granted)
     and (if permissions.pickup.adult is some(name) { consent.may_pick_up(slips, name) })
 }
 

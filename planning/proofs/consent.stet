@@ -1,0 +1,34 @@
+// Shows that the marks that stand are the guardians' last words, and so are settled by the rules.
+
+part of consent
+
+spec fn are_pickups(marks: [Mark], slips: [Slip]) -> Bool {
+  marks.size == slips.size and every at, each in marks {
+    identical(each.slip, slips[at])
+      and each.reply is :adult(key)
+      and key == unicode.name_key(each.slip.pickup)
+  }
+}
+
+proof fn pickup_is_settled(marks: [Mark], last: [Slip]) {
+  require marks.size <= 1 << 48, are_pickups(marks, last)
+  claim is_pickup_by(settle(marks), last)
+}
+
+proof fn pickups_stand(marks: [Mark], slips: [Slip]) {
+  require marks.size == slips.size <= 1 << 48
+  require every at, each in marks {
+    identical(each.slip, slips[at]) and each.reply == pickup_reply(slips[at])
+  }
+
+  claim are_pickups(standing(marks), last_pickups(slips))
+
+  prove every at, slip in slips { (marks[at].reply != :blank) == names_an_adult(slip) }
+  prove every at, slip in slips { is_last_pickup(slips, slip) == stands(marks, marks[at]) }
+  prove every count in 0..=slips.size {
+    are_pickups(
+      marks[..count].filter(each => stands(marks, each)),
+      slips[..count].filter(slip => is_last_pickup(slips, slip)),
+    )
+  }
+}
