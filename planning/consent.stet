@@ -36,6 +36,7 @@ pub fn Status.is_unresolved(self) -> Bool {
 pub fn decide(slips: [Slip], question: Question) -> Decision {
   claim (result.status == :granted) == is_permitted(slips, question)
   claim if guardians_disagree(slips, question) { result.status == :conflicting }
+  claim is_answer_by(result, last_answers(slips, question), question)
 
   marks = slips.map(slip => mark(slip, reply_to(slip, question)))
   prove every at, slip in slips {
@@ -56,6 +57,8 @@ pub fn decide(slips: [Slip], question: Question) -> Decision {
       == (marks[at].reply == :no and stands(marks, marks[at]))
   }
 
+  proof answers_stand(marks, slips, question)
+  proof answer_is_settled(kept, last_answers(slips, question), question)
   settle(kept)
 }
 
@@ -159,6 +162,32 @@ pub spec fn guardians_disagree(slips: [Slip], question: Question) -> Bool {
         and is_last_word(slips, other, question, :no)
     }
   }
+}
+
+// The decision is just what the guardians' last words on the question call for.
+pub spec fn is_answer_by(decision: Decision, last: [Slip], question: Question) -> Bool {
+  opaque
+  is_signed = any slip in last { slip.is_signed }
+  is_disputed = any yes in last {
+    any no in last {
+      says(yes, question, :yes) and says(no, question, :no) and can_conflict(yes, no)
+    }
+  }
+
+  (decision.status == :granted) == (is_signed and every slip in last { says(slip, question, :yes) })
+    and (decision.status == :refused)
+      == (is_signed and every slip in last { says(slip, question, :no) })
+    and (decision.status == :conflicting) == is_disputed
+    and (decision.status == :unanswered) == last.is_empty()
+    and decision.slips == last.map(slip => slip.id)
+}
+
+pub spec fn last_answers(slips: [Slip], question: Question) -> [Slip] {
+  slips.filter(slip => is_last_answer(slips, slip, question))
+}
+
+pub spec fn is_last_answer(slips: [Slip], slip: Slip, question: Question) -> Bool {
+  is_last_word(slips, slip, question, :yes) or is_last_word(slips, slip, question, :no)
 }
 
 // The slip gives this answer, and its guardian has signed no later one.

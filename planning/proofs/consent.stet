@@ -2,6 +2,44 @@
 
 part of consent
 
+spec fn are_answers(marks: [Mark], slips: [Slip], question: Question) -> Bool {
+  marks.size == slips.size and every at, each in marks {
+    identical(each.slip, slips[at])
+      and each.reply is :yes | :no
+      and (each.reply == :yes) == says(slips[at], question, :yes)
+      and (each.reply == :no) == says(slips[at], question, :no)
+  }
+}
+
+proof fn answer_is_settled(marks: [Mark], last: [Slip], question: Question) {
+  require marks.size <= 1 << 48, are_answers(marks, last, question)
+  claim is_answer_by(settle(marks), last, question)
+}
+
+proof fn answers_stand(marks: [Mark], slips: [Slip], question: Question) {
+  require marks.size == slips.size <= 1 << 48
+  require every at, slip in slips {
+    identical(marks[at].slip, slip)
+      and (marks[at].reply == :yes) == says(slip, question, :yes)
+      and (marks[at].reply == :no) == says(slip, question, :no)
+      and marks[at].reply is not :adult(_)
+  }
+
+  claim are_answers(standing(marks), last_answers(slips, question), question)
+
+  prove every at, slip in slips {
+    is_last_answer(slips, slip, question) == stands(marks, marks[at])
+  }
+
+  prove every count in 0..=slips.size {
+    are_answers(
+      marks[..count].filter(each => stands(marks, each)),
+      slips[..count].filter(slip => is_last_answer(slips, slip, question)),
+      question,
+    )
+  }
+}
+
 spec fn are_pickups(marks: [Mark], slips: [Slip]) -> Bool {
   marks.size == slips.size and every at, each in marks {
     identical(each.slip, slips[at])
