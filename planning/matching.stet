@@ -13,6 +13,8 @@ pub fn assign(choices: [List<Size>], room: [Size]) -> List<Size?> {
     if place is some(given) { choices[person].has(given) }
   }
 
+  claim fits(result, room) and wastes_no_room(result, choices, room)
+
   var quotas = share_out(choices, room), places = List<Size?>()
   for person, own in choices {
     invariant places.size == person
@@ -30,7 +32,19 @@ pub fn assign(choices: [List<Size>], room: [Size]) -> List<Size?> {
     }
   }
 
+  // Nothing is proved of the flow that the quotas come from, so its answer is checked.
+  if not uses_room_well(places, choices, room) { panic("places were overfilled or wasted") }
   places
+}
+
+fn uses_room_well(places: [Size?], choices: [List<Size>], room: [Size]) -> Bool {
+  require places.size == choices.size
+  claim result == (fits(places, room) and wastes_no_room(places, choices, room))
+
+  left = List.filled_by(room.size, place => room[place] - places.count(each => each == place))
+  left.all(count => count >= 0) and every person, own in choices {
+    own.all(place => left.get(place) == 0 or (places[person] is some(given) and given <= place))
+  }
 }
 
 // For each distinct list of choices, returns how many of its people go to each place. People with
@@ -76,3 +90,21 @@ fn share_out(choices: [List<Size>], room: [Size]) -> Map<List<Size>, List<Int>> 
 }
 
 type Edge { from: Int, to: Int, capacity: u32, cost: u32 = 0 }
+
+pub spec fn headcount(places: [Size?], place: Int) -> Int {
+  places.count(each => each is some(given) and given == place)
+}
+
+pub spec fn fits(places: [Size?], room: [Size]) -> Bool {
+  every place, size in room { headcount(places, place) <= size }
+}
+
+// Each place that someone could take is full, unless they have that one or an earlier one.
+pub spec fn wastes_no_room(places: [Size?], choices: [List<Size>], room: [Size]) -> Bool {
+  places.size == choices.size and every person, own in choices {
+    every place in own {
+      (places[person] is some(given) and given <= place)
+        or (place < room.size and headcount(places, place) == room[place])
+    }
+  }
+}

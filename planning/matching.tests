@@ -13,6 +13,14 @@ test "there may be no people, no places or no choices" {
   expect assign([[], [0]], [0]) == [none, none]
 }
 
+test "the check refuses an overfull place, and one that's passed over while it has room" {
+  choices: List<List<Size>> = [[0, 1], [0, 1]]
+  expect uses_room_well([0, 1], choices, [1, 1]) and uses_room_well([none, 1], choices, [0, 1])
+  expect not uses_room_well([0, 0], choices, [1, 1])
+  expect not uses_room_well([0, none], choices, [1, 1])
+  expect not uses_room_well([0, 1], choices, [2, 1])
+}
+
 type Room = Int where 0 <= it <= 3
 type People = List<[Bool; 3]> where it.size <= 6
 
