@@ -36,6 +36,9 @@ pub fn split(
 
   claim every id: Text { times_as_child(result, id) == children.count_of(id) }
   claim every id: Text { times_as_adult(result, id) <= adults.count_of(id) }
+  claim every id: Text {
+    headcount(result, id) == if activity == id { children.size } else { 0 }
+  }
 
   var groups = List<Group>(), child_at = 0, adult_at = 0
   while child_at < children.size {
@@ -49,6 +52,10 @@ pub fn split(
 
     invariant every id: Text {
       times_as_adult(groups, id) == adults[..adult_at].count_of(id)
+    }
+
+    invariant every id: Text {
+      headcount(groups, id) == if activity == id { child_at } else { 0 }
     }
 
     size = next_size(children.size - child_at, supervision)
@@ -81,6 +88,11 @@ pub spec fn follows(group: Group, supervision: Supervision) -> Bool {
   1 <= group.children.size <= supervision.max_children
     and group.is_ready == (group.adults.size >= supervision.adults)
     and group.adults_missing == max(supervision.adults - group.adults.size, 0)
+}
+
+// How many children are in this activity, in all of its groups.
+pub spec fn headcount(groups: [Group], activity: Text) -> Int {
+  groups.sum(group => if group.activity == activity { group.children.size } else { 0 })
 }
 
 pub spec fn times_as_child(groups: [Group], id: Text) -> Int {

@@ -23,6 +23,10 @@ pub fn find(trip: Trip) -> List<Problem> {
   claim if result.is_empty() { trip.children.all_distinct(child => child.id) }
   claim if result.is_empty() { trip.volunteers.all_distinct(volunteer => volunteer.id) }
   claim if result.is_empty() {
+    every stop in trip.stops { stop.activities.all_distinct(activity => activity.id) }
+  }
+
+  claim if result.is_empty() {
     every slip in trip.slips { is_from_guardian(trip, slip) }
   }
 
@@ -81,6 +85,10 @@ fn in_guardians(trip: Trip) -> List<Problem> {
 }
 
 fn in_activities(trip: Trip) -> List<Problem> {
+  claim if result.is_empty() {
+    every stop in trip.stops { stop.activities.all_distinct(activity => activity.id) }
+  }
+
   var problems = List<Problem>()
   for at, stop in trip.stops {
     problems.append(in_ids("stops[{at}].activities", stop.activities.map(activity => activity.id)))

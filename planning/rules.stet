@@ -20,6 +20,7 @@ pub spec fn hold_at_stop(trip: Trip, stop: Stop, lists: StopPlan) -> Bool {
   lists.stop == stop.id
     and has_only_permitted_children(trip, lists)
     and has_each_child_once(trip, lists)
+    and stops.keeps_to_capacity(lists, stop)
     and has_enough_adults_where_ready(trip, stop, lists)
 }
 
@@ -81,6 +82,7 @@ pub proof fn sound_stop_keeps_them(
   require follows_slips(trip, children), trip.children.all_distinct(child => child.id)
   require trip.volunteers.all_distinct(volunteer => volunteer.id)
   require stops.is_sound(lists, trip, stop, children.filter(child => child.is_attending))
+  require stops.keeps_to_capacity(lists, stop)
   claim hold_at_stop(trip, stop, lists)
 
   prove every child in children {

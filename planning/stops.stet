@@ -28,7 +28,9 @@ pub fn StopPlan.is_ready(self) -> Bool { @groups.all(group => group.is_ready) }
 
 // `children` are the ones who attend.
 pub fn plan(trip: Trip, stop: Stop, children: [Permissions]) -> StopPlan {
+  proved require stop.activities.all_distinct(activity => activity.id)
   claim is_sound(result, trip, stop, children)
+  claim keeps_to_capacity(result, stop)
 
   placed = place_children(stop, children)
   posted = post_adults(trip, stop, placed)
@@ -43,6 +45,10 @@ pub fn plan(trip: Trip, stop: Stop, children: [Permissions]) -> StopPlan {
     invariant every id: Text {
       groups.times_as_adult(formed, id)
         <= posted.count(each => each.id == id and each.place < place)
+    }
+
+    invariant every at, offered in stop.activities {
+      groups.headcount(formed, offered.id) == if at < place { count_at(placed, at) } else { 0 }
     }
 
     activity = stop.activities.get(place)?.id
@@ -88,6 +94,7 @@ fn ids_at(placements: [Placement], place: Size) -> List<Text> {
     result.count_of(id) == placements.count(each => each.id == id and each.place == place)
   }
 
+  claim result.size == count_at(placements, place)
   claim every id in result {
     any each in placements { each.id == id and each.place == place }
   }
@@ -114,6 +121,10 @@ fn place_children(stop: Stop, children: [Permissions]) -> List<Placement> {
     }
   }
 
+  claim every place, activity in stop.activities {
+    if activity.capacity is some(capacity) { count_at(result, place) <= capacity }
+  }
+
   choices = children.map(child => {
     first_places(stop.activities.size)
       .filter(place => child.decision(stop.activities[place].id).status == :granted)
@@ -121,9 +132,15 @@ fn place_children(stop: Stop, children: [Permissions]) -> List<Placement> {
 
   room: List<Size> = stop.activities.map(activity => activity.capacity else children.size)
   places = matching.assign(choices, room)
-  List.filled_by(children.size, at => {
+  placed = List.filled_by(children.size, at => {
     Placement { id: children[at].child, place: places[at] else stop.activities.size }
   })
+
+  prove every place in 0..stop.activities.size {
+    count_at(placed, place) == matching.headcount(places, place)
+  }
+
+  placed
 }
 
 fn post_adults(trip: Trip, stop: Stop, children: [Placement]) -> List<Placement> {
@@ -170,6 +187,19 @@ pub spec fn is_sound(result: StopPlan, trip: Trip, stop: Stop, children: [Permis
     and (every id: Text {
       groups.times_as_adult(result.groups, id) <= trip.volunteers.count(adult => adult.id == id)
     })
+}
+
+// No activity has more children than it takes. So one that's called off has none.
+pub spec fn keeps_to_capacity(lists: StopPlan, stop: Stop) -> Bool {
+  every activity in stop.activities {
+    if activity.capacity is some(capacity) {
+      groups.headcount(lists.groups, activity.id) <= capacity
+    }
+  }
+}
+
+spec fn count_at(placements: [Placement], place: Int) -> Int {
+  placements.count(each => each.place == place)
 }
 
 pub spec fn is_granted(child: Permissions, activity: Text) -> Bool {
