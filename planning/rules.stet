@@ -21,6 +21,7 @@ pub spec fn hold_at_stop(trip: Trip, stop: Stop, lists: StopPlan) -> Bool {
     and has_only_permitted_children(trip, lists)
     and has_each_child_once(trip, lists)
     and stops.keeps_to_capacity(lists, stop)
+    and wastes_no_place(trip, stop, lists)
     and has_enough_adults_where_ready(trip, stop, lists)
 }
 
@@ -42,6 +43,20 @@ pub spec fn has_only_permitted_children(trip: Trip, lists: StopPlan) -> Bool {
 pub spec fn has_each_child_once(trip: Trip, lists: StopPlan) -> Bool {
   every id: Text {
     groups.times_as_child(lists.groups, id) == if attends(trip, id) { 1 } else { 0 }
+  }
+}
+
+// A child sits out, or has a later activity, only if each earlier one that they may do is full.
+pub spec fn wastes_no_place(trip: Trip, stop: Stop, lists: StopPlan) -> Bool {
+  every group in lists.groups {
+    every child in group.children {
+      every at, activity in stop.activities {
+        if stops.comes_after(group, stop, at)
+            and consent.is_permitted(roster.slips_for(trip, child), :activity(activity.id)) {
+          stops.is_full(activity, lists.groups)
+        }
+      }
+    }
   }
 }
 
@@ -81,8 +96,10 @@ pub proof fn sound_stop_keeps_them(
 ) {
   require follows_slips(trip, children), trip.children.all_distinct(child => child.id)
   require trip.volunteers.all_distinct(volunteer => volunteer.id)
+  require every activity in stop.activities { trip.offers(activity.id) }
   require stops.is_sound(lists, trip, stop, children.filter(child => child.is_attending))
   require stops.keeps_to_capacity(lists, stop)
+  require stops.wastes_no_place(lists, stop, children.filter(child => child.is_attending))
   claim hold_at_stop(trip, stop, lists)
 
   prove every child in children {
@@ -93,6 +110,15 @@ pub proof fn sound_stop_keeps_them(
     }
   }
 
+  prove every child in children {
+    every activity in stop.activities {
+      if consent.is_permitted(roster.slips_for(trip, child.child), :activity(activity.id)) {
+        stops.is_granted(child, activity.id)
+      }
+    }
+  }
+
+  prove wastes_no_place(trip, stop, lists)
   prove every id: Text {
     children.filter(child => child.is_attending).count(child => child.child == id)
       == if attends(trip, id) { 1 } else { 0 }

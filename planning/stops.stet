@@ -2,11 +2,13 @@
 //
 // A place is a position in the stop's list of activities, or one past the last for sitting out.
 
+part proofs/stops
+
 import ./consent { Status }
 import ./groups { Group }
 import ./matching
 import ./roster { Permissions }
-import ./trip { Stop, Supervision, Trip, Volunteer }
+import ./trip { Activity, Stop, Supervision, Trip, Volunteer }
 
 pub data StopPlan {
   stop: Text,
@@ -31,12 +33,14 @@ pub fn plan(trip: Trip, stop: Stop, children: [Permissions]) -> StopPlan {
   proved require stop.activities.all_distinct(activity => activity.id)
   claim is_sound(result, trip, stop, children)
   claim keeps_to_capacity(result, stop)
+  claim wastes_no_place(result, stop, children)
 
   placed = place_children(stop, children)
   posted = post_adults(trip, stop, placed)
   var formed = List<Group>()
   for place in 0..stop.activities.size + 1 {
     invariant every group in formed { is_supervised(group, trip, stop) }
+    invariant every group in formed { is_as_placed(group, stop, placed) }
     invariant every id: Text {
       groups.times_as_child(formed, id)
         == placed.count(each => each.id == id and each.place < place)
@@ -56,6 +60,7 @@ pub fn plan(trip: Trip, stop: Stop, children: [Permissions]) -> StopPlan {
     formed.append(groups.split(activity, supervision, ids_at(placed, place), ids_at(posted, place)))
   }
 
+  proof groups_waste_no_place(formed, stop, children, placed)
   StopPlan {
     stop: stop.id,
     groups: formed,
@@ -125,6 +130,8 @@ fn place_children(stop: Stop, children: [Permissions]) -> List<Placement> {
     if activity.capacity is some(capacity) { count_at(result, place) <= capacity }
   }
 
+  claim passes_over_only_full(result, stop, children)
+
   choices = children.map(child => {
     first_places(stop.activities.size)
       .filter(place => child.decision(stop.activities[place].id).status == :granted)
@@ -138,6 +145,16 @@ fn place_children(stop: Stop, children: [Permissions]) -> List<Placement> {
 
   prove every place in 0..stop.activities.size {
     count_at(placed, place) == matching.headcount(places, place)
+  }
+
+  prove every at, each in placed {
+    every place in 0..each.place {
+      if is_granted(children[at], stop.activities[place].id) {
+        choices[at].has(place) and count_at(placed, place) < placed.size
+      }
+    }
+  } by {
+    count_range(placed, other => other.place != place)
   }
 
   placed
@@ -198,8 +215,30 @@ pub spec fn keeps_to_capacity(lists: StopPlan, stop: Stop) -> Bool {
   }
 }
 
-spec fn count_at(placements: [Placement], place: Int) -> Int {
-  placements.count(each => each.place == place)
+// A child sits out, or has a later activity, only if each earlier one that they may do is full.
+pub spec fn wastes_no_place(lists: StopPlan, stop: Stop, children: [Permissions]) -> Bool {
+  every group in lists.groups {
+    every id in group.children {
+      any child in children {
+        child.child == id and misses_only_full(child, group, lists.groups, stop)
+      }
+    }
+  }
+}
+
+pub spec fn misses_only_full(child: Permissions, own: Group, all: [Group], stop: Stop) -> Bool {
+  every at, activity in stop.activities {
+    if is_granted(child, activity.id) and comes_after(own, stop, at) { is_full(activity, all) }
+  }
+}
+
+// The group has neither the activity at this position, nor an earlier one.
+pub spec fn comes_after(group: Group, stop: Stop, position: Int) -> Bool {
+  every at, activity in stop.activities { at > position or group.activity != activity.id }
+}
+
+pub spec fn is_full(activity: Activity, all: [Group]) -> Bool {
+  activity.capacity is some(capacity) and groups.headcount(all, activity.id) == capacity
 }
 
 pub spec fn is_granted(child: Permissions, activity: Text) -> Bool {

@@ -1,0 +1,55 @@
+// Carries what's known of the placements over to the groups that are formed from them.
+
+part of stops
+
+spec fn count_at(placements: [Placement], place: Int) -> Int {
+  placements.count(each => each.place == place)
+}
+
+spec fn is_at(group: Group, stop: Stop, place: Int) -> Bool {
+  0 <= place <= stop.activities.size and group.activity == stop.activities.get(place)?.id
+}
+
+spec fn is_as_placed(group: Group, stop: Stop, placed: [Placement]) -> Bool {
+  every id in group.children {
+    any each in placed { each.id == id and is_at(group, stop, each.place) }
+  }
+}
+
+spec fn passes_over_only_full(placed: [Placement], stop: Stop, children: [Permissions]) -> Bool {
+  placed.size == children.size and every at, each in placed {
+    every place, activity in stop.activities {
+      if place < each.place and is_granted(children[at], activity.id) {
+        activity.capacity is some(capacity) and count_at(placed, place) == capacity
+      }
+    }
+  }
+}
+
+proof fn groups_waste_no_place(
+  formed: [Group],
+  stop: Stop,
+  children: [Permissions],
+  placed: [Placement],
+) {
+  require passes_over_only_full(placed, stop, children)
+  require every at, each in placed { each.id == children[at].child }
+  require every group in formed { is_as_placed(group, stop, placed) }
+  require every at, offered in stop.activities {
+    groups.headcount(formed, offered.id) == count_at(placed, at)
+  }
+
+  claim every group in formed {
+    every id in group.children {
+      any child in children {
+        child.child == id and misses_only_full(child, group, formed, stop)
+      }
+    }
+  }
+
+  prove every group in formed {
+    every at, each in placed {
+      if is_at(group, stop, each.place) { misses_only_full(children[at], group, formed, stop) }
+    }
+  }
+}
