@@ -14,6 +14,8 @@ pub data Group {
 
 // How many adults it takes to supervise this many children.
 pub fn adults_needed(children: Size, supervision: Supervision) -> Int {
+  claim result == full_staff(children, supervision)
+
   children.ceil_div(supervision.max_children) * supervision.adults
 }
 
@@ -36,11 +38,20 @@ pub fn split(
 
   claim every id: Text { times_as_child(result, id) == children.count_of(id) }
   claim every id: Text { times_as_adult(result, id) <= adults.count_of(id) }
+  claim if adults.size <= full_staff(children.size, supervision) {
+    every id: Text { times_as_adult(result, id) == adults.count_of(id) }
+  }
+
+  claim if adults.size >= full_staff(children.size, supervision) {
+    every group in result { group.is_ready }
+  }
+
   claim every id: Text {
     headcount(result, id) == if activity == id { children.size } else { 0 }
   }
 
   var groups = List<Group>(), child_at = 0, adult_at = 0
+  spec var wanted = 0
   while child_at < children.size {
     decreases children.size - child_at
     invariant 0 <= child_at <= children.size and 0 <= adult_at <= adults.size
@@ -58,6 +69,14 @@ pub fn split(
       headcount(groups, id) == if activity == id { child_at } else { 0 }
     }
 
+    // `wanted` is how many adults those groups call for.
+    invariant wanted + full_staff(children.size - child_at, supervision)
+      == full_staff(children.size, supervision)
+    invariant adult_at == min(wanted, adults.size)
+    invariant if wanted <= adults.size {
+      every group in groups { group.is_ready }
+    }
+
     size = next_size(children.size - child_at, supervision)
     staff = min(supervision.adults, adults.size - adult_at)
     groups.push(Group {
@@ -70,6 +89,7 @@ pub fn split(
 
     child_at += size
     adult_at += staff
+    spec wanted += supervision.adults
   }
 
   groups
@@ -78,9 +98,21 @@ pub fn split(
 fn next_size(children_left: Size, supervision: Supervision) -> Size {
   require children_left > 0
   claim 1 <= result <= min(children_left, supervision.max_children)
+  claim full_staff(children_left - result, supervision) + supervision.adults
+    == full_staff(children_left, supervision)
 
   groups_left = children_left.ceil_div(supervision.max_children)
-  children_left.ceil_div(groups_left)
+  size = children_left.ceil_div(groups_left)
+  prove (groups_left - 1) * supervision.max_children
+    < children_left
+    <= groups_left * supervision.max_children
+  prove (size - 1) * groups_left < children_left <= size * groups_left
+  prove size <= supervision.max_children
+  prove (groups_left - 1) * size <= (groups_left - 1) * supervision.max_children
+  prove children_left - size <= (groups_left - 1) * supervision.max_children
+  prove children_left - size > (groups_left - 2) * supervision.max_children
+  prove (children_left - size).ceil_div(supervision.max_children) == groups_left - 1
+  size
 }
 
 // The group isn't empty or too large, and it says truly whether it has enough adults.
@@ -88,6 +120,14 @@ pub spec fn follows(group: Group, supervision: Supervision) -> Bool {
   1 <= group.children.size <= supervision.max_children
     and group.is_ready == (group.adults.size >= supervision.adults)
     and group.adults_missing == max(supervision.adults - group.adults.size, 0)
+}
+
+// The adults for as few groups as the rule allows.
+pub spec fn full_staff(children: Int, supervision: Supervision) -> Int {
+  claim if children >= 0 { result >= 0 }
+  claim if children == 0 { result == 0 }
+
+  children.ceil_div(supervision.max_children) * supervision.adults
 }
 
 // How many children are in this activity, in all of its groups.

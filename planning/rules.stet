@@ -22,6 +22,7 @@ pub spec fn hold_at_stop(trip: Trip, stop: Stop, lists: StopPlan) -> Bool {
     and has_each_child_once(trip, lists)
     and stops.keeps_to_capacity(lists, stop)
     and wastes_no_place(trip, stop, lists)
+    and stops.wastes_no_adult(lists, trip)
     and has_enough_adults_where_ready(trip, stop, lists)
 }
 
@@ -98,7 +99,7 @@ pub proof fn sound_stop_keeps_them(
   require trip.volunteers.all_distinct(volunteer => volunteer.id)
   require every activity in stop.activities { trip.offers(activity.id) }
   require stops.is_sound(lists, trip, stop, children.filter(child => child.is_attending))
-  require stops.keeps_to_capacity(lists, stop)
+  require stops.keeps_to_capacity(lists, stop), stops.wastes_no_adult(lists, trip)
   require stops.wastes_no_place(lists, stop, children.filter(child => child.is_attending))
   claim hold_at_stop(trip, stop, lists)
 

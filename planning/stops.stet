@@ -34,6 +34,7 @@ pub fn plan(trip: Trip, stop: Stop, children: [Permissions]) -> StopPlan {
   claim is_sound(result, trip, stop, children)
   claim keeps_to_capacity(result, stop)
   claim wastes_no_place(result, stop, children)
+  claim wastes_no_adult(result, trip)
 
   placed = place_children(stop, children)
   posted = post_adults(trip, stop, placed)
@@ -48,8 +49,10 @@ pub fn plan(trip: Trip, stop: Stop, children: [Permissions]) -> StopPlan {
 
     invariant every id: Text {
       groups.times_as_adult(formed, id)
-        <= posted.count(each => each.id == id and each.place < place)
+        == posted.count(each => each.id == id and each.place < place)
     }
+
+    invariant every group in formed { group.is_ready or spares_decline(group, trip, stop, posted) }
 
     invariant every at, offered in stop.activities {
       groups.headcount(formed, offered.id) == if at < place { count_at(placed, at) } else { 0 }
@@ -169,6 +172,9 @@ fn post_adults(trip: Trip, stop: Stop, children: [Placement]) -> List<Placement>
     }
   }
 
+  claim every each in result { each.place <= spare_place(stop) }
+  claim is_staffed_well(result, trip, stop, children)
+
   place_count = stop.activities.size + 1
   choices = trip.volunteers.map(volunteer => {
     first_places(place_count).filter(place => is_willing(volunteer, stop, place))
@@ -180,9 +186,29 @@ fn post_adults(trip: Trip, stop: Stop, children: [Placement]) -> List<Placement>
   })
 
   places = matching.assign(choices, room)
-  List.filled_by(trip.volunteers.size, at => {
+  posted = List.filled_by(trip.volunteers.size, at => {
     Placement { id: trip.volunteers[at].id, place: places[at] else spare_place(stop) }
   })
+
+  prove every place in 0..place_count {
+    count_at(posted, place) == matching.headcount(places, place)
+  }
+
+  prove every place in 0..place_count {
+    room[place] == min(staff_at(trip, stop, children, place), posted.size)
+  }
+
+  prove every at, each in posted {
+    every place in 0..place_count {
+      if each.place == spare_place(stop) and is_willing(trip.volunteers[at], stop, place) {
+        choices[at].has(place) and count_at(posted, place) < posted.size
+      }
+    }
+  } by {
+    count_range(posted, other => other.place != place)
+  }
+
+  posted
 }
 
 fn is_willing(volunteer: Volunteer, stop: Stop, place: Size) -> Bool {
@@ -239,6 +265,24 @@ pub spec fn comes_after(group: Group, stop: Stop, position: Int) -> Bool {
 
 pub spec fn is_full(activity: Activity, all: [Group]) -> Bool {
   activity.capacity is some(capacity) and groups.headcount(all, activity.id) == capacity
+}
+
+// Each volunteer is in one group or is spare, and one who's spare declined the activity of every
+// group that's short.
+pub spec fn wastes_no_adult(lists: StopPlan, trip: Trip) -> Bool {
+  (every id: Text {
+    groups.times_as_adult(lists.groups, id) + lists.spare_adults.count_of(id)
+      == trip.volunteers.count(adult => adult.id == id)
+  })
+    and every group in lists.groups {
+      group.is_ready or every id in lists.spare_adults {
+        any volunteer in trip.volunteers { volunteer.id == id and has_declined(volunteer, group) }
+      }
+    }
+}
+
+pub spec fn has_declined(volunteer: Volunteer, group: Group) -> Bool {
+  group.activity is some(id) and volunteer.declines.has(id)
 }
 
 pub spec fn is_granted(child: Permissions, activity: Text) -> Bool {

@@ -53,3 +53,24 @@ proof fn groups_waste_no_place(
     }
   }
 }
+
+spec fn staff_at(trip: Trip, stop: Stop, placed: [Placement], place: Size) -> Int {
+  groups.full_staff(count_at(placed, place), supervision_at(trip, stop, place))
+}
+
+// No place has too many adults, and one that a spare adult would take has all that it needs.
+spec fn is_staffed_well(posted: [Placement], trip: Trip, stop: Stop, placed: [Placement]) -> Bool {
+  posted.size == trip.volunteers.size and every place in 0..=stop.activities.size {
+    count_at(posted, place) <= staff_at(trip, stop, placed, place) and every at, each in posted {
+      if each.place == spare_place(stop) and is_willing(trip.volunteers[at], stop, place) {
+        count_at(posted, place) == staff_at(trip, stop, placed, place)
+      }
+    }
+  }
+}
+
+spec fn spares_decline(group: Group, trip: Trip, stop: Stop, posted: [Placement]) -> Bool {
+  posted.size == trip.volunteers.size and every at, each in posted {
+    if each.place == spare_place(stop) { has_declined(trip.volunteers[at], group) }
+  }
+}
