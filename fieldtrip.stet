@@ -37,8 +37,14 @@ pub fn plan(trip: Trip) -> Plan fails InvalidTrip {
   }
 
   claim if succeeds { rules.hold_on_buses(trip, result.seating) }
-  claim if succeeds and result.is_ready {
-    result.missing.families.is_empty() and rules.lack_nobody(result.stops, result.seating)
+  claim if succeeds {
+    rules.list_each_shortage(trip, result.stops, result.seating, result.missing)
+  }
+
+  claim if succeeds { result.is_ready == result.missing.is_nothing() }
+  claim if succeeds {
+    result.is_ready
+      == (result.missing.families.is_empty() and rules.lack_nobody(result.stops, result.seating))
   }
 
   found = problems.find(trip)
@@ -62,15 +68,11 @@ pub fn plan(trip: Trip) -> Plan fails InvalidTrip {
   proof rules.sound_seating_keeps_them(trip, children, seating)
 
   to_contact = families.to_contact(trip, children, stop_plans)
-  Plan {
-    is_ready: to_contact.is_empty()
-      and stop_plans.all(each => each.is_ready())
-      and seating.is_ready(),
-    missing: missing.gather(to_contact, stop_plans, seating.buses, fleet),
-    children,
-    stops: stop_plans,
-    seating,
-  }
+  is_ready =
+    to_contact.is_empty() and stop_plans.all(each => each.is_ready()) and seating.is_ready()
+  lacking = missing.gather(to_contact, stop_plans, seating.buses, fleet)
+  proof rules.no_shortage_is_lacking_nobody(trip, stop_plans, seating, lacking)
+  Plan { is_ready, missing: lacking, children, stops: stop_plans, seating }
 }
 
 pub type Response = plan(Plan) | invalid(InvalidTrip)

@@ -22,6 +22,10 @@ pub data ShortBus { bus: Text, adults: Int }
 
 // How many more adults the groups need at the stop that's shortest of them.
 pub fn adults_for_groups(stop_plans: [StopPlan]) -> Int {
+  claim every lists in stop_plans { adults_short(lists) <= result }
+  claim (stop_plans.is_empty() and result == 0)
+    or any lists in stop_plans { adults_short(lists) == result }
+
   stop_plans.map(lists => lists.groups.sum(group => group.adults_missing)).max() else 0
 }
 
@@ -31,6 +35,11 @@ pub fn gather(
   bus_lists: [BusList],
   fleet: Fleet,
 ) -> Missing {
+  claim identical(result.families, families)
+  claim are_the_short_groups(result.groups, stop_plans)
+  claim are_the_short_buses(result.buses, bus_lists)
+  claim result.adults == fleet.adults_missing and result.seats == fleet.seats_missing
+
   Missing {
     families,
     groups: stop_plans.flat_map(lists => short_groups(lists)),
@@ -43,6 +52,12 @@ pub fn gather(
 }
 
 fn short_groups(lists: StopPlan) -> List<ShortGroup> {
+  claim result.size == lists.groups.count(group => not group.is_ready)
+  claim every each in result { is_short_group(each, lists) }
+  claim every at, group in lists.groups {
+    group.is_ready or any each in result { each.group == at and is_short_group(each, lists) }
+  }
+
   var short = List<ShortGroup>()
   for at, group in lists.groups {
     if group.is_ready { continue }
@@ -55,4 +70,40 @@ fn short_groups(lists: StopPlan) -> List<ShortGroup> {
   }
 
   short
+}
+
+// The rest states the rules for the claims.
+
+pub spec fn adults_short(lists: StopPlan) -> Int { lists.groups.sum(group => group.adults_missing) }
+
+// Each group that isn't ready is listed once, and nothing else is.
+pub spec fn are_the_short_groups(short: [ShortGroup], stop_plans: [StopPlan]) -> Bool {
+  short.size == stop_plans.sum(lists => lists.groups.count(group => not group.is_ready))
+    and (every each in short {
+      any lists in stop_plans { is_short_group(each, lists) }
+    })
+    and every lists in stop_plans {
+      every at, group in lists.groups {
+        group.is_ready or any each in short { each.group == at and is_short_group(each, lists) }
+      }
+    }
+}
+
+pub spec fn is_short_group(short: ShortGroup, lists: StopPlan) -> Bool {
+  short.stop == lists.stop
+    and lists.groups.get(short.group) is some(group)
+    and not group.is_ready
+    and short.activity == group.activity
+    and short.adults == group.adults_missing
+}
+
+pub spec fn are_the_short_buses(short: [ShortBus], bus_lists: [BusList]) -> Bool {
+  unready = bus_lists.filter(list => not list.is_ready)
+  short.size == unready.size and every at, each in short {
+    each.bus == unready[at].bus and each.adults == unready[at].adults_missing
+  }
+}
+
+pub spec fn Missing.is_nothing(self) -> Bool {
+  @families.is_empty() and @groups.is_empty() and @buses.is_empty() and @adults == 0 and @seats == 0
 }

@@ -4,6 +4,7 @@
 import ./buses { Seating }
 import ./consent
 import ./groups
+import ./missing { Missing }
 import ./roster { Permissions }
 import ./stops { StopPlan }
 import ./trip { Stop, Trip }
@@ -88,6 +89,25 @@ pub spec fn lack_nobody(stop_plans: [StopPlan], seating: Seating) -> Bool {
     and seating.children_without_seats.size + seating.adults_without_seats.size == 0
 }
 
+// One adult rides a bus and has a group at each stop, so the adults to find are those of the worst
+// stop, or of the buses if that's more. They need seats too.
+pub spec fn list_each_shortage(
+  trip: Trip,
+  stop_plans: [StopPlan],
+  seating: Seating,
+  lacking: Missing,
+) -> Bool {
+  riders = buses.all_children(seating).size + trip.volunteers.size + lacking.adults
+  missing.are_the_short_groups(lacking.groups, stop_plans)
+    and missing.are_the_short_buses(lacking.buses, seating.buses)
+    and (every lists in stop_plans { missing.adults_short(lists) <= lacking.adults })
+    and buses.adults_short(seating) <= lacking.adults
+    and (buses.adults_short(seating) == lacking.adults
+      or any lists in stop_plans { missing.adults_short(lists) == lacking.adults })
+    and lacking.seats == max(riders - buses.total_seats(trip.buses), 0)
+    and (if lacking.adults == 0 { buses.unseated(seating) == lacking.seats })
+}
+
 // What `stops.plan` claims in terms of the resolved permissions also holds in terms of the slips.
 pub proof fn sound_stop_keeps_them(
   trip: Trip,
@@ -143,6 +163,39 @@ pub proof fn sound_seating_keeps_them(trip: Trip, children: [Permissions], seati
   } by {
     attends_once(trip, children, id)
   }
+}
+
+pub proof fn no_shortage_is_lacking_nobody(
+  trip: Trip,
+  stop_plans: [StopPlan],
+  seating: Seating,
+  lacking: Missing,
+) {
+  require stop_plans.size == trip.stops.size
+  require every at, lists in stop_plans { hold_at_stop(trip, trip.stops[at], lists) }
+  require hold_on_buses(trip, seating), list_each_shortage(trip, stop_plans, seating, lacking)
+  claim lacking.is_nothing() == (lacking.families.is_empty() and lack_nobody(stop_plans, seating))
+
+  prove every lists in stop_plans {
+    every group in lists.groups {
+      group.adults_missing >= 0 and group.is_ready == (group.adults_missing == 0)
+    }
+  }
+
+  prove every list in seating.buses {
+    list.adults_missing >= 0 and list.is_ready == (list.adults_missing == 0)
+  }
+
+  prove lacking.groups.is_empty() == every lists in stop_plans {
+    every group in lists.groups { group.is_ready }
+  }
+
+  prove lacking.buses.is_empty() == every list in seating.buses { list.is_ready }
+  prove if lacking.groups.is_empty() {
+    every lists in stop_plans { missing.adults_short(lists) == 0 }
+  }
+
+  prove if lacking.buses.is_empty() { buses.adults_short(seating) == 0 }
 }
 
 proof fn attends_once(trip: Trip, children: [Permissions], id: Text) {
