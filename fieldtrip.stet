@@ -41,6 +41,10 @@ pub fn plan(trip: Trip) -> Plan fails InvalidTrip {
     rules.list_each_shortage(trip, result.stops, result.seating, result.missing)
   }
 
+  claim if succeeds {
+    families.are_the_calls(result.missing.families, trip, result.children, result.stops)
+  }
+
   claim if succeeds { result.is_ready == result.missing.is_nothing() }
   claim if succeeds {
     result.is_ready
