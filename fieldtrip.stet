@@ -26,6 +26,7 @@ pub data InvalidTrip { problems: List<Problem> }
 // Plans a trip from all that's known so far. It fails only if the records have mistakes.
 pub fn plan(trip: Trip) -> Plan fails InvalidTrip {
   claim fails == not problems.find(trip).is_empty()
+  claim succeeds == problems.has_no_mistakes(trip)
   claim if succeeds {
     every slip in trip.slips { problems.is_from_guardian(trip, slip) }
   }

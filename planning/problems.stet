@@ -20,6 +20,7 @@ pub data Problem { kind: ProblemKind, path: Text, detail: Text }
 
 // Returns every mistake, so that they can all be corrected at once.
 pub fn find(trip: Trip) -> List<Problem> {
+  claim result.is_empty() == has_no_mistakes(trip)
   claim if result.is_empty() { trip.children.all_distinct(child => child.id) }
   claim if result.is_empty() { trip.volunteers.all_distinct(volunteer => volunteer.id) }
   claim if result.is_empty() {
@@ -41,18 +42,13 @@ pub fn find(trip: Trip) -> List<Problem> {
     + in_slip_contents(trip)
 }
 
-pub spec fn is_from_guardian(trip: Trip, slip: Slip) -> Bool {
-  any child in trip.children {
-    child.id == slip.child and child.guardians.has(slip.guardian)
-  }
-}
-
 fn in_ids(list: Str, ids: [Text]) -> List<Problem> {
-  claim if result.is_empty() { ids.all_distinct(id => id) }
+  claim result.is_empty() == are_sound_ids(ids)
 
   var problems = List<Problem>(), seen = Set<Text>()
   for at, id in ids {
-    invariant every earlier in ids[..at] { seen.has(earlier) }
+    invariant every other: Text { seen.has(other) == ids[..at].has(other) }
+    invariant problems.is_empty() == are_sound_ids(ids[..at])
 
     path = "{list}[{at}]"
     if id.is_blank() { problems.push(Problem { kind: :blank_id, path, detail: id }) }
@@ -72,6 +68,8 @@ fn in_ids(list: Str, ids: [Text]) -> List<Problem> {
 fn is_damaged(text: Str) -> Bool { text.contains("\u{FFFD}") }
 
 fn in_guardians(trip: Trip) -> List<Problem> {
+  claim result.is_empty() == has_sound_guardians(trip)
+
   var problems = List<Problem>()
   for at, child in trip.children {
     path = "children[{at}].guardians"
@@ -85,9 +83,7 @@ fn in_guardians(trip: Trip) -> List<Problem> {
 }
 
 fn in_activities(trip: Trip) -> List<Problem> {
-  claim if result.is_empty() {
-    every stop in trip.stops { stop.activities.all_distinct(activity => activity.id) }
-  }
+  claim result.is_empty() == has_sound_activities(trip)
 
   var problems = List<Problem>()
   for at, stop in trip.stops {
@@ -107,6 +103,8 @@ fn in_activities(trip: Trip) -> List<Problem> {
 }
 
 fn unknown_activities(path: Str, ids: [Text], known: Set<Text>) -> List<Problem> {
+  claim result.is_empty() == every id in ids { known.has(id) }
+
   ids
     .filter(id => not known.has(id))
     .map(id => Problem { kind: :unknown_activity, path, detail: id })
@@ -115,6 +113,11 @@ fn unknown_activities(path: Str, ids: [Text], known: Set<Text>) -> List<Problem>
 fn in_slip_senders(trip: Trip) -> List<Problem> {
   claim if result.is_empty() {
     every slip in trip.slips { is_from_guardian(trip, slip) }
+  }
+
+  claim if trip.children.all_distinct(child => child.id)
+      and every slip in trip.slips { is_from_guardian(trip, slip) } {
+    result.is_empty()
   }
 
   guardians_of = Map.of(trip.children, child => (child.id, child.guardians))
@@ -135,6 +138,8 @@ fn in_slip_senders(trip: Trip) -> List<Problem> {
 }
 
 fn in_slip_contents(trip: Trip) -> List<Problem> {
+  claim result.is_empty() == every slip in trip.slips { has_sound_contents(trip, slip) }
+
   var problems = List<Problem>()
   for at, slip in trip.slips {
     // A mistyped year would let this slip override everything that its guardian sends afterward.
@@ -150,4 +155,49 @@ fn in_slip_contents(trip: Trip) -> List<Problem> {
   }
 
   problems
+}
+
+// The rest states the rules for the claims.
+
+pub spec fn has_no_mistakes(trip: Trip) -> Bool {
+  opaque
+  are_sound_ids(trip.children.map(child => child.id))
+    and are_sound_ids(trip.volunteers.map(volunteer => volunteer.id))
+    and are_sound_ids(trip.slips.map(slip => slip.id))
+    and are_sound_ids(trip.stops.map(stop => stop.id))
+    and are_sound_ids(trip.buses.map(bus => bus.id))
+    and has_sound_guardians(trip)
+    and has_sound_activities(trip)
+    and every slip in trip.slips {
+      is_from_guardian(trip, slip) and has_sound_contents(trip, slip)
+    }
+}
+
+pub spec fn are_sound_ids(ids: [Text]) -> Bool {
+  ids.all_distinct(id => id)
+    and every id in ids { not id.is_blank() and not id.contains("\u{FFFD}") }
+}
+
+pub spec fn has_sound_guardians(trip: Trip) -> Bool {
+  every child in trip.children { child.guardians.size > 0 and are_sound_ids(child.guardians) }
+}
+
+pub spec fn has_sound_activities(trip: Trip) -> Bool {
+  (every stop in trip.stops { are_sound_ids(stop.activities.map(activity => activity.id)) })
+    and (every slip in trip.slips {
+      every id, _ in slip.activities { trip.offers(id) }
+    })
+    and every volunteer in trip.volunteers {
+      every id in volunteer.declines { trip.offers(id) }
+    }
+}
+
+pub spec fn is_from_guardian(trip: Trip, slip: Slip) -> Bool {
+  any child in trip.children {
+    child.id == slip.child and child.guardians.has(slip.guardian)
+  }
+}
+
+pub spec fn has_sound_contents(trip: Trip, slip: Slip) -> Bool {
+  slip.dated <= trip.as_of and not slip.pickup.contains("\u{FFFD}")
 }
