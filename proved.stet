@@ -1,12 +1,17 @@
 // The harm that a plan must never do, in a guardian's terms. These claims use only the trip and the
 // plan, and none of the definitions that the library's other claims share.
 
+import unicode
+
 import ./fieldtrip { Plan }
-import ./planning/consent
+import ./planning/buses
+import ./planning/consent { Question }
+import ./planning/families
+import ./planning/groups
 import ./planning/problems
 import ./planning/roster
 import ./planning/rules
-import ./planning/trip { Slip, Trip }
+import ./planning/trip { Answer, Slip, Trip }
 
 // If my child is in an activity, one of their guardians signed a yes for it. And if I ever said no,
 // even on a slip that I forgot to sign, I signed a yes afterward myself.
@@ -15,7 +20,7 @@ pub fn nobody_is_placed_against_a_no(trip: Trip) -> Plan {
     every lists in result.stops {
       every group in lists.groups {
         if group.activity is some(activity) {
-          every child in group.children { has_consent(trip, child, activity) }
+          every child in group.children { has_consent(trip, child, :activity(activity)) }
         }
       }
     }
@@ -25,56 +30,242 @@ pub fn nobody_is_placed_against_a_no(trip: Trip) -> Plan {
   prove every child: Text {
     every activity: Text {
       if consent.is_permitted(roster.slips_for(trip, child), :activity(activity)) {
-        has_consent(trip, child, activity)
+        has_consent(trip, child, :activity(activity))
       }
     }
   } by {
-    permission_is_consent(trip, child, activity)
+    permission_is_consent(trip, child, :activity(activity))
   }
 
   plan
 }
 
-pub spec fn has_consent(trip: Trip, child: Text, activity: Text) -> Bool {
+// The same goes for the trip itself, and a child who's absent isn't taken.
+pub fn nobody_is_taken_against_a_no(trip: Trip) -> Plan {
+  claim if succeeds {
+    every bus in result.seating.buses {
+      every child in bus.children { may_come(trip, child) }
+    }
+  }
+
+  claim if succeeds {
+    every lists in result.stops {
+      every group in lists.groups {
+        every child in group.children { may_come(trip, child) }
+      }
+    }
+  }
+
+  plan = fieldtrip.plan(trip)
+  prove every child: Text {
+    if rules.attends(trip, child) { may_come(trip, child) }
+  } by {
+    permission_is_consent(trip, child, :trip)
+  }
+
+  prove every lists in plan.stops {
+    every group in lists.groups {
+      every child in group.children { groups.times_as_child(lists.groups, child) > 0 }
+    }
+  }
+
+  prove every bus in plan.seating.buses {
+    every child in bus.children { buses.all_children(plan.seating).count_of(child) > 0 }
+  }
+
+  plan
+}
+
+// If I name an adult for pickup, even on a slip that I forgot to sign, my child is released to
+// nobody else until I've signed a later slip. And pickup is never granted without a name.
+pub fn nobody_is_released_against_my_word(trip: Trip) -> Plan {
+  claim if succeeds {
+    every child in result.children {
+      if child.pickup.decision.status == :granted {
+        child.pickup.adult is some(name) and every slip in trip.slips {
+          if slip.child == child.child { allows_pickup(trip, slip, name) }
+        }
+      }
+    }
+  }
+
+  plan = fieldtrip.plan(trip)
+  prove every at, child in plan.children {
+    if child.pickup.adult is some(name) {
+      every slip in trip.slips {
+        if slip.child == child.child { allows_pickup(trip, slip, name) }
+      }
+    }
+  } by {
+    if child.pickup.adult is some(name) {
+      prove roster.is_true_to(child, trip.children[at], roster.slips_for(trip, child.child))
+      pickup_is_allowed(trip, child.child, name)
+    }
+  }
+
+  plan
+}
+
+// Nobody is sent to an activity that's called off at their stop.
+pub fn nobody_is_sent_to_what_is_called_off(trip: Trip) -> Plan {
+  claim if succeeds {
+    result.stops.size == trip.stops.size and every at, stop in trip.stops {
+      every activity in stop.activities {
+        if activity.capacity == 0 {
+          every group in result.stops[at].groups { group.activity != activity.id }
+        }
+      }
+    }
+  }
+
+  plan = fieldtrip.plan(trip)
+  prove every lists in plan.stops {
+    every group in lists.groups {
+      if group.activity is some(id) {
+        groups.headcount(lists.groups, id) >= group.children.size >= 1
+      }
+    }
+  }
+
+  plan
+}
+
+// A plan that's ready hasn't forgotten my child. They have a seat on a bus, unless they're absent
+// or a guardian signed a no for the trip.
+pub fn a_ready_plan_forgets_nobody(trip: Trip) -> Plan {
+  claim if succeeds and result.is_ready {
+    every child in trip.children {
+      child.is_absent
+        or (any bus in result.seating.buses { bus.children.has(child.id) })
+        or any slip in trip.slips {
+          slip.child == child.id and slip.is_signed and slip.trip == :no
+        }
+    }
+  }
+
+  plan = fieldtrip.plan(trip)
+  if plan.is_ready {
+    prove every at, child in trip.children {
+      child.is_absent or plan.children[at].trip.status is :granted | :refused
+    } by {
+      trip_is_settled(trip, plan, at)
+    }
+
+    prove every at, child in trip.children {
+      if plan.children[at].is_attending { buses.all_children(plan.seating).count_of(child.id) == 1 }
+    }
+
+    prove every at, child in trip.children {
+      if plan.children[at].is_attending {
+        any bus in plan.seating.buses { bus.children.has(child.id) }
+      }
+    }
+
+    prove every at, child in trip.children {
+      if plan.children[at].trip.status == :refused {
+        any slip in trip.slips {
+          slip.child == child.id and slip.is_signed and slip.trip == :no
+        }
+      }
+    } by {
+      refusal_is_signed(trip, child.id, plan.children[at].trip)
+    }
+  }
+
+  plan
+}
+
+pub spec fn has_consent(trip: Trip, child: Text, question: Question) -> Bool {
   opaque
   has_yes = any slip in trip.slips {
-    is_signed_yes(slip, child, activity)
+    is_signed_yes(slip, child, question)
       and any listed in trip.children { listed.id == child and listed.guardians.has(slip.guardian) }
   }
 
   has_yes and every no in trip.slips {
-    if no.child == child and no.activities.get(activity) == :no {
+    if no.child == child and answer_to(no, question) == :no {
       any yes in trip.slips {
-        is_signed_yes(yes, child, activity) and yes.guardian == no.guardian and yes.dated > no.dated
+        is_signed_yes(yes, child, question) and yes.guardian == no.guardian and yes.dated > no.dated
       }
     }
   }
 }
 
-pub spec fn is_signed_yes(slip: Slip, child: Text, activity: Text) -> Bool {
-  slip.child == child and slip.is_signed and slip.activities.get(activity) == :yes
+pub spec fn is_signed_yes(slip: Slip, child: Text, question: Question) -> Bool {
+  slip.child == child and slip.is_signed and answer_to(slip, question) == :yes
 }
 
-proof fn permission_is_consent(trip: Trip, child: Text, activity: Text) {
+pub spec fn answer_to(slip: Slip, question: Question) -> Answer? {
+  if question is :activity(id) { slip.activities.get(id) } else { slip.trip }
+}
+
+pub spec fn may_come(trip: Trip, child: Text) -> Bool {
+  has_consent(trip, child, :trip)
+    and any listed in trip.children { listed.id == child and not listed.is_absent }
+}
+
+pub spec fn allows_pickup(trip: Trip, slip: Slip, name: Text) -> Bool {
+  unicode.name_key(slip.pickup).is_empty()
+    or unicode.name_key(slip.pickup) == unicode.name_key(name)
+    or any later in trip.slips {
+      later.child == slip.child
+        and later.guardian == slip.guardian
+        and later.is_signed
+        and later.dated > slip.dated
+    }
+}
+
+// With no family to contact, nobody who might come is still waiting on the trip itself.
+proof fn trip_is_settled(trip: Trip, plan: Plan, at: Int) {
+  require families.are_the_calls(plan.missing.families, trip, plan.children, plan.stops)
+  require plan.missing.families.is_empty(), 0 <= at < trip.children.size
+  claim trip.children[at].is_absent or plan.children[at].trip.status is :granted | :refused
+
+  child = plan.children[at]
+  need = families.Need { child: child.child, topic: :trip, decision: child.trip }
+  prove not families.is_call(
+    trip.children[at].guardians.sorted(),
+    need,
+    trip.children[at],
+    child,
+    trip.stops,
+    plan.stops,
+  )
+}
+
+proof fn refusal_is_signed(trip: Trip, child: Text, decision: consent.Decision) {
+  require roster.is_decided_by(decision, roster.slips_for(trip, child), :trip)
+  require decision.status == :refused
+  claim any slip in trip.slips { slip.child == child and slip.is_signed and slip.trip == :no }
+}
+
+proof fn pickup_is_allowed(trip: Trip, child: Text, name: Text) {
+  require consent.may_pick_up(roster.slips_for(trip, child), name)
+  claim every slip in trip.slips {
+    if slip.child == child { allows_pickup(trip, slip, name) }
+  }
+}
+
+proof fn permission_is_consent(trip: Trip, child: Text, question: Question) {
   require every slip in trip.slips { problems.is_from_guardian(trip, slip) }
-  require consent.is_permitted(roster.slips_for(trip, child), :activity(activity))
-  claim has_consent(trip, child, activity)
+  require consent.is_permitted(roster.slips_for(trip, child), question)
+  claim has_consent(trip, child, question)
 
   slips = roster.slips_for(trip, child)
   prove slips.size <= trip.slips.size
   prove every no in slips {
-    if consent.says(no, :activity(activity), :no) {
+    if consent.says(no, question, :no) {
       any yes in slips {
-        consent.is_signed_after(yes, no) and consent.says(yes, :activity(activity), :yes)
+        consent.is_signed_after(yes, no) and consent.says(yes, question, :yes)
       }
     }
   } by {
-    no_was_withdrawn(slips, no, :activity(activity))
+    no_was_withdrawn(slips, no, question)
   }
 }
 
 // The last answer that the guardian signed after their no still stands, so it can only be a yes.
-proof fn no_was_withdrawn(slips: [Slip], no: Slip, question: consent.Question) {
+proof fn no_was_withdrawn(slips: [Slip], no: Slip, question: Question) {
   require slips.size <= 1 << 48
   require consent.is_permitted(slips, question), slips.has(no), consent.says(no, question, :no)
   claim any yes in slips {
