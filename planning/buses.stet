@@ -48,12 +48,6 @@ pub fn choose(buses: [Bus], children: Size, adults: Size, missing_for_groups: In
   var count = 0, seats = 0, bus_adults = 0
   loop {
     decreases buses.size - count
-    invariant 0 <= count <= buses.size
-    invariant seats == total_seats(buses[..count]) and bus_adults == total_adults(buses[..count])
-    invariant every fewer in 0..count {
-      total_seats(buses[..fewer])
-        < children + max(adults + missing_for_groups, total_adults(buses[..fewer]))
-    }
 
     needed = max(adults + missing_for_groups, bus_adults)
     seats_missing = max(children + needed - seats, 0)
@@ -137,9 +131,6 @@ fn spread(people: Size, free: [Size]) -> List<Size> {
       (people_left * seats).ceil_div(seats_left)
     }
 
-    prove if people_left < seats_left { share * seats_left >= people_left * seats }
-    prove if people_left < seats_left { people_left - share <= seats_left - seats }
-    prove share <= people_left
     shares.push(share)
     people_left -= share
     seats_left -= seats

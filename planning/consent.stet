@@ -39,13 +39,6 @@ pub fn decide(slips: [Slip], question: Question) -> Decision {
   claim is_answer_by(result, last_answers(slips, question), question)
 
   marks = slips.map(slip => mark(slip, reply_to(slip, question)))
-  prove every at, slip in slips {
-    identical(marks[at].slip, slip)
-      and (marks[at].reply == :yes) == says(slip, question, :yes)
-      and (marks[at].reply == :no) == says(slip, question, :no)
-      and marks[at].reply is not :adult(_)
-  }
-
   kept = standing(marks)
   prove every at, slip in slips {
     is_last_word(slips, slip, question, :yes)

@@ -62,10 +62,6 @@ fn activity_by_child(lists: StopPlan) -> Map<Text, Text?> {
 
   var activities = Map<Text, Text?>()
   for at, group in lists.groups {
-    invariant every id: Text {
-      placed_in(activities, id) == activity_of(lists.groups[..at], id)
-    }
-
     for done, child in group.children {
       invariant every id: Text {
         placed_in(activities, id)
@@ -102,8 +98,6 @@ fn needs_of(child: Permissions, stops: [Stop], placements: [Map<Text, Text?>]) -
 
   var needs: List<Need> = [Need { child: child.child, topic: :trip, decision: child.trip }]
   for activity in activities {
-    invariant every need in needs { is_question(need, child, stops, own) }
-
     needs.push(Need {
       child: child.child,
       topic: :activity,

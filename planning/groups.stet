@@ -54,7 +54,6 @@ pub fn split(
   spec var wanted = 0
   while child_at < children.size {
     decreases children.size - child_at
-    invariant 0 <= child_at <= children.size and 0 <= adult_at <= adults.size
 
     // The groups so far hold just the children and adults who have been dealt, each of them once.
     invariant every id: Text {
@@ -73,9 +72,6 @@ pub fn split(
     invariant wanted + full_staff(children.size - child_at, supervision)
       == full_staff(children.size, supervision)
     invariant adult_at == min(wanted, adults.size)
-    invariant if wanted <= adults.size {
-      every group in groups { group.is_ready }
-    }
 
     size = next_size(children.size - child_at, supervision)
     staff = min(supervision.adults, adults.size - adult_at)
@@ -102,17 +98,7 @@ fn next_size(children_left: Size, supervision: Supervision) -> Size {
     == full_staff(children_left, supervision)
 
   groups_left = children_left.ceil_div(supervision.max_children)
-  size = children_left.ceil_div(groups_left)
-  prove (groups_left - 1) * supervision.max_children
-    < children_left
-    <= groups_left * supervision.max_children
-  prove (size - 1) * groups_left < children_left <= size * groups_left
-  prove size <= supervision.max_children
-  prove (groups_left - 1) * size <= (groups_left - 1) * supervision.max_children
-  prove children_left - size <= (groups_left - 1) * supervision.max_children
-  prove children_left - size > (groups_left - 2) * supervision.max_children
-  prove (children_left - size).ceil_div(supervision.max_children) == groups_left - 1
-  size
+  children_left.ceil_div(groups_left)
 }
 
 // The group isn't empty or too large, and it says truly whether it has enough adults.

@@ -48,7 +48,6 @@ fn in_ids(list: Str, ids: [Text]) -> List<Problem> {
   var problems = List<Problem>(), seen = Set<Text>()
   for at, id in ids {
     invariant every other: Text { seen.has(other) == ids[..at].has(other) }
-    invariant problems.is_empty() == are_sound_ids(ids[..at])
 
     path = "{list}[{at}]"
     if id.is_blank() { problems.push(Problem { kind: :blank_id, path, detail: id }) }

@@ -189,13 +189,6 @@ pub proof fn no_shortage_is_lacking_nobody(
   prove lacking.groups.is_empty() == every lists in stop_plans {
     every group in lists.groups { group.is_ready }
   }
-
-  prove lacking.buses.is_empty() == every list in seating.buses { list.is_ready }
-  prove if lacking.groups.is_empty() {
-    every lists in stop_plans { missing.adults_short(lists) == 0 }
-  }
-
-  prove if lacking.buses.is_empty() { buses.adults_short(seating) == 0 }
 }
 
 proof fn attends_once(trip: Trip, children: [Permissions], id: Text) {

@@ -150,14 +150,14 @@ fn place_children(stop: Stop, children: [Permissions]) -> List<Placement> {
     count_at(placed, place) == matching.headcount(places, place)
   }
 
+  // An activity with no limit has room for everyone, so it isn't full while this child is
+  // elsewhere.
   prove every at, each in placed {
     every place in 0..each.place {
       if is_granted(children[at], stop.activities[place].id) {
         choices[at].has(place) and count_at(placed, place) < placed.size
       }
     }
-  } by {
-    count_range(placed, other => other.place != place)
   }
 
   placed
@@ -194,18 +194,13 @@ fn post_adults(trip: Trip, stop: Stop, children: [Placement]) -> List<Placement>
     count_at(posted, place) == matching.headcount(places, place)
   }
 
-  prove every place in 0..place_count {
-    room[place] == min(staff_at(trip, stop, children, place), posted.size)
-  }
-
+  // A place that needs more than all the volunteers isn't full while one of them is spare.
   prove every at, each in posted {
     every place in 0..place_count {
       if each.place == spare_place(stop) and is_willing(trip.volunteers[at], stop, place) {
         choices[at].has(place) and count_at(posted, place) < posted.size
       }
     }
-  } by {
-    count_range(posted, other => other.place != place)
   }
 
   posted

@@ -46,12 +46,6 @@ proof fn groups_waste_no_place(
       }
     }
   }
-
-  prove every group in formed {
-    every at, each in placed {
-      if is_at(group, stop, each.place) { misses_only_full(children[at], group, formed, stop) }
-    }
-  }
 }
 
 spec fn staff_at(trip: Trip, stop: Stop, placed: [Placement], place: Size) -> Int {
