@@ -79,6 +79,40 @@ func TestGroups(t *testing.T) {
 	}})
 }
 
+func TestReasonsForAnAlternative(t *testing.T) {
+	for want, change := range map[Reason]func(*Trip){
+		ReasonRefused:    func(trip *Trip) { trip.Slips[0].Activities["boat"] = No },
+		ReasonUnanswered: func(trip *Trip) { trip.Slips[0].Activities["boat"] = Blank },
+		ReasonUnsigned: func(trip *Trip) {
+			trip.Slips = append(trip.Slips, Slip{ID: "5", Child: "ann", Guardian: "ida", Dated: day(2), Activities: map[string]Answer{"boat": No}})
+		},
+	} {
+		trip := harborTrip()
+		change(&trip)
+		expectEqual(t, mustPlan(t, trip).Stops[0].Alternatives[0], Alternative{"ann", want, "beach"})
+	}
+}
+
+func TestDisputedPickup(t *testing.T) {
+	trip := harborTrip()
+	trip.Slips[1].Pickup = "Rosa"
+	trip.Slips[2].Pickup = "Aunt Jo"
+	plan := mustPlan(t, trip)
+	disputed := Decision{Conflicting, []string{"2", "3"}}
+	expectEqual(t, plan.Children[1].Pickup, Pickup{Decision: disputed})
+	expectEqual(t, plan.Missing.Families[0].Needs[1], Need{"bo", TopicPickup, "", disputed})
+}
+
+func TestAdultsWithoutSeats(t *testing.T) {
+	trip := harborTrip()
+	trip.Buses = nil
+	expectEqual(t, mustPlan(t, trip).Seating, Seating{
+		Buses:                []BusList{},
+		ChildrenWithoutSeats: []string{"ann", "bo"},
+		AdultsWithoutSeats:   []string{"uma", "vic"},
+	})
+}
+
 func TestCapacityOfZeroIsNotUnlimited(t *testing.T) {
 	trip := harborTrip()
 	trip.Stops[0].Activities[0].Capacity = new(int)

@@ -48,6 +48,32 @@ func TestReadyOnceTheListIsWorkedThrough(t *testing.T) {
 	}
 }
 
+func TestAnUnresolvedPickupPrintsNoName(t *testing.T) {
+	got, err := runChanged(t, `"slips": [`, `"slips": [{"id": "late", "child": "Ada Okafor",
+		"guardian": "Ngozi Okafor", "dated": "2027-03-05T00:00:00Z", "pickup": "Uncle Obi"},`)
+	want := "Pickup changes\n  Ada Okafor: UNRESOLVED (unsigned)\n\n"
+	if err != nil || !strings.Contains(got, want) {
+		t.Errorf("error: %v, report:\n%s", err, got)
+	}
+}
+
+func TestThoseWithoutSeatsArePrinted(t *testing.T) {
+	got, err := runChanged(t, `"seats": 8, "adults": 2`, `"seats": 2, "adults": 1`)
+	want := "Children without a seat\n  Ada Okafor\n  Ben Reyes\n  Cleo Park\n  Dev Shah\n  Gus Moreau\n" +
+		"\nAdults without a seat\n  Hana Park\n"
+	if err != nil || !strings.Contains(got, want) {
+		t.Errorf("error: %v, report:\n%s", err, got)
+	}
+}
+
+func TestAShortBusIsNotPrintedAsReady(t *testing.T) {
+	got, err := runChanged(t, `"seats": 8, "adults": 2`, `"seats": 20, "adults": 5`)
+	if err != nil || !strings.Contains(got, "\nMinibus: NOT READY, needs 2 more adults\n") ||
+		!strings.Contains(got, "\n    Minibus: 2 more adults\n") {
+		t.Errorf("error: %v, report:\n%s", err, got)
+	}
+}
+
 func TestNothingIsPrintedForBadRecords(t *testing.T) {
 	for _, c := range []struct{ old, new, want string }{
 		{`"child": "Fay Lund"`, `"child": "Faye Lund"`, `slips[7].child: unknown child "Faye Lund"`},
