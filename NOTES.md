@@ -25,7 +25,8 @@ SPEC.md is a brief, so these were decided here. Each takes the side that keeps a
 - One guardian can name an adult for pickup. Names are compared ignoring case and outer spaces, and the latest signed slip gives the spelling. To withdraw one, a later slip names someone else, such as the guardian.
 - An unresolved pickup doesn't keep a child from attending.
 - A mistake in the records stops the whole plan, since it could hide a no: an unknown child or activity, a signer who isn't the child's guardian, a slip with no date or a future one, a child with no guardian, or an ID that's blank, repeated or not UTF-8.
-- To call an activity off, give it a capacity of 0, and to withdraw a child, mark them absent. Their old slips then stay valid.
+- The small caller refuses a file in which an object has a key twice, for the same reason.
+- To call an activity off, give it a capacity of 0 at each stop where it's off, and to withdraw a child, mark them absent. Their old slips then stay valid.
 
 **Groups**
 - As few children sit out as possible, and after that the earlier activities are filled first. So a child who has an alternative can lose a place in a full activity to one who has none. Among children with the same permissions, the roster's order decides.

@@ -74,10 +74,19 @@ func TestAShortBusIsNotPrintedAsReady(t *testing.T) {
 	}
 }
 
+func TestActivityIDsMayDifferOnlyInCase(t *testing.T) {
+	if _, err := runChanged(t, "tide pools", "Boat Ride"); err != nil {
+		t.Error(err)
+	}
+}
+
 func TestNothingIsPrintedForBadRecords(t *testing.T) {
 	for _, c := range []struct{ old, new, want string }{
 		{`"child": "Fay Lund"`, `"child": "Faye Lund"`, `slips[7].child: unknown child "Faye Lund"`},
 		{`"trip": "no"`, `"trp": "no"`, `unknown field "trp"`},
+		{`"tide pools": "no"`, `"tide pools": "no", "boat ride": "yes"`, `"boat ride" is given twice`},
+		{`"trip": "no"`, `"trip": "no", "Trip": "yes"`, `"Trip" is given twice`},
+		{`"volunteers"`, `"slips": [], "volunteers"`, `"slips" is given twice`},
 		{`"seats": 8`, `"seats": 2`, `buses[0]: needs more seats than adults`},
 		{`"adults": 2}]`, `"adults": 2}]} {"slips": []`, `there's more after the trip`},
 	} {
