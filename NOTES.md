@@ -7,6 +7,7 @@ SPEC.md is a brief, so these were decided here. Each takes the side that keeps a
 - **Does a newer slip settle a disagreement?** Only the same guardian's. One guardian's newer yes never overrides another's no.
 - **Does an unsigned no count?** It suspends a signed yes, and the family is contacted. It doesn't count as a refusal.
 - **Who attends?** A child with a signed yes for the trip itself, which is its own question on the slip. A yes for an activity doesn't imply it.
+- **Is a family asked about an activity that's full?** Yes, if their child has nothing earlier at that stop, since places are shared out afresh. The child may still not get it.
 - **Where does a child go who may do nothing at a stop?** Into a supervised group that has no activity.
 
 ## Rules that must always hold
@@ -16,7 +17,9 @@ SPEC.md is a brief, so these were decided here. Each takes the side that keeps a
 4. A group without enough adults is never reported as ready, and no adult is counted in two groups at once.
 5. No bus carries more people than it has seats, and every attending child is on one bus or is reported as having no seat.
 6. My child is only released to another adult on a signed slip that no guardian contradicts.
-7. The list of what's missing is exact: it asks for all that's needed, and for nothing else.
+7. The list of what's missing is exact: it asks for all that's needed, and for nothing else. A plan is ready exactly when it's empty.
+8. No activity has more children than its capacity, so nobody is sent to one that's called off.
+9. My child doesn't sit out while an activity that they may do has room, and no willing volunteer is spare beside a group that's short.
 
 ## Other rules
 **Slips**
@@ -44,7 +47,7 @@ SPEC.md is a brief, so these were decided here. Each takes the side that keeps a
 
 **Families**
 - A family isn't contacted about a child who is absent or refused the trip, or about an activity that's called off.
-- An activity is asked about only if a yes could give the child something better than they have: it comes before their own at that stop, or they sit out. That's so even if it's full for now. An unresolved answer on any other still shows in their permissions, and doesn't keep the plan from being ready.
+- An activity is asked about only if a yes could give the child something better than they have: it comes before their own at that stop, or they sit out. An unresolved answer on any other still shows in their permissions, and doesn't keep the plan from being ready.
 - While the trip itself is unresolved, the same call asks about pickup, and about the activities that come before the first one that the child may do at each stop. If that one turns out to be full, a later plan asks about the rest.
 - Pickup is asked about only if it's unsigned or conflicting.
 - A child who sits out, with enough adults, doesn't keep the plan from being ready.

@@ -56,29 +56,47 @@ fmt.Println(group.Activity, group.Children, group.IsReady, plan.Missing.Adults)
 Each question is settled separately. A guardian's signed answer replaces their own earlier ones, and a blank replaces nothing. The answer is yes if some guardian's last word is a signed yes, and no guardian's is a no, signed or not. A child attends if that's so for the trip itself, and they aren't absent.
 
 ## What's proved
-These hold for every plan that the Stet library returns:
-- A child is in an activity only if one of their guardians signed a yes for it, and each guardian who ever said no has signed a later yes.
-- The trip or an activity is granted exactly when the answer is yes by the rule above. If two guardians' last words on it disagree, it's reported as conflicting.
+A trip is refused exactly when its records have one of the mistakes that NOTES.md lists. The rest holds for every plan that the Stet library returns.
+
+**Permissions**
+- A child is in an activity, or in any group or bus at all, only if one of their guardians signed a yes for it, and each guardian who ever said no has signed a later yes. An absent child is in none.
+- Each child has a decision on the trip and on every activity. It's granted exactly when the answer is yes by the rule above, and it's conflicting if two guardians' last words disagree. Its other statuses, and the slips that it names, are just what those last words call for.
+- Pickup is granted exactly when the guardians' last words on it all name the same adult, and one is signed. It's conflicting if two guardians' last words name different adults. A name is given exactly when it's granted, and comes from a signed slip.
+
+**Groups and buses**
 - Every attending child is in exactly one group at each stop, and no other child is in any.
 - A group is ready exactly when it has the adults that its activity calls for, and it never has too many children. Only volunteers count, none is in two groups at a stop, and none is in an activity that they declined.
 - No bus is overfull, and a bus is ready exactly when it has its adults. Each attending child and each volunteer is listed once, on a bus or as having no seat.
-- An adult is named for pickup only if a signed slip has that name, and any guardian who named someone else has signed a later pickup answer.
-- A plan is ready only if every group and bus is, everyone has a seat, and no family is listed to contact.
+
+**What's missing**
+- Each question that NOTES.md calls for is listed under the child's guardians, and no other is.
+- The groups and buses that are listed are exactly those that aren't ready, each with the adults that it lacks.
+- The adults to find are those that the worst stop's groups lack, or that the buses lack if that's more. The seats to find are those that everyone, with those adults, needs beyond all of the trip's buses.
+- A plan is ready exactly when nothing is missing, which is when every group and bus is ready, everyone has a seat, and no family is listed. Each child who isn't absent is then on a bus, or has a signed no for the trip.
+
+The proofs stop at the Stet function `plan`, and don't show that it always returns. They take Stet's own comparison of names as given.
+
+## What's checked on every call
+Places are shared out by a graph library whose answer isn't proved, so it's checked each time. It's proved that a plan which passes the check keeps these rules:
+- No activity has more children than its capacity, and one that's called off has no group.
+- A child sits out, or has a later alternative, only if each earlier activity that they may do is full.
+- Each volunteer is in a group or is spare, and one who's spare declined the activity of every group that's short there.
+
+Indexes and arithmetic are checked too, where they aren't proved. If a check fails, `MakePlan` returns an error and no plan. That none fails is only tested.
 
 ## What's only tested
-- That the list of what's missing is exact: which families are on it, and the counts of adults and seats.
-- That activities stay within their capacity, that as few children sit out as possible, and that groups and buses are as few as they should be.
-- The reasons that are given for an alternative, whether a question is refused, unanswered or unsigned, and that a pickup with no dispute is granted.
-- That sound records are accepted, and that each mistake is reported. It's proved that a repeated child or volunteer, or a slip that isn't from the child's guardian, is refused.
+- That no reshuffle would sit fewer children out or need fewer new adults, that the adults who are asked for are enough once they come, and who goes first when places, adults or seats are short.
+- That groups are as few and as even as they can be, and that the plan uses no more buses than it needs.
+- The list of alternatives and its reasons, the spelling of a pickup name, and that a family's questions are in order and aren't repeated.
+- That each mistake in the records is reported, with its kind and place.
 - The JSON that carries a trip and its plan, the Go package and the caller.
-
-Indexes and arithmetic are checked at run time where they aren't proved. If a check fails, `MakePlan` returns an error and no plan.
 
 ## Where things are
 | Path | What's there |
 |-|-|
 | fieldtrip.stet | `plan`, its claims, and the export that Go calls |
-| planning/ | A module for each step, with its tests. rules.stet spells out the claims |
-| proved.stet | The claim that nobody is placed against a no |
+| planning/ | A module for each step, with its tests. rules.stet and the end of each module spell out the claims, and proofs/ has lemmas |
+| proved.stet | The harms that no plan does, in a guardian's terms |
+| proofs/ | Proofs that `stet prove` saved, since they take long to find |
 | tests/ | Random trips, checked against a plain model |
 | hosts/go/ | The Go package and the small caller, whose tests test/hosts.sh runs |
