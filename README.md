@@ -56,10 +56,10 @@ fmt.Println(group.Activity, group.Children, group.IsReady, plan.Missing.Adults)
 Each question is settled separately. A guardian's signed answer replaces their own earlier ones, and a blank replaces nothing. The answer is yes if some guardian's last word is a signed yes, and no guardian's is a no, signed or not. A child attends if that's so for the trip itself, and they aren't absent.
 
 ## What's proved
-A trip is refused exactly when its records have one of the mistakes that NOTES.md lists. The rest holds for every plan that the Stet library returns.
+Once a trip has been read from JSON, it's refused exactly when its records have one of the mistakes that NOTES.md lists. The rest holds for every plan that the Stet library returns.
 
 **Permissions**
-- A child is in an activity, or in any group or bus at all, only if one of their guardians signed a yes for it, and each guardian who ever said no has signed a later yes. An absent child is in none.
+- A child is in an activity only if one of their guardians signed a yes for it, and each guardian who ever said no has signed a later yes. A child is in a group or on a bus only if that's so for the trip itself, and they aren't absent.
 - Each child has a decision on the trip and on every activity. It's granted exactly when the answer is yes by the rule above, and it's conflicting if two guardians' last words disagree. Its other statuses, and the slips that it names, are just what those last words call for.
 - Pickup is granted exactly when the guardians' last words on it all name the same adult, and one is signed. It's conflicting if two guardians' last words name different adults. A name is given exactly when it's granted, and comes from a signed slip.
 
@@ -89,7 +89,7 @@ Indexes and arithmetic are checked too, where they aren't proved. If a check fai
 - That groups are as few and as even as they can be, and that the plan uses no more buses than it needs.
 - The list of alternatives and its reasons, the spelling of a pickup name, and that a family's questions are in order and aren't repeated.
 - That each mistake in the records is reported, with its kind and place.
-- The JSON that carries a trip and its plan, the Go package and the caller.
+- The JSON that carries a trip and its plan, including that a missing date or a number out of range is refused. The Go package and the caller.
 
 ## Where things are
 | Path | What's there |
