@@ -97,3 +97,9 @@ test "nobody is named for pickup while it's in doubt" {
   expect doubtful_pickup([first, signed("dad", 2, :blank, "Rosa")]) == :conflicting
   expect doubtful_pickup([first, unsigned("mom", 2, :blank, "Rosa")]) == :unsigned
 }
+
+test "a pickup box that only looks empty is a blank" {
+  first = signed("mom", 1, :blank, "Aunt Jo")
+  expect decide_pickup([first, signed("mom", 2, :yes, "\u{200B}")]).adult == "Aunt Jo"
+  expect decide_pickup([first, signed("dad", 2, :yes, "\u{FEFF} ")]).adult == "Aunt Jo"
+}

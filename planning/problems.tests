@@ -71,3 +71,9 @@ test "blank IDs, damaged text and a child with nobody to contact are found" {
     "slips[0].pickup damaged_text Ren\u{FFFD}",
   ]
 }
+
+test "a volunteer whose ID only looks empty isn't counted as an adult" {
+  var trip = harbor_trip()
+  trip.volunteers[2].id = "\u{200E}"
+  expect found(trip) == ["volunteers[2] blank_id \u{200E}"]
+}
