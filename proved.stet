@@ -1,5 +1,5 @@
 // The harm that a plan must never do, in a guardian's terms. These claims use only the trip and the
-// plan, and none of the definitions that the library's other claims share.
+// plan, and of the definitions that the library's other claims share, only `is_visible`.
 
 import unicode
 
@@ -11,6 +11,7 @@ import ./planning/groups
 import ./planning/problems
 import ./planning/roster
 import ./planning/rules
+import ./planning/text { is_visible }
 import ./planning/trip { Answer, Slip, Trip }
 
 // If my child is in an activity, one of their guardians signed a yes for it. And if I ever said no,
@@ -77,14 +78,17 @@ pub fn nobody_is_taken_against_a_no(trip: Trip) -> Plan {
 }
 
 // If I name an adult for pickup, even on a slip that I forgot to sign, my child is released to
-// nobody else until I've signed a later slip. And pickup is never granted without a name.
+// nobody else until I've signed a later slip that names someone. And pickup is granted only to a
+// name that can be read on a signed slip.
 pub fn nobody_is_released_against_my_word(trip: Trip) -> Plan {
   claim if succeeds {
     every child in result.children {
       if child.pickup.decision.status == :granted {
-        child.pickup.adult is some(name) and every slip in trip.slips {
-          if slip.child == child.child { allows_pickup(trip, slip, name) }
-        }
+        child.pickup.adult is some(name)
+          and is_signed_for(trip, child.child, name)
+          and every slip in trip.slips {
+            if slip.child == child.child { allows_pickup(trip, slip, name) }
+          }
       }
     }
   }
@@ -92,7 +96,7 @@ pub fn nobody_is_released_against_my_word(trip: Trip) -> Plan {
   plan = fieldtrip.plan(trip)
   prove every at, child in plan.children {
     if child.pickup.adult is some(name) {
-      every slip in trip.slips {
+      is_signed_for(trip, child.child, name) and every slip in trip.slips {
         if slip.child == child.child { allows_pickup(trip, slip, name) }
       }
     }
@@ -195,14 +199,21 @@ pub spec fn may_come(trip: Trip, child: Text) -> Bool {
     and any listed in trip.children { listed.id == child and not listed.is_absent }
 }
 
+pub spec fn is_signed_for(trip: Trip, child: Text, name: Text) -> Bool {
+  any slip in trip.slips {
+    slip.child == child and slip.is_signed and slip.pickup == name and is_visible(slip.pickup)
+  }
+}
+
 pub spec fn allows_pickup(trip: Trip, slip: Slip, name: Text) -> Bool {
-  unicode.name_key(slip.pickup).is_empty()
+  not is_visible(slip.pickup)
     or unicode.name_key(slip.pickup) == unicode.name_key(name)
     or any later in trip.slips {
       later.child == slip.child
         and later.guardian == slip.guardian
         and later.is_signed
         and later.dated > slip.dated
+        and is_visible(later.pickup)
     }
 }
 
@@ -232,6 +243,7 @@ proof fn refusal_is_signed(trip: Trip, child: Text, decision: consent.Decision) 
 
 proof fn pickup_is_allowed(trip: Trip, child: Text, name: Text) {
   require consent.may_pick_up(roster.slips_for(trip, child), name)
+  claim is_signed_for(trip, child, name)
   claim every slip in trip.slips {
     if slip.child == child { allows_pickup(trip, slip, name) }
   }

@@ -5,6 +5,7 @@ part proofs/consent
 
 import unicode
 
+import ./text { is_visible }
 import ./trip { Answer, Slip }
 
 // What a slip answers with a yes or a no.
@@ -136,7 +137,8 @@ fn status_of(marks: [Mark]) -> Status {
   if signed.reply == :no { :refused } else { :granted }
 }
 
-// The rest states the rules for the claims, and shares nothing with the code above.
+// The rest states the rules for the claims. It shares only `is_visible` and `name_key` with the
+// code above.
 
 // Some guardian's last word is a signed yes, and no guardian's is a no, signed or not.
 pub spec fn is_permitted(slips: [Slip], question: Question) -> Bool {
@@ -240,7 +242,7 @@ pub spec fn is_last_pickup(slips: [Slip], slip: Slip) -> Bool {
   }
 }
 
-pub spec fn names_an_adult(slip: Slip) -> Bool { not unicode.name_key(slip.pickup).is_empty() }
+pub spec fn names_an_adult(slip: Slip) -> Bool { is_visible(slip.pickup) }
 
 pub spec fn name_the_same_adult(one: Slip, other: Slip) -> Bool {
   unicode.name_key(one.pickup) == unicode.name_key(other.pickup)
@@ -250,11 +252,13 @@ pub spec fn name_the_same_adult(one: Slip, other: Slip) -> Bool {
 // another.
 pub spec fn may_pick_up(slips: [Slip], name: Str) -> Bool {
   opaque
-  (any slip in slips { slip.is_signed and slip.pickup == name }) and every slip in slips {
-    unicode.name_key(slip.pickup).is_empty()
+  is_signed_for = any slip in slips {
+    slip.is_signed and names_an_adult(slip) and slip.pickup == name
+  }
+
+  is_signed_for and every slip in slips {
+    not names_an_adult(slip)
       or unicode.name_key(slip.pickup) == unicode.name_key(name)
-      or any later in slips {
-        is_signed_after(later, slip) and not unicode.name_key(later.pickup).is_empty()
-      }
+      or any later in slips { is_signed_after(later, slip) and names_an_adult(later) }
   }
 }

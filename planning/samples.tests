@@ -48,3 +48,25 @@ pub fn harbor_trip() -> Trip {
 }
 
 pub fn names(prefix: Str, count: Size) -> List<Text> { List.filled_by(count, at => "{prefix}{at}") }
+
+// Characters that print as nothing: spaces, controls, zero-width and direction marks, and fillers.
+pub const invisibles: List<Text> = [
+  " ",
+  "\t",
+  "\n",
+  "\u{0}",
+  "\u{7F}",
+  "\u{A0}",
+  "\u{AD}",
+  "\u{61C}",
+  "\u{200B}",
+  "\u{200D}",
+  "\u{200E}",
+  "\u{2028}",
+  "\u{202A}",
+  "\u{2060}",
+  "\u{3000}",
+  "\u{3164}",
+  "\u{FE0F}",
+  "\u{FEFF}",
+]
