@@ -26,6 +26,7 @@ SPEC.md is a brief, so these were decided here. Each takes the side that keeps a
 - A yes and a no with the same date conflict, even from one guardian, so give a time of day to order slips from the same day.
 - A guardian's unsigned change to their own signed answer leaves the question "unsigned", which is unresolved.
 - One guardian can name an adult for pickup. Names are compared ignoring case and outer spaces, and the latest signed slip gives the spelling. To withdraw one, a later slip names someone else, such as the guardian.
+- A pickup name or an ID is blank if nothing in it can be seen, as with spaces, zero-width characters and direction marks.
 - An unresolved pickup doesn't keep a child from attending.
 - A mistake in the records stops the whole plan, since it could hide a no: an unknown child or activity, a signer who isn't the child's guardian, a slip with no date or a future one, a child with no guardian, an ID that's blank or repeated, or an ID or pickup name that's not UTF-8.
 - The small caller refuses a file in which an object has a key twice, for the same reason.

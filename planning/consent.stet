@@ -96,8 +96,7 @@ fn reply_to(slip: Slip, question: Question) -> Reply {
 }
 
 fn pickup_reply(slip: Slip) -> Reply {
-  key = unicode.name_key(slip.pickup)
-  if key.is_empty() { :blank } else { :adult(key) }
+  if is_visible(slip.pickup) { :adult(unicode.name_key(slip.pickup)) } else { :blank }
 }
 
 // Returns the answers that haven't been replaced.

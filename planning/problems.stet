@@ -51,7 +51,7 @@ fn in_ids(list: Str, ids: [Text]) -> List<Problem> {
     invariant every other: Text { seen.has(other) == ids[..at].has(other) }
 
     path = "{list}[{at}]"
-    if id.is_blank() { problems.push(Problem { kind: :blank_id, path, detail: id }) }
+    if not is_visible(id) { problems.push(Problem { kind: :blank_id, path, detail: id }) }
     if is_damaged(id) {
       problems.push(Problem { kind: :damaged_text, path, detail: id })
     }

@@ -4,7 +4,7 @@ import unicode
 
 // Pasted text can carry zero-width spaces and direction marks, which aren't spaces to `trim`.
 pub fn is_visible(text: Str) -> Bool {
-  text.char_list().any(c => {
+  text.chars.any(c => {
     not (c.is_space() or c.is_unsafe_to_print() or unicode.is_default_ignorable(c))
   })
 }

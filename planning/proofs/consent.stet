@@ -55,6 +55,7 @@ proof fn pickup_is_settled(marks: [Mark], last: [Slip]) {
 
 proof fn pickups_stand(marks: [Mark], slips: [Slip]) {
   require marks.size == slips.size <= 1 << 48
+  require every slip in slips { pickup_reply(slip) returns _ }
   require every at, each in marks {
     identical(each.slip, slips[at]) and each.reply == pickup_reply(slips[at])
   }
