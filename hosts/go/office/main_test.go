@@ -57,6 +57,13 @@ func TestAnUnresolvedPickupPrintsNoName(t *testing.T) {
 	}
 }
 
+func TestOneFamilyCannotNameAnAdultForAnother(t *testing.T) {
+	got, err := runChanged(t, "Grandma Ife", `Grandma Ife\n  Cleo Park: Mr. Stranger`)
+	if err != nil || strings.Contains(got, "\n  Cleo Park: Mr. Stranger\n") {
+		t.Errorf("error: %v, report:\n%s", err, got)
+	}
+}
+
 func TestThoseWithoutSeatsArePrinted(t *testing.T) {
 	got, err := runChanged(t, `"seats": 8, "adults": 2`, `"seats": 2, "adults": 1`)
 	want := "Children without a seat\n  Ada Okafor\n  Ben Reyes\n  Cleo Park\n  Dev Shah\n  Gus Moreau\n" +
