@@ -1,6 +1,7 @@
 package main
 
 import (
+	"fmt"
 	"os"
 	"path/filepath"
 	"strings"
@@ -61,6 +62,28 @@ func TestOneFamilyCannotNameAnAdultForAnother(t *testing.T) {
 	got, err := runChanged(t, "Grandma Ife", `Grandma Ife\n  Cleo Park: Mr. Stranger`)
 	if err != nil || strings.Contains(got, "\n  Cleo Park: Mr. Stranger\n") {
 		t.Errorf("error: %v, report:\n%s", err, got)
+	}
+}
+
+// Whichever text has a character that moves the cursor or reorders a line, the report is the usual
+// one, with that character spelled out.
+func TestTextCannotChangeTheLayout(t *testing.T) {
+	usual := read(t, "testdata/harbor.txt")
+	for _, text := range []string{
+		"Grandma Ife", "Ada Okafor", "Ben Reyes", "Eli Novak", "Tom Novak", "Hana Park",
+		"slip 2", "Harbor", "boat ride", "tide pools", "Minibus",
+	} {
+		for odd, shown := range map[rune]string{
+			'\n': `\n`, '\r': `\r`, '\b': `\b`, '\f': `\f`, 0x1b: `\x1b`, 0x85: `\u0085`,
+			0x2028: `\u2028`, 0x2029: `\u2029`, 0x202e: `\u202e`, 0x2067: `\u2067`,
+			// These belong in names.
+			'é': "é", 0xa0: "\u00a0", 0x200c: "\u200c", '%': "%",
+		} {
+			got, err := runChanged(t, text, fmt.Sprintf(`%s\u%04x`, text, odd))
+			if err != nil || got != strings.ReplaceAll(usual, text, text+shown) {
+				t.Errorf("%q with %U: error: %v, report:\n%q", text, odd, err, got)
+			}
+		}
 	}
 }
 
