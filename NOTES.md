@@ -30,6 +30,7 @@ SPEC.md is a brief, so these were decided here. Each takes the side that keeps a
 - An unresolved pickup doesn't keep a child from attending.
 - A mistake in the records stops the whole plan, since it could hide a no: an unknown child or activity, a signer who isn't the child's guardian, a slip with no date or a future one, a child with no guardian, an ID that's blank or repeated, or an ID or pickup name that's not UTF-8.
 - The small caller refuses a file in which an object has a key twice, for the same reason.
+- The small caller spells out line breaks and other control characters in its report, so that a name can't forge a line.
 - To call an activity off, give it a capacity of 0 at each stop where it's off, and to withdraw a child, mark them absent. Their old slips then stay valid.
 
 **Groups**

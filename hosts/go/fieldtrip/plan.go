@@ -36,7 +36,8 @@ type Decision struct {
 // Pickup says whether another adult may pick a child up.
 type Pickup struct {
 	Decision Decision `json:"decision"`
-	// Adult is the name on the slip, and is empty unless the decision is Granted.
+	// Adult is the name on the slip, and is empty unless the decision is Granted. It's just as
+	// the guardian wrote it, and may have line breaks, so escape it when you print it.
 	Adult string `json:"adult,omitempty"`
 }
 

@@ -3,7 +3,9 @@ package main
 import (
 	"cmp"
 	"fmt"
+	"strconv"
 	"strings"
+	"unicode"
 
 	"school.example/fieldtrips/fieldtrip"
 )
@@ -21,17 +23,37 @@ func report(plan *fieldtrip.Plan) string {
 	}
 	p.seating(plan.Seating)
 	p.children(plan.Children)
-	return p.String()
+	return p.text.String()
 }
 
-type page struct{ strings.Builder }
+type page struct{ text strings.Builder }
 
-func (p *page) line(format string, args ...any) { fmt.Fprintf(p, format+"\n", args...) }
+// line prints exactly one line. It spells out any character that could break or reorder it, as in
+// \n, since a guardian's pickup name could otherwise forge a line for someone else's child.
+func (p *page) line(format string, args ...any) {
+	for _, r := range fmt.Sprintf(format, args...) {
+		if unicode.In(r, unicode.Cc, unicode.Zl, unicode.Zp, unicode.Bidi_Control) {
+			p.text.WriteString(strings.Trim(strconv.QuoteRune(r), "'"))
+		} else {
+			p.text.WriteRune(r)
+		}
+	}
+	p.text.WriteByte('\n')
+}
+
+// heading prints a line with an empty one above it.
+func (p *page) heading(format string, args ...any) {
+	p.line("")
+	p.line(format, args...)
+}
 
 // section prints a title and its lines, unless there are none.
 func (p *page) section(title string, lines []string) {
 	if len(lines) > 0 {
-		p.line("\n%s\n  %s", title, strings.Join(lines, "\n  "))
+		p.heading("%s", title)
+	}
+	for _, line := range lines {
+		p.line("  %s", line)
 	}
 }
 
@@ -62,10 +84,11 @@ func (p *page) missing(missing fieldtrip.Missing) {
 }
 
 func (p *page) stop(stop fieldtrip.StopPlan) {
-	p.line("\nStop: %s", stop.Stop)
+	p.heading("Stop: %s", stop.Stop)
 	for i, group := range stop.Groups {
 		p.line("  Group %d, %s: %s", i+1, doing(group.Activity), readiness(group.IsReady, group.AdultsMissing))
-		p.line("    Adults: %s\n    Children: %s", list(group.Adults), list(group.Children))
+		p.line("    Adults: %s", list(group.Adults))
+		p.line("    Children: %s", list(group.Children))
 	}
 	for _, other := range stop.Alternatives {
 		reason := strings.ReplaceAll(string(other.Reason), "_", " ")
@@ -78,8 +101,9 @@ func (p *page) stop(stop fieldtrip.StopPlan) {
 
 func (p *page) seating(seating fieldtrip.Seating) {
 	for _, bus := range seating.Buses {
-		p.line("\n%s: %s", bus.Bus, readiness(bus.IsReady, bus.AdultsMissing))
-		p.line("  Adults: %s\n  Children: %s", list(bus.Adults), list(bus.Children))
+		p.heading("%s: %s", bus.Bus, readiness(bus.IsReady, bus.AdultsMissing))
+		p.line("  Adults: %s", list(bus.Adults))
+		p.line("  Children: %s", list(bus.Children))
 	}
 	p.section("Children without a seat", seating.ChildrenWithoutSeats)
 	p.section("Adults without a seat", seating.AdultsWithoutSeats)
