@@ -87,6 +87,13 @@ func TestTextCannotChangeTheLayout(t *testing.T) {
 	}
 }
 
+func TestAWithdrawnChildIsNotPrintedAsWaitingForASignature(t *testing.T) {
+	got, err := runChanged(t, `["Tom Novak"]`, `["Tom Novak"], "is_absent": true`)
+	if err != nil || !strings.Contains(got, "\n  Eli Novak (absent)\n") {
+		t.Errorf("error: %v, report:\n%s", err, got)
+	}
+}
+
 func TestThoseWithoutSeatsArePrinted(t *testing.T) {
 	got, err := runChanged(t, `"seats": 8, "adults": 2`, `"seats": 2, "adults": 1`)
 	want := "Children without a seat\n  Ada Okafor\n  Ben Reyes\n  Cleo Park\n  Dev Shah\n  Gus Moreau\n" +
