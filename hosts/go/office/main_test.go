@@ -94,6 +94,32 @@ func TestAWithdrawnChildIsNotPrintedAsWaitingForASignature(t *testing.T) {
 	}
 }
 
+func TestWhyAChildIsNotAttending(t *testing.T) {
+	const slips = `"slips": [{"id": "new", "child": "Zoe", "guardian": "Una",
+		"dated": "2027-03-05T00:00:00Z", "is_signed": %t, "trip": %q},
+		{"id": "other", "child": "Zoe", "guardian": "Vik", "dated": "2027-03-05T00:00:00Z", "trip": %q},`
+	for _, c := range []struct {
+		isSigned            bool
+		answer, other, want string
+	}{
+		{true, "yes", "", ""},
+		{true, "no", "", "Zoe (refused)"},
+		{true, "", "", "Zoe (unanswered)"},
+		{false, "yes", "", "Zoe (unsigned)"},
+		{true, "yes", "no", "Zoe (conflicting)"},
+	} {
+		for isAbsent, want := range map[bool]string{false: c.want, true: "Zoe (absent)"} {
+			child := fmt.Sprintf(`"children": [{"id": "Zoe", "guardians": ["Una", "Vik"], "is_absent": %t},`, isAbsent)
+			got, err := runChanged(t, `"children": [`, child, `"slips": [`, fmt.Sprintf(slips, c.isSigned, c.answer, c.other))
+			_, staying, _ := strings.Cut(got, "Not attending\n")
+			reason, _, _ := strings.Cut(staying, "Eli Novak")
+			if err != nil || strings.TrimSpace(reason) != want {
+				t.Errorf("want %q, error: %v, not attending:\n%s", want, err, staying)
+			}
+		}
+	}
+}
+
 func TestThoseWithoutSeatsArePrinted(t *testing.T) {
 	got, err := runChanged(t, `"seats": 8, "adults": 2`, `"seats": 2, "adults": 1`)
 	want := "Children without a seat\n  Ada Okafor\n  Ben Reyes\n  Cleo Park\n  Dev Shah\n  Gus Moreau\n" +
