@@ -36,7 +36,7 @@ func run(args []string, out io.Writer) error {
 	if err != nil {
 		return err
 	}
-	_, err = io.WriteString(out, report(plan))
+	_, err = io.WriteString(out, report(trip, plan))
 	return err
 }
 

@@ -11,7 +11,7 @@ import (
 )
 
 // report lays a plan out for printing. A real office program would look up names by their IDs.
-func report(plan *fieldtrip.Plan) string {
+func report(trip fieldtrip.Trip, plan *fieldtrip.Plan) string {
 	var p page
 	if plan.IsReady {
 		p.line("READY: nothing is missing")
@@ -22,7 +22,7 @@ func report(plan *fieldtrip.Plan) string {
 		p.stop(stop)
 	}
 	p.seating(plan.Seating)
-	p.children(plan.Children)
+	p.children(trip.Children, plan.Children)
 	return p.text.String()
 }
 
@@ -109,11 +109,11 @@ func (p *page) seating(seating fieldtrip.Seating) {
 	p.section("Adults without a seat", seating.AdultsWithoutSeats)
 }
 
-func (p *page) children(children []fieldtrip.Permissions) {
+func (p *page) children(roster []fieldtrip.Child, children []fieldtrip.Permissions) {
 	var pickups, staying []string
-	for _, child := range children {
+	for i, child := range children {
 		switch pickup := child.Pickup.Decision.Status; {
-		case !child.IsAttending && child.Trip.Status == fieldtrip.Granted:
+		case roster[i].IsAbsent:
 			staying = append(staying, child.Child+" (absent)")
 		case !child.IsAttending:
 			staying = append(staying, fmt.Sprintf("%s (%s)", child.Child, child.Trip.Status))
