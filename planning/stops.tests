@@ -65,3 +65,16 @@ test "each child who misses the main activity is listed, with the reason" {
   ]
   expect at_harbor(harbor_trip()).alternatives.map(each => each.child) == ["bo"]
 }
+
+test "a yes for an activity that's called off doesn't cost a child their turn" {
+  var trip = harbor_trip()
+  trip.children.push(child("cy"))
+  trip.slips = [
+    slip("ann", [("beach", :yes)]),
+    slip("bo", [("boat", :yes), ("beach", :yes)]),
+    slip("cy", [("beach", :yes)]),
+  ]
+  trip.stops[1].activities[0].capacity = 0
+  trip.stops[1].activities[1].capacity = 2
+  expect lists(trip) == ["beach: ann bo with uma", "out: cy with vic"]
+}
