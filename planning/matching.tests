@@ -53,3 +53,19 @@ test "no other way to place people is better" (people: People, sizes: [Room; 3])
   expect all.all(at => places.count(place => place == at) <= room[at])
   expect score(places) == best_score(choices, room, [])
 }
+
+test "of two people who can take the same open places, the earlier never does worse" (
+  people: People,
+  sizes: [Room; 3],
+) {
+  all: List<Size> = [0, 1, 2]
+  room: List<Size> = [sizes[0], sizes[1], sizes[2]]
+  places = assign(people.map(can_take => all.filter(place => can_take[place])), room)
+  for later in 0..people.size {
+    for earlier in 0..later {
+      if all.all(place => room[place] == 0 or people[earlier][place] == people[later][place]) {
+        expect (places[earlier] else 3) <= (places[later] else 3)
+      }
+    }
+  }
+}

@@ -60,6 +60,24 @@ test "no other plan sits fewer children out" (seed: u64) {
   }
 }
 
+test "among children who may do the same running activities, the roster decides" (seed: u64) {
+  trip = random_trip(seed)
+  children = trip.children.filter(child => model.attends(trip, child))
+  for at, lists in plan(trip).stops {
+    running = trip.stops[at].activities.filter(activity => activity.capacity != 0)
+    alike = children.group_by(child => {
+      running.map(each => model.activity_decision(trip, child, each.id).status == :granted)
+    })
+
+    // The groups are in the order of the activities, with those who sit out last.
+    listed = lists.groups.flat_map(group => group.children)
+    for _, peers in alike {
+      ids = peers.map(child => child.id)
+      expect listed.filter(id => ids.has(id)) == ids
+    }
+  }
+}
+
 test "each child who misses the main activity is listed, with what they do and why" (seed: u64) {
   trip = random_trip(seed)
   for at, lists in plan(trip).stops {
