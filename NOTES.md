@@ -34,7 +34,7 @@ SPEC.md is a brief, so these were decided here. Each takes the side that keeps a
 - To call an activity off, give it a capacity of 0 at each stop where it's off, and to withdraw a child, mark them absent. Their old slips then stay valid.
 
 **Groups**
-- As few children sit out as possible, and after that the earlier activities are filled first. So a child who has an alternative can lose a place in a full activity to one who has none. Among children with the same permissions, the roster's order decides.
+- As few children sit out as possible, and after that the earlier activities are filled first. So a child who has an alternative can lose a place in a full activity to one who has none. Among children who may do the same activities at a stop, not counting any that's called off, the roster's order decides.
 - A child is never moved to another activity to save an adult. The shortage is reported.
 - If adults are short, the earlier activities and groups get theirs first, and the children who sit out get theirs last.
 - Groups are formed afresh at each stop and in each call, so one new slip can move other children. A volunteer isn't matched with their own child.

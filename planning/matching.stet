@@ -6,7 +6,8 @@ import graph { Network }
 // rising order, and `room` has how many people each place takes.
 //
 // It places as many people as possible, and of the ways to do that, takes one that fills the
-// earlier places most. Among people with the same choices, the earlier ones get the earlier places.
+// earlier places most. Among people who can take the same open places, the earlier ones get the
+// earlier places.
 pub fn assign(choices: [List<Size>], room: [Size]) -> List<Size?> {
   claim result.size == choices.size
   claim every person, place in result {
@@ -15,8 +16,10 @@ pub fn assign(choices: [List<Size>], room: [Size]) -> List<Size?> {
 
   claim fits(result, room) and wastes_no_room(result, choices, room)
 
-  var quotas = share_out(choices, room), places = List<Size?>()
-  for person, own in choices {
+  // A place that takes nobody mustn't set two people apart.
+  open_choices = choices.map(own => own.filter(place => room[place] > 0))
+  var quotas = share_out(open_choices, room), places = List<Size?>()
+  for person, own in open_choices {
     invariant places.size == person
     invariant every earlier, place in places {
       if place is some(given) { choices[earlier].has(given) }
