@@ -189,6 +189,18 @@ func TestMistakes(t *testing.T) {
 	}
 }
 
+func TestSeveralMistakesAreReportedAtOnce(t *testing.T) {
+	trip := harborTrip()
+	trip.Slips[0].Child = "Ann"
+	trip.Slips[1].Dated = day(10)
+	plan, err := MakePlan(trip)
+	expectEqual(t, plan, nil)
+	expectEqual[error](t, err, &InvalidTripError{[]Problem{
+		{UnknownChild, "slips[0].child", "Ann"},
+		{DatedInFuture, "slips[1].dated", "2027-03-10T00:00:00.000Z"},
+	}})
+}
+
 func TestCallsAtTheSameTime(t *testing.T) {
 	for _, name := range []string{"Ada", "Ben", "Cal", "Dee", "Eli", "Fay"} {
 		trip := harborTrip()

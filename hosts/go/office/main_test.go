@@ -4,6 +4,7 @@ import (
 	"fmt"
 	"os"
 	"path/filepath"
+	"slices"
 	"strings"
 	"testing"
 )
@@ -38,13 +39,39 @@ func TestSampleReport(t *testing.T) {
 }
 
 func TestReadyOnceTheListIsWorkedThrough(t *testing.T) {
-	got, err := runChanged(t,
+	changes := []string{
 		`"boat ride": "no", "tide pools": "yes"`, `"tide pools": "yes"`, // Luis drops his no.
 		`["Tom Novak"]`, `["Tom Novak"], "is_absent": true`,
 		`{"id": "Mr. Bell"}`, `{"id": "Mr. Bell"}, {"id": "Mx. Roy"}`,
 		`"seats": 8`, `"seats": 9`,
-	)
+	}
+	got, err := runChanged(t, changes...)
 	if err != nil || !strings.HasPrefix(got, "READY") || strings.Contains(got, "NOT READY") {
+		t.Errorf("error: %v, report:\n%s", err, got)
+	}
+
+	for i := 0; i < len(changes); i += 2 {
+		got, err := runChanged(t, slices.Concat(changes[:i], changes[i+2:])...)
+		if err != nil || !strings.HasPrefix(got, "NOT READY") {
+			t.Errorf("with %s left as it was: error: %v, report:\n%s", changes[i], err, got)
+		}
+	}
+}
+
+func TestAGroupWithSomeOfItsAdultsIsNotPrintedAsReady(t *testing.T) {
+	got, err := runChanged(t, `"max_children": 6, "adults": 2`, `"max_children": 6, "adults": 3`)
+	want := "\n  Group 1, boat ride: NOT READY, needs 1 more adult\n    Adults: Mr. Bell, Hana Park\n"
+	if err != nil || !strings.Contains(got, want) {
+		t.Errorf("error: %v, report:\n%s", err, got)
+	}
+}
+
+func TestADisputedPickupIsFlagged(t *testing.T) {
+	got, err := runChanged(t,
+		`"guardian": "Luis Reyes"`, `"guardian": "Luis Reyes", "pickup": "Tío Beto"`,
+		`"guardian": "Marta Reyes"`, `"guardian": "Marta Reyes", "pickup": "Rosa"`,
+	)
+	if err != nil || !strings.Contains(got, "\n  Ben Reyes: UNRESOLVED (conflicting)\n") {
 		t.Errorf("error: %v, report:\n%s", err, got)
 	}
 }
