@@ -14,8 +14,9 @@ import ./planning/rules
 import ./planning/text { is_visible }
 import ./planning/trip { Answer, Slip, Trip }
 
-// If my child is in an activity, one of their guardians signed a yes for it. And if I ever said no,
-// even on a slip that I forgot to sign, I signed a yes afterward myself.
+// If my child is in an activity, or has it as their alternative, one of their guardians signed a
+// yes for it. And if I ever said no, even on a slip that I forgot to sign, I signed a yes afterward
+// myself.
 pub fn nobody_is_placed_against_a_no(trip: Trip) -> Plan {
   claim if succeeds {
     every lists in result.stops {
@@ -23,6 +24,14 @@ pub fn nobody_is_placed_against_a_no(trip: Trip) -> Plan {
         if group.activity is some(activity) {
           every child in group.children { has_consent(trip, child, :activity(activity)) }
         }
+      }
+    }
+  }
+
+  claim if succeeds {
+    every lists in result.stops {
+      every other in lists.alternatives {
+        if other.activity is some(activity) { has_consent(trip, other.child, :activity(activity)) }
       }
     }
   }

@@ -32,6 +32,10 @@ pub fn split(
     every child in group.children { children.has(child) }
   }
 
+  claim every child in children {
+    any group in result { group.children.has(child) }
+  }
+
   claim every group in result {
     every adult in group.adults { adults.has(adult) }
   }

@@ -24,6 +24,7 @@ pub spec fn hold_at_stop(trip: Trip, stop: Stop, lists: StopPlan) -> Bool {
     and stops.keeps_to_capacity(lists, stop)
     and wastes_no_place(trip, stop, lists)
     and stops.wastes_no_adult(lists, trip)
+    and stops.alternatives_match_groups(lists, stop)
     and has_enough_adults_where_ready(trip, stop, lists)
 }
 
@@ -121,6 +122,7 @@ pub proof fn sound_stop_keeps_them(
   require stops.is_sound(lists, trip, stop, children.filter(child => child.is_attending))
   require stops.keeps_to_capacity(lists, stop), stops.wastes_no_adult(lists, trip)
   require stops.wastes_no_place(lists, stop, children.filter(child => child.is_attending))
+  require stops.alternatives_match_groups(lists, stop)
   claim hold_at_stop(trip, stop, lists)
 
   prove every child in children {

@@ -35,6 +35,7 @@ pub fn plan(trip: Trip, stop: Stop, children: [Permissions]) -> StopPlan {
   claim keeps_to_capacity(result, stop)
   claim wastes_no_place(result, stop, children)
   claim wastes_no_adult(result, trip)
+  claim alternatives_match_groups(result, stop)
 
   placed = place_children(stop, children)
   posted = post_adults(trip, stop, placed)
@@ -42,6 +43,7 @@ pub fn plan(trip: Trip, stop: Stop, children: [Permissions]) -> StopPlan {
   for place in 0..stop.activities.size + 1 {
     invariant every group in formed { is_supervised(group, trip, stop) }
     invariant every group in formed { is_as_placed(group, stop, placed) }
+    invariant every each in placed { each.place >= place or is_grouped(each, formed, stop) }
     invariant every id: Text {
       groups.times_as_child(formed, id)
         == placed.count(each => each.id == id and each.place < place)
@@ -73,6 +75,11 @@ pub fn plan(trip: Trip, stop: Stop, children: [Permissions]) -> StopPlan {
 }
 
 fn alternatives(stop: Stop, children: [Permissions], placed: [Placement]) -> List<Alternative> {
+  require placed.size == children.size
+  claim if every at, each in placed { each.id == children[at].child } {
+    are_as_placed(result, stop, placed)
+  }
+
   main = stop.activities.first() else return []
   var found = List<Alternative>()
   for at, child in children {
@@ -274,6 +281,29 @@ pub spec fn wastes_no_adult(lists: StopPlan, trip: Trip) -> Bool {
         any volunteer in trip.volunteers { volunteer.id == id and has_declined(volunteer, group) }
       }
     }
+}
+
+// The alternatives are the children whose group doesn't have the main activity, each with the
+// activity that it does have. A stop with no activities has none.
+pub spec fn alternatives_match_groups(lists: StopPlan, stop: Stop) -> Bool {
+  (every other in lists.alternatives {
+    any group in lists.groups {
+      misses_main(group, stop)
+        and group.activity == other.activity
+        and group.children.has(other.child)
+    }
+  })
+    and every group in lists.groups {
+      if misses_main(group, stop) {
+        every id in group.children {
+          any other in lists.alternatives { other.child == id }
+        }
+      }
+    }
+}
+
+pub spec fn misses_main(group: Group, stop: Stop) -> Bool {
+  stop.activities.first() is some(main) and group.activity != main.id
 }
 
 pub spec fn has_declined(volunteer: Volunteer, group: Group) -> Bool {

@@ -16,6 +16,27 @@ spec fn is_as_placed(group: Group, stop: Stop, placed: [Placement]) -> Bool {
   }
 }
 
+spec fn is_grouped(placement: Placement, formed: [Group], stop: Stop) -> Bool {
+  any group in formed {
+    is_at(group, stop, placement.place) and group.children.has(placement.id)
+  }
+}
+
+spec fn are_as_placed(found: [Alternative], stop: Stop, placed: [Placement]) -> Bool {
+  (every other in found {
+    stop.activities.size > 0 and any each in placed {
+      each.id == other.child
+        and each.place > 0
+        and other.activity == stop.activities.get(each.place)?.id
+    }
+  })
+    and every each in placed {
+      if stop.activities.size > 0 and each.place > 0 {
+        any other in found { other.child == each.id }
+      }
+    }
+}
+
 spec fn passes_over_only_full(placed: [Placement], stop: Stop, children: [Permissions]) -> Bool {
   placed.size == children.size and every at, each in placed {
     every place, activity in stop.activities {
