@@ -150,3 +150,28 @@ pub fn fewest_sitting_out(trip: Trip, stop: Stop) -> Int {
       .max()
     else 0
 }
+
+// The fewest adults that these groups can lack. Any set of them lacks what it calls for, beyond the
+// volunteers who would take one of them. By Hall's theorem, the worst set decides.
+pub fn fewest_adults_missing(trip: Trip, stop: Stop, lists: StopPlan) -> Int {
+  wanted = lists.groups.map(group => {
+    rule = stop.activities.first_where(each => each.id == group.activity)?.supervision
+    (group.activity, (rule else trip.sitting_out).adults)
+  })
+
+  var subsets: List<List<Text?>> = [[]]
+  for activity in Set.of(wanted.map(each => each.0)) {
+    subsets += subsets.map(subset => subset + [activity])
+  }
+
+  subsets
+      .map(subset => {
+        willing = trip.volunteers.count(volunteer => {
+          subset.any(activity => volunteer.declines.all(id => activity != id))
+        })
+
+        wanted.filter(each => subset.has(each.0)).sum(each => each.1) - willing
+      })
+      .max()
+    else 0
+}

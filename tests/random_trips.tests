@@ -110,6 +110,14 @@ test "a group is short only if each willing adult is in it or in an earlier one"
   }
 }
 
+test "no other way to share out the volunteers lacks fewer adults" (seed: u64) {
+  trip = random_trip(seed)
+  for at, lists in plan(trip).stops {
+    expect lists.groups.sum(group => group.adults_missing)
+      == model.fewest_adults_missing(trip, trip.stops[at], lists)
+  }
+}
+
 test "every volunteer is in a group or spare, at each stop" (seed: u64) {
   trip = random_trip(seed)
   for lists in plan(trip).stops {
