@@ -1,13 +1,20 @@
 # Notes
 
 ## Open questions
-SPEC.md is a brief, so these were decided here. Each takes the side that keeps a child out of an activity when in doubt.
+SPEC.md is a brief, so these were decided here.
 
 - **Is one guardian's yes enough?** Yes, if no other guardian has said no. A guardian who says nothing doesn't block it.
 - **Does a newer slip settle a disagreement?** Only the same guardian's. One guardian's newer yes never overrides another's no.
 - **Does an unsigned no count?** It suspends a signed yes, and the family is contacted. It doesn't count as a refusal.
 - **Who attends?** A child with a signed yes for the trip itself, which is its own question on the slip. A yes for an activity doesn't imply it.
-- **Is a family asked about an activity that's full?** Yes, if their child has nothing earlier at that stop, since places are shared out afresh. The child may still not get it.
+- **Is a family asked about an activity that's full?** Yes, if their child has nothing earlier at that stop, since places are shared out afresh. The child may still not get it, and the plan isn't ready until the family answers. The alternative is to ask only when a yes would win a place today.
+- **Should one call settle everything?** It may not. If a child's trip answer is pending and the activity that they may do turns out to be full, the family is called again. The alternative is to ask about every activity at once.
+- **How old may a slip be?** Any age. So a no that's misdated to last year loses to the same guardian's earlier yes, and the child takes part. The alternative is for the office to pass in the day that slips went out, and to refuse any dated before it.
+- **Is "N/A" or "-" in the pickup box a name?** Yes, so it replaces the guardian's earlier choice and is printed as the adult. The office has to enter such a box as empty. The alternative is a list of words that mean nobody.
+- **Are "Mr. Bell" and "Mr. Bell " two volunteers?** Yes, since IDs are compared exactly, so one person who's entered both ways can make a group ready. The alternative is to refuse IDs that differ only in case or outer spaces.
+- **May a bus be skipped?** No. With a van listed before a coach that would hold everyone, both are used, and the van's adults are asked for too. The alternative is to choose the buses that need the fewest adults.
+- **Does a spare volunteer keep their seat when seats are short?** Yes, even if a child then has none. The alternative is to leave spare volunteers behind first.
+- **Do the adults and seats to find cover what isn't known yet?** No. They leave out children whose trip answer is pending, and the adults of a bus that has yet to be hired, so a later plan can ask for more.
 - **Where does a child go who may do nothing at a stop?** Into a supervised group that has no activity.
 
 ## Rules that must always hold
@@ -49,7 +56,7 @@ SPEC.md is a brief, so these were decided here. Each takes the side that keeps a
 
 **Families**
 - A family isn't contacted about a child who is absent or refused the trip, or about an activity that's called off.
-- An activity is asked about only if a yes could give the child something better than they have: it comes before their own at that stop, or they sit out. An unresolved answer on any other still shows in their permissions, and doesn't keep the plan from being ready.
+- An activity is asked about only if it comes before the child's own at that stop, or they sit out. An unresolved answer on any other still shows in their permissions, and doesn't keep the plan from being ready.
 - While the trip itself is unresolved, the same call asks about pickup, and about the activities that come before the first one that the child may do at each stop. If that one turns out to be full, a later plan asks about the rest.
 - Pickup is asked about only if it's unsigned or conflicting.
 - A child who sits out, with enough adults, doesn't keep the plan from being ready.

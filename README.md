@@ -50,6 +50,8 @@ fmt.Println(group.Activity, group.Children, group.IsReady, plan.Missing.Adults)
 | `Stops` | Each stop's groups and their adults, and what each child who misses the main activity does instead, and why |
 | `Seating` | Each bus's list, and anyone who has no seat |
 
+Your program has two duties that the small caller shows. If it reads slips from JSON, it has to refuse a key that's given twice, since Go keeps the last one and so can lose a no. And it has to escape line breaks when it prints a pickup name, which is a guardian's own text.
+
 `go doc -all ./fieldtrip` in hosts/go describes every field, and NOTES.md has the finer rules. A plan for 1,000 children and 20 activities takes about 0.1 s, and one for 10,000 about 1.2 s.
 
 ## How slips are read
@@ -61,10 +63,11 @@ Once a trip has been read from JSON, it's refused exactly when its records have 
 **Permissions**
 - A child is in an activity only if one of their guardians signed a yes for it, and each guardian who ever said no has signed a later yes. A child is in a group or on a bus only if that's so for the trip itself, and they aren't absent.
 - Each child has a decision on the trip and on every activity. It's granted exactly when the answer is yes by the rule above, and it's conflicting if two guardians' last words disagree. Its other statuses, and the slips that it names, are just what those last words call for.
-- Pickup is granted exactly when the guardians' last words on it all name the same adult, and one is signed. It's conflicting if two guardians' last words name different adults. A name is given exactly when it's granted, and comes from a signed slip.
+- Pickup is granted exactly when the guardians' last words on it all name the same adult, and one is signed. It's conflicting if two guardians' last words name different adults. A name is given exactly when it's granted, isn't blank, and comes from a signed slip.
 
 **Groups and buses**
 - Every attending child is in exactly one group at each stop, and no other child is in any.
+- A stop's alternatives have just the children whose group misses its main activity, each with that group's activity. So nobody's alternative lacks a signed yes.
 - A group is ready exactly when it has the adults that its activity calls for, and it never has too many children. Only volunteers count, none is in two groups at a stop, and none is in an activity that they declined.
 - No bus is overfull, and a bus is ready exactly when it has its adults. Each attending child and each volunteer is listed once, on a bus or as having no seat.
 
@@ -74,7 +77,7 @@ Once a trip has been read from JSON, it's refused exactly when its records have 
 - The adults to find are those that the worst stop's groups lack, or that the buses lack if that's more. The seats to find are those that everyone, with those adults, needs beyond all of the trip's buses.
 - A plan is ready exactly when nothing is missing, which is when every group and bus is ready, everyone has a seat, and no family is listed. Each child who isn't absent is then on a bus, or has a signed no for the trip.
 
-The proofs stop at the Stet function `plan`, and don't show that it always returns. They take Stet's own comparison of names as given.
+The proofs stop at the Stet function `plan`, and don't show that it always returns. They take two things as given: Stet's own comparison of names, and which characters count as blank.
 
 ## What's checked on every call
 Places are shared out by a graph library whose answer isn't proved, so it's checked each time. It's proved that a plan which passes the check keeps these rules:
@@ -85,9 +88,9 @@ Places are shared out by a graph library whose answer isn't proved, so it's chec
 Indexes and arithmetic are checked too, where they aren't proved. If a check fails, `MakePlan` returns an error and no plan. That none fails is only tested.
 
 ## What's only tested
-- That no reshuffle would sit fewer children out or need fewer new adults, that the adults who are asked for are enough once they come, and who goes first when places, adults or seats are short.
-- That groups are as few and as even as they can be, and that the plan uses no more buses than it needs.
-- The list of alternatives and its reasons, the spelling of a pickup name, and that a family's questions are in order and aren't repeated.
+- That no reshuffle of the children would sit fewer out, that no reshuffle of the volunteers would leave the groups less short, that the adults who are asked for are enough once they come, and who goes first when places, adults or seats are short.
+- That groups are as few and as even as they can be, and that the plan takes no more buses from the top of the list than it needs. Another choice of buses might need fewer.
+- The reason for each alternative, the spelling of a pickup name, which characters count as blank, and that alternatives and a family's questions are in order and aren't repeated.
 - That each mistake in the records is reported, with its kind and place.
 - The JSON that carries a trip and its plan, including that a missing date or a number out of range is refused. The Go package and the caller.
 
