@@ -68,10 +68,6 @@ pub fn split(
       times_as_adult(groups, id) == adults[..adult_at].count_of(id)
     }
 
-    invariant every id: Text {
-      headcount(groups, id) == if activity == id { child_at } else { 0 }
-    }
-
     // `wanted` is how many adults those groups call for.
     invariant wanted + full_staff(children.size - child_at, supervision)
       == full_staff(children.size, supervision)
