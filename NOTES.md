@@ -3,19 +3,9 @@
 ## Open questions
 SPEC.md is a brief, so these were decided here.
 
-- **Is one guardian's yes enough?** Yes, if no other guardian has said no. A guardian who says nothing doesn't block it.
-- **Does a newer slip settle a disagreement?** Only the same guardian's. One guardian's newer yes never overrides another's no.
-- **Does an unsigned no count?** It suspends a signed yes, and the family is contacted. It doesn't count as a refusal.
-- **Who attends?** A child with a signed yes for the trip itself, which is its own question on the slip. A yes for an activity doesn't imply it.
-- **Is a family asked about an activity that's full?** Yes, if their child has nothing earlier at that stop, since places are shared out afresh. The child may still not get it, and the plan isn't ready until the family answers. The alternative is to ask only when a yes would win a place today.
-- **Should one call settle everything?** It may not. If a child's trip answer is pending and the activity that they may do turns out to be full, the family is called again. The alternative is to ask about every activity at once.
 - **How old may a slip be?** Any age. So a no that's misdated to last year loses to the same guardian's earlier yes, and the child takes part. The alternative is for the office to pass in the day that slips went out, and to refuse any dated before it.
 - **Is "N/A" or "-" in the pickup box a name?** Yes, so it replaces the guardian's earlier choice and is printed as the adult. The office has to enter such a box as empty. The alternative is a list of words that mean nobody.
 - **Are "Mr. Bell" and "Mr. Bell " two volunteers?** Yes, since IDs are compared exactly, so one person who's entered both ways can make a group ready. The alternative is to refuse IDs that differ only in case or outer spaces.
-- **May a bus be skipped?** No. With a van listed before a coach that would hold everyone, both are used, and the van's adults are asked for too. The alternative is to choose the buses that need the fewest adults.
-- **Does a spare volunteer keep their seat when seats are short?** Yes, even if a child then has none. The alternative is to leave spare volunteers behind first.
-- **Do the adults and seats to find cover what isn't known yet?** No. They leave out children whose trip answer is pending, and the adults of a bus that has yet to be hired, so a later plan can ask for more.
-- **Where does a child go who may do nothing at a stop?** Into a supervised group that has no activity.
 
 ## Rules that must always hold
 1. My child is never put in an activity, or taken on the trip, without a guardian's signed yes.
@@ -30,6 +20,10 @@ SPEC.md is a brief, so these were decided here.
 
 ## Other rules
 **Slips**
+- One guardian's signed yes is enough, if no other guardian has said no. A guardian who says nothing doesn't block it.
+- A newer slip replaces only the same guardian's answers. One guardian's newer yes never overrides another's no.
+- An unsigned no suspends a signed yes, and the family is contacted. It doesn't count as a refusal.
+- A child attends on a signed yes for the trip itself, which is its own question on the slip. A yes for an activity doesn't imply it.
 - A yes and a no with the same date conflict, even from one guardian, so give a time of day to order slips from the same day.
 - A guardian's unsigned change to their own signed answer leaves the question "unsigned", which is unresolved.
 - One guardian can name an adult for pickup. Names are compared ignoring case and outer spaces, and the latest signed slip gives the spelling. To withdraw one, a later slip names someone else, such as the guardian.
@@ -41,6 +35,7 @@ SPEC.md is a brief, so these were decided here.
 - To call an activity off, give it a capacity of 0 at each stop where it's off, and to withdraw a child, mark them absent. Their old slips then stay valid.
 
 **Groups**
+- A child who may do nothing at a stop goes into a supervised group that has no activity.
 - As few children sit out as possible, and after that the earlier activities are filled first. So a child who has an alternative can lose a place in a full activity to one who has none. Among children who may do the same activities at a stop, not counting any that's called off, the roster's order decides.
 - A child is never moved to another activity to save an adult. The shortage is reported.
 - If adults are short, the earlier activities and groups get theirs first, and the children who sit out get theirs last.
@@ -50,13 +45,15 @@ SPEC.md is a brief, so these were decided here.
 **Buses**
 - Every volunteer comes and takes a seat, even if they're spare. A trip on foot isn't supported, and would be reported as lacking seats.
 - Buses are taken in the order given until everyone fits, counting the adults who have yet to be found. Riders are spread in proportion to the seats.
-- If seats are short, adults get theirs first, and the last children on the roster go without. Those children stay in their groups.
-- The adults that a bus not yet on the list would need aren't counted as missing.
+- No bus is skipped. With a van listed before a coach that would hold everyone, both are used if the van alone is too small, and the van's adults are asked for too.
+- If seats are short, adults get theirs first, and the last children on the roster go without. Those children stay in their groups. A spare volunteer keeps their seat even then.
+- The adults and seats to find leave out children whose trip answer is pending, and the adults of a bus that has yet to be hired, so a later plan can ask for more.
 - Seats, group sizes and adults per group or bus are from 1 to 4,294,967,295.
 
 **Families**
 - A family isn't contacted about a child who is absent or refused the trip, or about an activity that's called off.
 - An activity is asked about only if it comes before the child's own at that stop, or they sit out. An unresolved answer on any other still shows in their permissions, and doesn't keep the plan from being ready.
-- While the trip itself is unresolved, the same call asks about pickup, and about the activities that come before the first one that the child may do at each stop. If that one turns out to be full, a later plan asks about the rest.
+- A family is asked about an activity even if it's full, since places are shared out afresh. The child may still not get it, and the plan isn't ready until the family answers.
+- While the trip itself is unresolved, the same call asks about pickup, and about the activities that come before the first one that the child may do at each stop. If that one turns out to be full, a later plan asks about the rest, so the family gets a second call.
 - Pickup is asked about only if it's unsigned or conflicting.
 - A child who sits out, with enough adults, doesn't keep the plan from being ready.
