@@ -16,10 +16,11 @@ The small caller in hosts/go/office prints [this report](hosts/go/office/testdat
 Then import `school.example/fieldtrips/fieldtrip`, which has one function:
 
 ```go
-now := time.Now()
+now := time.Date(2027, time.January, 6, 9, 0, 0, 0, time.Local)
 rule := fieldtrip.Supervision{MaxChildren: 6, Adults: 2}
 plan, err := fieldtrip.MakePlan(fieldtrip.Trip{
 	AsOf:     now,
+	SentOut:  time.Date(2026, time.December, 14, 0, 0, 0, 0, time.Local),
 	Children: []fieldtrip.Child{{ID: "ada", Guardians: []string{"ngozi"}}},
 	Slips: []fieldtrip.Slip{{
 		ID: "slip 1", Child: "ada", Guardian: "ngozi", Dated: now.AddDate(0, 0, -1), IsSigned: true,

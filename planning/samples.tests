@@ -32,6 +32,7 @@ pub fn activity(
 pub fn harbor_trip() -> Trip {
   Trip {
     as_of: day(9),
+    sent_out: day(0),
     children: [child("ann"), child("bo")],
     slips: [
       slip("ann", [("museum", :yes), ("boat", :yes), ("beach", :yes)]),

@@ -21,6 +21,7 @@ pub fn random_trip(seed: u64) -> Trip {
   rng.shuffle(edit slips)
   Trip {
     as_of: day(5),
+    sent_out: day(0),
     children,
     slips,
     stops,

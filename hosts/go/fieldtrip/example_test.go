@@ -10,10 +10,11 @@ import (
 
 // This is the example in README.md.
 func ExampleMakePlan() {
-	now := time.Now()
+	now := time.Date(2027, time.January, 6, 9, 0, 0, 0, time.Local)
 	rule := fieldtrip.Supervision{MaxChildren: 6, Adults: 2}
 	plan, err := fieldtrip.MakePlan(fieldtrip.Trip{
 		AsOf:     now,
+		SentOut:  time.Date(2026, time.December, 14, 0, 0, 0, 0, time.Local),
 		Children: []fieldtrip.Child{{ID: "ada", Guardians: []string{"ngozi"}}},
 		Slips: []fieldtrip.Slip{{
 			ID: "slip 1", Child: "ada", Guardian: "ngozi", Dated: now.AddDate(0, 0, -1), IsSigned: true,

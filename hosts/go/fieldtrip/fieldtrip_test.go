@@ -13,7 +13,8 @@ func day(number int) time.Time { return time.Date(2027, time.March, number, 0, 0
 func harborTrip() Trip {
 	all := func() map[string]Answer { return map[string]Answer{"boat": Yes, "beach": Yes} }
 	return Trip{
-		AsOf: day(9),
+		AsOf:    day(9),
+		SentOut: day(1),
 		Children: []Child{
 			{ID: "ann", Guardians: []string{"ida"}},
 			{ID: "bo", Guardians: []string{"jan", "kim"}},
@@ -164,7 +165,8 @@ func TestMistakes(t *testing.T) {
 		path   string
 		change func(*Trip)
 	}{
-		{Malformed, "as_of", func(trip *Trip) { *trip = Trip{SittingOut: trip.SittingOut} }},
+		{Malformed, "as_of", func(trip *Trip) { *trip = Trip{SentOut: trip.SentOut, SittingOut: trip.SittingOut} }},
+		{Malformed, "sent_out", func(trip *Trip) { trip.SentOut = time.Time{} }},
 		{Malformed, "slips[2].dated", func(trip *Trip) { trip.Slips[2].Dated = time.Time{} }},
 		{Malformed, "slips[0].trip", func(trip *Trip) { trip.Slips[0].Trip = "Y" }},
 		{Malformed, "sitting_out.adults", func(trip *Trip) { trip.SittingOut.Adults = 0 }},

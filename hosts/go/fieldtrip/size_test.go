@@ -13,7 +13,7 @@ func largeTrip(children, activitiesPerStop int) Trip {
 	random := rand.New(rand.NewPCG(1, 2))
 	rule := Supervision{MaxChildren: 12, Adults: 2}
 	capacity := children / activitiesPerStop
-	trip := Trip{AsOf: day(9), SittingOut: rule}
+	trip := Trip{AsOf: day(9), SentOut: day(1), SittingOut: rule}
 
 	var activities []string
 	for s := range 5 {

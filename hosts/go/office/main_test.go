@@ -177,6 +177,7 @@ func TestNothingIsPrintedForBadRecords(t *testing.T) {
 		{`"tide pools": "no"`, `"tide pools": "no", "boat ride": "yes"`, `"boat ride" is given twice`},
 		{`"trip": "no"`, `"trip": "no", "Trip": "yes"`, `"Trip" is given twice`},
 		{`"volunteers"`, `"slips": [], "volunteers"`, `"slips" is given twice`},
+		{`"sent_out": "2027-02-26T00:00:00Z",`, ``, `sent_out: `},
 		{`"seats": 8`, `"seats": 2`, `buses[0]: needs more seats than adults`},
 		{`"adults": 2}]`, `"adults": 2}]} {"slips": []`, `there's more after the trip`},
 	} {

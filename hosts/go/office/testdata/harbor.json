@@ -1,5 +1,6 @@
 {
   "as_of": "2027-03-08T09:00:00Z",
+  "sent_out": "2027-02-26T00:00:00Z",
   "children": [
     {"id": "Ada Okafor", "guardians": ["Ngozi Okafor"]},
     {"id": "Ben Reyes", "guardians": ["Marta Reyes", "Luis Reyes"]},
