@@ -1,0 +1,109 @@
+package main
+
+import (
+	"errors"
+	"reflect"
+	"testing"
+	"time"
+
+	"school.example/fieldtrips/fieldtrip"
+)
+
+// These tests follow one child's slips from the office's records to the plan and its report.
+
+func midnight(year int, month time.Month, day int) time.Time {
+	return time.Date(year, month, day, 0, 0, 0, 0, time.UTC)
+}
+
+func boat(answer fieldtrip.Answer) map[string]fieldtrip.Answer {
+	return map[string]fieldtrip.Answer{"boat": answer}
+}
+
+// Ngozi's slip s1 allows the trip and the boat, and names Aunt Jo. Nothing is missing.
+func adasTrip(more ...fieldtrip.Slip) fieldtrip.Trip {
+	first := fieldtrip.Slip{
+		ID: "s1", Child: "Ada", Guardian: "Ngozi", Dated: midnight(2026, time.December, 15), IsSigned: true,
+		Trip: fieldtrip.Yes, Activities: boat(fieldtrip.Yes), Pickup: "Aunt Jo",
+	}
+	return fieldtrip.Trip{
+		AsOf:     midnight(2027, time.January, 6).Add(9 * time.Hour),
+		SentOut:  midnight(2026, time.December, 14),
+		Children: []fieldtrip.Child{{ID: "Ada", Guardians: []string{"Ngozi", "Obi"}}},
+		Slips:    append([]fieldtrip.Slip{first}, more...),
+		Stops: []fieldtrip.Stop{{ID: "harbor", Activities: []fieldtrip.Activity{
+			{ID: "boat", Supervision: fieldtrip.Supervision{MaxChildren: 6, Adults: 2}},
+		}}},
+		SittingOut: fieldtrip.Supervision{MaxChildren: 6, Adults: 1},
+		Volunteers: []fieldtrip.Volunteer{{ID: "Mr. Bell"}, {ID: "Ms. Ito"}},
+		Buses:      []fieldtrip.Bus{{ID: "van", Seats: 8, Adults: 1}},
+	}
+}
+
+// laterSlip is signed, and dated after s1.
+func laterSlip(id, guardian string, activities map[string]fieldtrip.Answer, pickup string) fieldtrip.Slip {
+	return fieldtrip.Slip{
+		ID: id, Child: "Ada", Guardian: guardian, Dated: midnight(2027, time.January, 4), IsSigned: true,
+		Activities: activities, Pickup: pickup,
+	}
+}
+
+func expectEqual[T any](t *testing.T, got, want T) {
+	t.Helper()
+	if !reflect.DeepEqual(got, want) {
+		t.Errorf("got  %+v\nwant %+v", got, want)
+	}
+}
+
+func mustPlan(t *testing.T, trip fieldtrip.Trip) *fieldtrip.Plan {
+	t.Helper()
+	plan, err := fieldtrip.MakePlan(trip)
+	if err != nil {
+		t.Fatal(err)
+	}
+	return plan
+}
+
+// expectReady checks that the plan is ready, with Ada in this activity, or sitting out if it's empty.
+func expectReady(t *testing.T, plan *fieldtrip.Plan, activity string) {
+	t.Helper()
+	expectEqual(t, plan.IsReady, true)
+	expectEqual(t, plan.Stops[0].Groups[0].Activity, activity)
+	expectEqual(t, plan.Stops[0].Groups[0].Children, []string{"Ada"})
+}
+
+// expectProblems checks that there's no plan, and just these problems, as they're printed.
+func expectProblems(t *testing.T, trip fieldtrip.Trip, want ...string) {
+	t.Helper()
+	plan, err := fieldtrip.MakePlan(trip)
+	var invalid *fieldtrip.InvalidTripError
+	if plan != nil || !errors.As(err, &invalid) {
+		t.Errorf("want %q, got a plan or another error: %v", want, err)
+		return
+	}
+	var got []string
+	for _, problem := range invalid.Problems {
+		got = append(got, problem.String())
+	}
+	expectEqual(t, got, want)
+}
+
+func TestANoWithTheWrongYearIsNotLost(t *testing.T) {
+	no := laterSlip("s2", "Ngozi", boat(fieldtrip.No), "")
+	plan := mustPlan(t, adasTrip(no))
+	expectEqual(t, plan.Children[0].Activities["boat"].Status, fieldtrip.Refused)
+	expectReady(t, plan, "")
+
+	no.Dated = midnight(2026, time.January, 4)
+	for _, no.IsSigned = range []bool{true, false} {
+		expectProblems(t, adasTrip(no), `slips[1].dated: dated too early "2026-01-04T00:00:00.000Z"`)
+	}
+}
+
+func TestASlipMayBeDatedAsTheSlipsWentOut(t *testing.T) {
+	trip := adasTrip()
+	trip.Slips[0].Dated = time.Date(2026, time.December, 13, 19, 0, 0, 0, time.FixedZone("", -5*60*60))
+	expectReady(t, mustPlan(t, trip), "boat")
+
+	trip.Slips[0].Dated = trip.Slips[0].Dated.Add(-time.Second)
+	expectProblems(t, trip, `slips[0].dated: dated too early "2026-12-13T23:59:59.000Z"`)
+}
