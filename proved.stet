@@ -86,6 +86,16 @@ pub fn nobody_is_taken_against_a_no(trip: Trip) -> Plan {
   plan
 }
 
+// No plan is made from a slip with a date on which it can't have been written, whatever it says and
+// whether or not it's signed. Such a date could put my no before the yes that it takes back.
+pub fn no_plan_rests_on_an_impossible_date(trip: Trip) -> Plan {
+  claim if succeeds {
+    every slip in trip.slips { trip.sent_out <= slip.dated <= trip.as_of }
+  }
+
+  fieldtrip.plan(trip)
+}
+
 // If I name an adult for pickup, even on a slip that I forgot to sign, my child is released to
 // nobody else until I've signed a later slip that names someone. And pickup is granted only to a
 // name that can be read on a signed slip.

@@ -198,5 +198,5 @@ pub spec fn is_from_guardian(trip: Trip, slip: Slip) -> Bool {
 }
 
 pub spec fn has_sound_contents(trip: Trip, slip: Slip) -> Bool {
-  slip.dated <= trip.as_of and not slip.pickup.contains("\u{FFFD}")
+  trip.sent_out <= slip.dated <= trip.as_of and not slip.pickup.contains("\u{FFFD}")
 }
