@@ -3,7 +3,6 @@
 ## Open questions
 SPEC.md is a brief, so these were decided here.
 
-- **How old may a slip be?** Any age. So a no that's misdated to last year loses to the same guardian's earlier yes, and the child takes part. The alternative is for the office to pass in the day that slips went out, and to refuse any dated before it.
 - **Is "N/A" or "-" in the pickup box a name?** Yes, so it replaces the guardian's earlier choice and is printed as the adult. The office has to enter such a box as empty. The alternative is a list of words that mean nobody.
 - **Are "Mr. Bell" and "Mr. Bell " two volunteers?** Yes, since IDs are compared exactly, so one person who's entered both ways can make a group ready. The alternative is to refuse IDs that differ only in case or outer spaces.
 
@@ -17,6 +16,7 @@ SPEC.md is a brief, so these were decided here.
 7. The list of what's missing is exact: it asks for all that's needed, and for nothing else. A plan is ready exactly when it's empty.
 8. No activity has more children than its capacity, so nobody is sent to one that's called off.
 9. My child doesn't sit out while an activity that they may do has room, and no willing volunteer is spare beside a group that's short.
+10. No plan is made from a slip that's dated before the slips went out.
 
 ## Other rules
 **Slips**
@@ -29,7 +29,8 @@ SPEC.md is a brief, so these were decided here.
 - One guardian can name an adult for pickup. Names are compared ignoring case and outer spaces, and the latest signed slip gives the spelling. To withdraw one, a later slip names someone else, such as the guardian.
 - A pickup name or an ID is blank if nothing in it can be seen, as with spaces, zero-width characters and direction marks.
 - An unresolved pickup doesn't keep a child from attending.
-- A mistake in the records stops the whole plan, since it could hide a no: an unknown child or activity, a signer who isn't the child's guardian, a slip with no date or a future one, a child with no guardian, an ID that's blank or repeated, or an ID or pickup name that's not UTF-8.
+- A mistake in the records stops the whole plan, since it could hide a no: an unknown child or activity, a signer who isn't the child's guardian, a slip with no date, a future one or one before the slips went out, a child with no guardian, an ID that's blank or repeated, or an ID or pickup name that's not UTF-8.
+- If the slips go out after the plan is made, a slip that's dated between the two is reported both as in the future and as too early.
 - The small caller refuses a file in which an object has a key twice, for the same reason.
 - The small caller spells out line breaks and other control characters in its report, so that a name can't forge a line.
 - To call an activity off, give it a capacity of 0 at each stop where it's off, and to withdraw a child, mark them absent. Their old slips then stay valid.

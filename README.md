@@ -55,6 +55,9 @@ Your program has two duties that the small caller shows. If it reads slips from 
 
 `go doc -all ./fieldtrip` in hosts/go describes every field, and NOTES.md has the finer rules. A plan for 1,000 children and 20 activities takes about 0.1 s, and one for 10,000 about 1.2 s.
 
+## Entering the records
+**Dates.** A trip has to say when its slips went out, in `SentOut` (`sent_out` in JSON). Give the start of that day, in the time zone that you use for the slips' dates, so that a slip which is signed on the same day counts. A slip that's dated before `SentOut` or after `AsOf` is a mistake, and stops the plan. A wrong date between the two can't be detected. `SentOut` may be later than `AsOf`, so you can plan before any slip goes out.
+
 ## How slips are read
 Each question is settled separately. A guardian's signed answer replaces their own earlier ones, and a blank replaces nothing. The answer is yes if some guardian's last word is a signed yes, and no guardian's is a no, signed or not. A child attends if that's so for the trip itself, and they aren't absent.
 
@@ -62,6 +65,7 @@ Each question is settled separately. A guardian's signed answer replaces their o
 Once a trip has been read from JSON, it's refused exactly when its records have one of the mistakes that NOTES.md lists. The rest holds for every plan that the Stet library returns.
 
 **Permissions**
+- No plan is made from a slip, signed or not, that's dated before `SentOut` or after `AsOf`.
 - A child is in an activity only if one of their guardians signed a yes for it, and each guardian who ever said no has signed a later yes. A child is in a group or on a bus only if that's so for the trip itself, and they aren't absent.
 - Each child has a decision on the trip and on every activity. It's granted exactly when the answer is yes by the rule above, and it's conflicting if two guardians' last words disagree. Its other statuses, and the slips that it names, are just what those last words call for.
 - Pickup is granted exactly when the guardians' last words on it all name the same adult, and one is signed. It's conflicting if two guardians' last words name different adults. A name is given exactly when it's granted, isn't blank, and comes from a signed slip.

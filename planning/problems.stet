@@ -15,6 +15,7 @@ pub type ProblemKind =
   | not_a_guardian
   | unknown_activity
   | dated_in_future
+  | dated_too_early
 
 // `path` says where the mistake is, as in slips[3].child, and `detail` is what was found there.
 pub data Problem { kind: ProblemKind, path: Text, detail: Text }
@@ -146,6 +147,12 @@ fn in_slip_contents(trip: Trip) -> List<Problem> {
     if slip.dated > trip.as_of {
       path = "slips[{at}].dated"
       problems.push(Problem { kind: :dated_in_future, path, detail: "{slip.dated}" })
+    }
+
+    // Or it would let what the guardian sent before override this slip.
+    if slip.dated < trip.sent_out {
+      path = "slips[{at}].dated"
+      problems.push(Problem { kind: :dated_too_early, path, detail: "{slip.dated}" })
     }
 
     if is_damaged(slip.pickup) {

@@ -1,4 +1,4 @@
-import ./samples { day, harbor_trip }
+import ./samples { day, harbor_trip, slip }
 import ./trip { Child }
 
 fn found(trip: Trip) -> List<Text> {
@@ -56,6 +56,24 @@ test "a slip may be dated now, but no later" {
   trip.slips[0].dated = day(9)
   trip.slips[1].dated = day(9) + 1s
   expect found(trip) == ["slips[1].dated dated_in_future {day(9) + 1s}"]
+}
+
+test "a slip may be dated as the slips went out, but no earlier, signed or not" {
+  var trip = harbor_trip()
+  trip.slips[0].dated = day(0)
+  trip.slips[1].dated = day(0) - 1us
+  trip.slips[1].is_signed = each(true, false)
+  trip.children[1].is_absent = each(true, false)
+  expect found(trip) == ["slips[1].dated dated_too_early {day(0) - 1us}"]
+}
+
+test "a trip can be planned before its slips go out, but no slip can be back yet" {
+  var trip = Trip { ..harbor_trip(), sent_out: day(11), slips: [] }
+  expect found(trip) == []
+
+  trip.slips.push(Slip { ..slip("ann", []), dated: day(10) })
+  expect found(trip)
+    == ["slips[0].dated dated_in_future {day(10)}", "slips[0].dated dated_too_early {day(10)}"]
 }
 
 test "blank IDs, damaged text and a child with nobody to contact are found" {

@@ -8,7 +8,7 @@ pub type Headcount = Int where 1 <= it <= 4_294_967_295
 pub data Trip is Json {
   // When the plan is made. A slip can't be dated later than this.
   as_of: Moment,
-  // When the slips went out, which may be after the plan is made.
+  // When the slips went out, which may be after the plan is made. A slip can't be dated earlier.
   sent_out: Moment,
   // The roster. Children who are next to each other here tend to share a group and a bus.
   children: List<Child> = [],

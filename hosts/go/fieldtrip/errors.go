@@ -20,6 +20,7 @@ const (
 	NotAGuardian    ProblemKind = "not_a_guardian"
 	UnknownActivity ProblemKind = "unknown_activity"
 	DatedInFuture   ProblemKind = "dated_in_future"
+	DatedTooEarly   ProblemKind = "dated_too_early"
 )
 
 // Problem is one mistake in a trip's records.

@@ -179,6 +179,7 @@ func TestMistakes(t *testing.T) {
 		{NotAGuardian, "slips[0].guardian", func(trip *Trip) { trip.Slips[0].Guardian = "jan" }},
 		{UnknownActivity, "slips[0].activities", func(trip *Trip) { trip.Slips[0].Activities["baot"] = No }},
 		{DatedInFuture, "slips[0].dated", func(trip *Trip) { trip.Slips[0].Dated = day(10) }},
+		{DatedTooEarly, "slips[0].dated", func(trip *Trip) { trip.Slips[0].Dated = day(0) }},
 	} {
 		trip := harborTrip()
 		c.change(&trip)

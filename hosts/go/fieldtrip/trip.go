@@ -7,7 +7,8 @@ import "time"
 type Trip struct {
 	// AsOf is when the plan is made. It's required, and no slip may be dated later.
 	AsOf time.Time `json:"as_of,omitzero"`
-	// SentOut is the start of the day that the slips went out. It's required, and may be after AsOf.
+	// SentOut is the start of the day that the slips went out. It's required, and no slip may be
+	// dated earlier. It may be after AsOf.
 	SentOut time.Time `json:"sent_out,omitzero"`
 	// Children who are next to each other here tend to share a group and a bus.
 	Children []Child `json:"children,omitempty"`
