@@ -107,3 +107,25 @@ func TestASlipMayBeDatedAsTheSlipsWentOut(t *testing.T) {
 	trip.Slips[0].Dated = trip.Slips[0].Dated.Add(-time.Second)
 	expectProblems(t, trip, `slips[0].dated: dated too early "2026-12-13T23:59:59.000Z"`)
 }
+
+func TestAnAdultOrABusIsNotCountedTwice(t *testing.T) {
+	trip := adasTrip()
+	trip.Volunteers[1].ID = "Mrs. Bell"
+	expectReady(t, mustPlan(t, trip), "boat")
+
+	trip.Volunteers[1].ID = "mr. bell "
+	trip.Buses = append(trip.Buses, fieldtrip.Bus{ID: "VAN", Seats: 8, Adults: 1})
+	expectProblems(t, trip, `volunteers[1]: duplicate id "mr. bell "`, `buses[1]: duplicate id "VAN"`)
+}
+
+func TestAChildIsNotOnTheRosterTwice(t *testing.T) {
+	trip := adasTrip()
+	trip.Children = append(trip.Children, fieldtrip.Child{ID: "ada ", Guardians: []string{"Ngozi"}})
+	expectProblems(t, trip, `children[1]: duplicate id "ada "`)
+}
+
+func TestASlipHasToNameItsChildExactly(t *testing.T) {
+	trip := adasTrip()
+	trip.Slips[0].Child = "ada"
+	expectProblems(t, trip, `slips[0].child: unknown child "ada"`)
+}
