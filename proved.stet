@@ -129,6 +129,34 @@ pub fn nobody_is_released_against_my_word(trip: Trip) -> Plan {
   plan
 }
 
+// Whatever the case or the outer spaces of their IDs, no child has two sets of permissions, no
+// adult fills two places at a stop or on the buses, and no bus is used twice.
+pub fn nobody_is_counted_twice(trip: Trip) -> Plan {
+  claim if succeeds { are_different(result.children.map(each => each.child)) }
+  claim if succeeds {
+    every lists in result.stops { are_different(lists.groups.flat_map(group => group.adults)) }
+  }
+
+  claim if succeeds {
+    are_different(result.seating.buses.flat_map(list => list.adults))
+  }
+
+  claim if succeeds { are_different(result.seating.buses.map(list => list.bus)) }
+
+  plan = fieldtrip.plan(trip)
+  prove are_different(trip.volunteers.map(volunteer => volunteer.id))
+  prove are_different(trip.buses.map(bus => bus.id))
+  prove every at, list in plan.seating.buses { list.bus == trip.buses[at].id }
+  prove every at, lists in plan.stops {
+    are_different(lists.groups.flat_map(group => group.adults))
+  } by {
+    prove rules.has_enough_adults_where_ready(trip, trip.stops[at], lists)
+    adults_are_different(trip, lists.groups)
+  }
+
+  plan
+}
+
 // Nobody is sent to an activity that's called off at their stop.
 pub fn nobody_is_sent_to_what_is_called_off(trip: Trip) -> Plan {
   claim if succeeds {
@@ -218,6 +246,8 @@ pub spec fn may_come(trip: Trip, child: Text) -> Bool {
     and any listed in trip.children { listed.id == child and not listed.is_absent }
 }
 
+pub spec fn are_different(ids: [Text]) -> Bool { ids.all_distinct(id => unicode.name_key(id)) }
+
 pub spec fn is_signed_for(trip: Trip, child: Text, name: Text) -> Bool {
   any slip in trip.slips {
     slip.child == child and slip.is_signed and slip.pickup == name and is_visible(slip.pickup)
@@ -234,6 +264,22 @@ pub spec fn allows_pickup(trip: Trip, slip: Slip, name: Text) -> Bool {
         and later.dated > slip.dated
         and is_visible(later.pickup)
     }
+}
+
+proof fn adults_are_different(trip: Trip, lists: [groups.Group]) {
+  require are_different(trip.volunteers.map(volunteer => volunteer.id))
+  require every id: Text {
+    groups.times_as_adult(lists, id)
+      <= if trip.volunteers.any(adult => adult.id == id) { 1 } else { 0 }
+  }
+
+  claim are_different(lists.flat_map(group => group.adults))
+
+  adults = lists.flat_map(group => group.adults)
+  prove every id: Text { adults.count_of(id) == groups.times_as_adult(lists, id) }
+  prove every id in adults { adults.count_of(id) == 1 }
+  prove adults.all_distinct(id => id)
+  prove every id in adults { trip.volunteers.any(adult => adult.id == id) }
 }
 
 // With no family to contact, nobody who might come is still waiting on the trip itself.

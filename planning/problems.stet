@@ -1,6 +1,8 @@
 // Finds the mistakes in a trip's records. A trip that has one isn't planned, since a slip with a
 // mistyped child or activity could be hiding a guardian's no.
 
+import unicode
+
 import ./text { is_visible }
 import ./trip { Slip, Trip }
 
@@ -181,7 +183,8 @@ pub spec fn has_no_mistakes(trip: Trip) -> Bool {
 }
 
 pub spec fn are_sound_ids(ids: [Text]) -> Bool {
-  ids.all_distinct(id => id) and every id in ids { is_visible(id) and not id.contains("\u{FFFD}") }
+  ids.all_distinct(id => unicode.name_key(id))
+    and every id in ids { is_visible(id) and not id.contains("\u{FFFD}") }
 }
 
 pub spec fn has_sound_guardians(trip: Trip) -> Bool {

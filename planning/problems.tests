@@ -1,5 +1,7 @@
-import ./samples { day, harbor_trip, slip }
-import ./trip { Child }
+import random
+
+import ./samples { activity, day, harbor_trip, slip }
+import ./trip { Bus, Child, Volunteer }
 
 fn found(trip: Trip) -> List<Text> {
   find(trip).map(problem => "{problem.path} {problem.kind.name} {problem.detail}")
@@ -24,6 +26,59 @@ test "an ID can't be used twice in one list" {
     "buses[1] duplicate_id yellow",
     "children[1].guardians[2] duplicate_id bo's mom",
     "stops[0].activities[1] duplicate_id museum",
+  ]
+}
+
+// Returns the ID with some of its letters in capitals, and perhaps with spaces around it.
+fn retyped(id: Str, seed: u64) -> Text {
+  var rng = random.new(seed)
+  spaces: List<Text> = ["", "", " ", "  ", "\t", "\n", "\u{A0}", "\u{3000}"]
+  var typed = copy spaces[rng.below(spaces.size)]
+  for c in id.chars {
+    typed.push_char(if rng.below(2) == 0 { unicode.upper_char(c) } else { c })
+  }
+
+  typed + spaces[rng.below(spaces.size)]
+}
+
+test "an ID that's typed again in any case, or with outer spaces, is a repeat" (seed: u64) {
+  var trip = harbor_trip()
+  trip.volunteers[1].id = "Inès"
+  trip.children.push(Child { ..trip.children[0], id: retyped("ann", seed) })
+  trip.volunteers.extend([Volunteer { id: retyped("inès", seed) }, Volunteer { id: "INÈS " }])
+  trip.slips[1].id = retyped("ann's slip", seed)
+  trip.stops[1].id = retyped("town", seed)
+  trip.buses.push(Bus { ..trip.buses[0], id: retyped("yellow", seed) })
+  trip.children[1].guardians[1] = retyped("bo's mom", seed)
+  trip.stops[0].activities.push(activity(retyped("museum", seed), 8, 1))
+  expect found(trip) == [
+    "children[2] duplicate_id {retyped("ann", seed)}",
+    "volunteers[3] duplicate_id {retyped("inès", seed)}",
+    "volunteers[4] duplicate_id INÈS ",
+    "slips[1] duplicate_id {retyped("ann's slip", seed)}",
+    "stops[1] duplicate_id {retyped("town", seed)}",
+    "buses[1] duplicate_id {retyped("yellow", seed)}",
+    "children[1].guardians[1] duplicate_id {retyped("bo's mom", seed)}",
+    "stops[0].activities[1] duplicate_id {retyped("museum", seed)}",
+  ]
+}
+
+test "other spellings are other IDs" {
+  var trip = harbor_trip()
+  trip.volunteers[0].id = "Mr. Bell"
+  trip.volunteers[1].id = each("Mrs. Bell", "Mr Bell", "Mr.  Bell", "Mr. Béll")
+  expect found(trip) == []
+}
+
+test "a reference has to match its ID exactly" {
+  var trip = harbor_trip()
+  trip.slips[0].child = "ann "
+  trip.slips[1].guardian = "Bo's Mom"
+  trip.slips[1].activities[" boat"] = :no
+  expect found(trip) == [
+    "slips[1].activities unknown_activity  boat",
+    "slips[0].child unknown_child ann ",
+    "slips[1].guardian not_a_guardian Bo's Mom",
   ]
 }
 
