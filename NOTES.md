@@ -4,7 +4,6 @@
 SPEC.md is a brief, so these were decided here.
 
 - **Is "N/A" or "-" in the pickup box a name?** Yes, so it replaces the guardian's earlier choice and is printed as the adult. The office has to enter such a box as empty. The alternative is a list of words that mean nobody.
-- **Are "Mr. Bell" and "Mr. Bell " two volunteers?** Yes, since IDs are compared exactly, so one person who's entered both ways can make a group ready. The alternative is to refuse IDs that differ only in case or outer spaces.
 
 ## Rules that must always hold
 1. My child is never put in an activity, or taken on the trip, without a guardian's signed yes.
@@ -17,6 +16,7 @@ SPEC.md is a brief, so these were decided here.
 8. No activity has more children than its capacity, so nobody is sent to one that's called off.
 9. My child doesn't sit out while an activity that they may do has room, and no willing volunteer is spare beside a group that's short.
 10. No plan is made from a slip that's dated before the slips went out.
+11. No child, adult or bus is counted twice because an ID was typed again in another case or with outer spaces.
 
 ## Other rules
 **Slips**
@@ -30,6 +30,7 @@ SPEC.md is a brief, so these were decided here.
 - A pickup name or an ID is blank if nothing in it can be seen, as with spaces, zero-width characters and direction marks.
 - An unresolved pickup doesn't keep a child from attending.
 - A mistake in the records stops the whole plan, since it could hide a no: an unknown child or activity, a signer who isn't the child's guardian, a slip with no date, a future one or one before the slips went out, a child with no guardian, an ID that's blank or repeated, or an ID or pickup name that's not UTF-8.
+- An ID is repeated only within one list: the children, slips, stops, volunteers or buses, one child's guardians, or one stop's activities. Each later one is reported as it was written. So "boat" and "Boat" at two stops are two activities, each with its own answer, and "Ngozi" and "ngozi" under two children get two calls.
 - If the slips go out after the plan is made, a slip that's dated between the two is reported both as in the future and as too early.
 - The small caller refuses a file in which an object has a key twice, for the same reason.
 - The small caller spells out line breaks and other control characters in its report, so that a name can't forge a line.

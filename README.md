@@ -58,6 +58,8 @@ Your program has two duties that the small caller shows. If it reads slips from 
 ## Entering the records
 **Dates.** A trip has to say when its slips went out, in `SentOut` (`sent_out` in JSON). Give the start of that day, in the time zone that you use for the slips' dates, so that a slip which is signed on the same day counts. A slip that's dated before `SentOut` or after `AsOf` is a mistake, and stops the plan. A wrong date between the two can't be detected. `SentOut` may be later than `AsOf`, so you can plan before any slip goes out.
 
+**IDs.** Two IDs in one list that differ only in case or outer spaces, such as "Mr. Bell" and "mr. bell ", are refused as a repeat. Other spellings of one person aren't detected, so "Mr Bell", or "Mr. Bell" with a pasted zero-width character, counts as another adult. A reference to a child, a guardian or an activity has to match its ID exactly, and plans give IDs as they were written.
+
 ## How slips are read
 Each question is settled separately. A guardian's signed answer replaces their own earlier ones, and a blank replaces nothing. The answer is yes if some guardian's last word is a signed yes, and no guardian's is a no, signed or not. A child attends if that's so for the trip itself, and they aren't absent.
 
@@ -74,6 +76,7 @@ Once a trip has been read from JSON, it's refused exactly when its records have 
 - Every attending child is in exactly one group at each stop, and no other child is in any.
 - A stop's alternatives have just the children whose group misses its main activity, each with that group's activity. So nobody's alternative lacks a signed yes.
 - A group is ready exactly when it has the adults that its activity calls for, and it never has too many children. Only volunteers count, none is in two groups at a stop, and none is in an activity that they declined.
+- No child is listed twice among the permissions, no adult fills two places at a stop or on the buses, and no bus is used twice, even under IDs that differ in case or outer spaces.
 - No bus is overfull, and a bus is ready exactly when it has its adults. Each attending child and each volunteer is listed once, on a bus or as having no seat.
 
 **What's missing**

@@ -51,7 +51,9 @@ fn in_ids(list: Str, ids: [Text]) -> List<Problem> {
 
   var problems = List<Problem>(), seen = Set<Text>()
   for at, id in ids {
-    invariant every other: Text { seen.has(other) == ids[..at].has(other) }
+    invariant every key: Text {
+      seen.has(key) == ids[..at].any(done => unicode.name_key(done) == key)
+    }
 
     path = "{list}[{at}]"
     if not is_visible(id) { problems.push(Problem { kind: :blank_id, path, detail: id }) }
@@ -59,7 +61,8 @@ fn in_ids(list: Str, ids: [Text]) -> List<Problem> {
       problems.push(Problem { kind: :damaged_text, path, detail: id })
     }
 
-    if not seen.add(id) {
+    // "mr. bell " is surely "Mr. Bell" again, who mustn't count as two adults.
+    if not seen.add(unicode.name_key(id)) {
       problems.push(Problem { kind: :duplicate_id, path, detail: id })
     }
   }
