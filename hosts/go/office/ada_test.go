@@ -3,6 +3,7 @@ package main
 import (
 	"errors"
 	"reflect"
+	"strings"
 	"testing"
 	"time"
 
@@ -87,6 +88,19 @@ func expectProblems(t *testing.T, trip fieldtrip.Trip, want ...string) {
 	expectEqual(t, got, want)
 }
 
+func expectPickup(t *testing.T, plan *fieldtrip.Plan, status fieldtrip.Status, adult string, slips ...string) {
+	t.Helper()
+	decision := fieldtrip.Decision{Status: status, Slips: slips}
+	expectEqual(t, plan.Children[0].Pickup, fieldtrip.Pickup{Decision: decision, Adult: adult})
+}
+
+func expectInReport(t *testing.T, trip fieldtrip.Trip, want string) {
+	t.Helper()
+	if got := report(trip, mustPlan(t, trip)); !strings.Contains(got, want) {
+		t.Errorf("want %q in the report:\n%s", want, got)
+	}
+}
+
 func TestANoWithTheWrongYearIsNotLost(t *testing.T) {
 	no := laterSlip("s2", "Ngozi", boat(fieldtrip.No), "")
 	plan := mustPlan(t, adasTrip(no))
@@ -128,4 +142,34 @@ func TestASlipHasToNameItsChildExactly(t *testing.T) {
 	trip := adasTrip()
 	trip.Slips[0].Child = "ada"
 	expectProblems(t, trip, `slips[0].child: unknown child "ada"`)
+}
+
+func TestNAIsNotTheAdultWhoPicksUp(t *testing.T) {
+	no := laterSlip("s2", "Ngozi", nil, " n/a ")
+	plan := mustPlan(t, adasTrip(no))
+	expectPickup(t, plan, fieldtrip.Refused, "", "s2")
+	expectReady(t, plan, "boat")
+	expectInReport(t, adasTrip(no), "\nPickup changes\n  Ada: guardians only\n")
+
+	plan = mustPlan(t, adasTrip(no, laterSlip("s3", "Obi", nil, "None")))
+	expectPickup(t, plan, fieldtrip.Refused, "", "s2", "s3")
+	expectReady(t, plan, "boat")
+}
+
+func TestANoToPickupConflictsWithAnotherGuardiansName(t *testing.T) {
+	trip := adasTrip(laterSlip("s2", "Ngozi", nil, " n/a "), laterSlip("s3", "Obi", nil, "Aunt Jo"))
+	expectPickup(t, mustPlan(t, trip), fieldtrip.Conflicting, "", "s2", "s3")
+	expectInReport(t, trip, "  Contact Ngozi, Obi\n    Ada, pickup: conflicting (see s2, s3)\n")
+	expectInReport(t, trip, "  Group 1, boat: ready\n    Adults: Mr. Bell, Ms. Ito\n    Children: Ada\n")
+}
+
+func TestANoToPickupNeedsASignatureAndCanBeReplaced(t *testing.T) {
+	trip := adasTrip(laterSlip("s2", "Ngozi", nil, "nobody"))
+	trip.Slips[1].IsSigned = false
+	expectPickup(t, mustPlan(t, trip), fieldtrip.Unsigned, "", "s1", "s2")
+	expectInReport(t, trip, "  Contact Ngozi, Obi\n    Ada, pickup: unsigned (see s1, s2)\n")
+
+	trip = adasTrip(laterSlip("s2", "Ngozi", nil, "nobody"), laterSlip("s3", "Ngozi", nil, "Nona Park"))
+	trip.Slips[2].Dated = midnight(2027, time.January, 5)
+	expectPickup(t, mustPlan(t, trip), fieldtrip.Granted, "Nona Park", "s3")
 }
