@@ -1,5 +1,6 @@
 // The harm that a plan must never do, in a guardian's terms. These claims use only the trip and the
-// plan, and of the definitions that the library's other claims share, only `is_visible`.
+// plan, and of the definitions that the library's other claims share, only `is_visible` and
+// `means_nobody`.
 
 import unicode
 
@@ -11,7 +12,7 @@ import ./planning/groups
 import ./planning/problems
 import ./planning/roster
 import ./planning/rules
-import ./planning/text { is_visible }
+import ./planning/text { is_visible, means_nobody }
 import ./planning/trip { Answer, Slip, Trip }
 
 // If my child is in an activity, or has it as their alternative, one of their guardians signed a
@@ -97,7 +98,7 @@ pub fn no_plan_rests_on_an_impossible_date(trip: Trip) -> Plan {
 }
 
 // If I name an adult for pickup, even on a slip that I forgot to sign, my child is released to
-// nobody else until I've signed a later slip that names someone. And pickup is granted only to a
+// nobody else until I've signed a later slip that answers again. And pickup is granted only to a
 // name that can be read on a signed slip.
 pub fn nobody_is_released_against_my_word(trip: Trip) -> Plan {
   claim if succeeds {
@@ -124,6 +125,29 @@ pub fn nobody_is_released_against_my_word(trip: Trip) -> Plan {
       prove roster.is_true_to(child, trip.children[at], roster.slips_for(trip, child.child))
       pickup_is_allowed(trip, child.child, name)
     }
+  }
+
+  plan
+}
+
+// While my last word on pickup is that nobody else may, even on a slip that I forgot to sign, my
+// child is released to no other adult.
+pub fn nobody_is_released_after_my_no(trip: Trip) -> Plan {
+  claim if succeeds {
+    every child in result.children {
+      every slip in trip.slips {
+        if slip.child == child.child and is_standing_no(trip, slip) {
+          child.pickup.adult is none and child.pickup.decision.status != :granted
+        }
+      }
+    }
+  }
+
+  plan = nobody_is_released_against_my_word(trip)
+  prove every at, child in plan.children {
+    (child.pickup.adult is not none) == (child.pickup.decision.status == :granted)
+  } by {
+    prove roster.is_true_to(child, trip.children[at], roster.slips_for(trip, child.child))
   }
 
   plan
@@ -250,20 +274,30 @@ pub spec fn are_different(ids: [Text]) -> Bool { ids.all_distinct(id => unicode.
 
 pub spec fn is_signed_for(trip: Trip, child: Text, name: Text) -> Bool {
   any slip in trip.slips {
-    slip.child == child and slip.is_signed and slip.pickup == name and is_visible(slip.pickup)
+    slip.child == child and slip.is_signed and slip.pickup == name and is_name(slip.pickup)
   }
 }
+
+pub spec fn is_name(entry: Text) -> Bool { is_visible(entry) and not means_nobody(entry) }
 
 pub spec fn allows_pickup(trip: Trip, slip: Slip, name: Text) -> Bool {
   not is_visible(slip.pickup)
     or unicode.name_key(slip.pickup) == unicode.name_key(name)
-    or any later in trip.slips {
-      later.child == slip.child
-        and later.guardian == slip.guardian
-        and later.is_signed
-        and later.dated > slip.dated
-        and is_visible(later.pickup)
-    }
+    or is_answered_again(trip, slip)
+}
+
+pub spec fn is_standing_no(trip: Trip, slip: Slip) -> Bool {
+  is_visible(slip.pickup) and means_nobody(slip.pickup) and not is_answered_again(trip, slip)
+}
+
+pub spec fn is_answered_again(trip: Trip, slip: Slip) -> Bool {
+  any later in trip.slips {
+    later.child == slip.child
+      and later.guardian == slip.guardian
+      and later.is_signed
+      and later.dated > slip.dated
+      and is_visible(later.pickup)
+  }
 }
 
 proof fn adults_are_different(trip: Trip, lists: [groups.Group]) {

@@ -5,7 +5,7 @@ part proofs/consent
 
 import unicode
 
-import ./text { is_visible }
+import ./text { is_visible, means_nobody }
 import ./trip { Answer, Slip }
 
 // What a slip answers with a yes or a no.
@@ -136,8 +136,8 @@ fn status_of(marks: [Mark]) -> Status {
   if signed.reply == :no { :refused } else { :granted }
 }
 
-// The rest states the rules for the claims. It shares only `is_visible` and `name_key` with the
-// code above.
+// The rest states the rules for the claims. It shares only `is_visible`, `means_nobody` and
+// `name_key` with the code above.
 
 // Some guardian's last word is a signed yes, and no guardian's is a no, signed or not.
 pub spec fn is_permitted(slips: [Slip], question: Question) -> Bool {
@@ -204,24 +204,24 @@ pub spec fn is_signed_after(later: Slip, slip: Slip) -> Bool {
   later.is_signed and later.guardian == slip.guardian and later.dated > slip.dated
 }
 
-// The decision is just what the guardians' last words on pickup call for. It's granted if one is
-// signed and all name the same adult.
+// The decision is just what the guardians' last words on pickup call for. It's settled if one is
+// signed and all agree, whether on an adult or on nobody.
 pub spec fn is_pickup_by(decision: Decision, last: [Slip]) -> Bool {
   opaque
+  is_signed = any slip in last { slip.is_signed }
   is_agreed = any one in last {
     one.is_signed and every other in last { name_the_same_adult(one, other) }
   }
 
   is_disputed = any one in last {
-    any other in last {
-      not name_the_same_adult(one, other) and can_conflict(one, other)
-    }
+    any other in last { not agree_on_pickup(one, other) and can_conflict(one, other) }
   }
 
   (decision.status == :granted) == is_agreed
     and (decision.status == :conflicting) == is_disputed
     and (decision.status == :unanswered) == last.is_empty()
-    and decision.status != :refused
+    and (decision.status == :refused)
+      == (is_signed and every slip in last { means_nobody(slip.pickup) })
     and decision.slips == last.map(slip => slip.id)
 }
 
@@ -234,21 +234,29 @@ pub spec fn can_conflict(one: Slip, other: Slip) -> Bool {
   one.guardian != other.guardian or (one.is_signed and other.is_signed)
 }
 
-// The slip names an adult, and its guardian has signed no later one that does.
+// The slip has an answer on pickup, and its guardian has signed no later one that does.
 pub spec fn is_last_pickup(slips: [Slip], slip: Slip) -> Bool {
-  names_an_adult(slip) and every later in slips {
-    if is_signed_after(later, slip) { not names_an_adult(later) }
+  answers_pickup(slip) and every later in slips {
+    if is_signed_after(later, slip) { not answers_pickup(later) }
   }
 }
 
-pub spec fn names_an_adult(slip: Slip) -> Bool { is_visible(slip.pickup) }
+pub spec fn answers_pickup(slip: Slip) -> Bool { is_visible(slip.pickup) }
 
-pub spec fn name_the_same_adult(one: Slip, other: Slip) -> Bool {
-  unicode.name_key(one.pickup) == unicode.name_key(other.pickup)
+pub spec fn names_an_adult(slip: Slip) -> Bool {
+  answers_pickup(slip) and not means_nobody(slip.pickup)
 }
 
-// A signed slip has this name, and any guardian who named someone else has since signed for
-// another.
+pub spec fn name_the_same_adult(one: Slip, other: Slip) -> Bool {
+  names_an_adult(one) and unicode.name_key(one.pickup) == unicode.name_key(other.pickup)
+}
+
+pub spec fn agree_on_pickup(one: Slip, other: Slip) -> Bool {
+  name_the_same_adult(one, other) or (means_nobody(one.pickup) and means_nobody(other.pickup))
+}
+
+// A signed slip has this name, and any guardian who named someone else, or nobody, has since
+// signed another answer.
 pub spec fn may_pick_up(slips: [Slip], name: Str) -> Bool {
   opaque
   is_signed_for = any slip in slips {
@@ -256,8 +264,8 @@ pub spec fn may_pick_up(slips: [Slip], name: Str) -> Bool {
   }
 
   is_signed_for and every slip in slips {
-    not names_an_adult(slip)
+    not answers_pickup(slip)
       or unicode.name_key(slip.pickup) == unicode.name_key(name)
-      or any later in slips { is_signed_after(later, slip) and names_an_adult(later) }
+      or any later in slips { is_signed_after(later, slip) and answers_pickup(later) }
   }
 }

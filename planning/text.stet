@@ -1,4 +1,4 @@
-// Tells text that a person can see from text that only looks empty.
+// Tells a name from text that only looks empty, and from the words that people write for nobody.
 
 import unicode
 
@@ -8,3 +8,8 @@ pub fn is_visible(text: Str) -> Bool {
     not (c.is_space() or c.is_unsafe_to_print() or unicode.is_default_ignorable(c))
   })
 }
+
+const words_for_nobody: List<Text> = ["-", "n/a", "na", "no", "none", "nobody", "no one"]
+
+// Only a whole entry counts, so "Nona Park" is a name.
+pub fn means_nobody(entry: Str) -> Bool { words_for_nobody.has(unicode.name_key(entry)) }

@@ -15,13 +15,13 @@ pub fn activity_decision(trip: Trip, of: Child, id: Str) -> Decision {
 }
 
 pub fn pickup_decision(trip: Trip, of: Child) -> Decision {
-  decision(trip, of, slip => plain_name(slip.pickup))
+  decision(trip, of, slip => pickup_word(slip))
 }
 
 // The adult who may pick the child up, as a plain name.
 pub fn pickup_adult(trip: Trip, of: Child) -> Text? {
   if pickup_decision(trip, of).status != :granted { return none }
-  plain_name(standing(trip, of, slip => plain_name(slip.pickup))[0].pickup)
+  plain_name(standing(trip, of, slip => pickup_word(slip))[0].pickup)
 }
 
 pub fn plain_name(name: Str) -> Text { name.trim().lower_ascii() }
@@ -32,6 +32,11 @@ pub fn attends(trip: Trip, child: Child) -> Bool {
 
 fn word(answer: Answer) -> Text {
   if answer == :blank { "" } else { answer.name }
+}
+
+fn pickup_word(slip: Slip) -> Text {
+  name = plain_name(slip.pickup)
+  if name is "-" | "n/a" | "na" | "no" | "none" | "nobody" | "no one" { "no" } else { name }
 }
 
 // `answer` gives a slip's yes, no or name, and is empty for a blank.

@@ -199,7 +199,9 @@ test "one round of calls settles every family, and nobody else is left waiting" 
   expect result.missing.families == []
   for at, each in result.children {
     expect trip.children[at].is_absent or each.trip.status is :granted | :refused
-    if each.is_attending { expect each.pickup.decision.status is :granted | :unanswered }
+    if each.is_attending {
+      expect each.pickup.decision.status is :granted | :refused | :unanswered
+    }
   }
 
   for at, lists in result.stops {

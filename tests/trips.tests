@@ -57,7 +57,18 @@ fn random_child(edit rng: Rng, id: Str) -> Child {
 
 fn random_slip(edit rng: Rng, id: Str, of: Child, offered: [Text]) -> Slip {
   answers: List<Answer> = [:yes, :yes, :yes, :yes, :blank, :no]
-  pickups: List<Text> = ["", "", " ", "Aunt Jo", " aunt JO", "Rosa"]
+  nobody: List<Text> = ["-", " N/A", "Na", "no", "NONE ", "Nobody", "no one"]
+  pickups: List<Text> = [
+    "",
+    "",
+    " ",
+    "Aunt Jo",
+    " aunt JO",
+    "Rosa",
+    "Nona",
+    nobody[rng.below(7)],
+    nobody[rng.below(7)],
+  ]
   answered = offered.filter(_ => rng.below(5) > 0)
   Slip {
     id,
@@ -67,6 +78,6 @@ fn random_slip(edit rng: Rng, id: Str, of: Child, offered: [Text]) -> Slip {
     is_signed: rng.below(6) > 0,
     trip: answers[rng.below(6)],
     activities: Map.of(answered, each => (each, answers[rng.below(6)])),
-    pickup: pickups[rng.below(6)],
+    pickup: pickups[rng.below(pickups.size)],
   }
 }

@@ -43,8 +43,12 @@ proof fn answers_stand(marks: [Mark], slips: [Slip], question: Question) {
 spec fn are_pickups(marks: [Mark], slips: [Slip]) -> Bool {
   marks.size == slips.size and every at, each in marks {
     identical(each.slip, slips[at])
-      and each.reply is :adult(key)
-      and key == unicode.name_key(each.slip.pickup)
+      and answers_pickup(each.slip)
+      and if means_nobody(each.slip.pickup) {
+        each.reply == :no
+      } else {
+        each.reply is :adult(key) and key == unicode.name_key(each.slip.pickup)
+      }
   }
 }
 
@@ -62,7 +66,7 @@ proof fn pickups_stand(marks: [Mark], slips: [Slip]) {
 
   claim are_pickups(standing(marks), last_pickups(slips))
 
-  prove every at, slip in slips { (marks[at].reply != :blank) == names_an_adult(slip) }
+  prove every at, slip in slips { (marks[at].reply != :blank) == answers_pickup(slip) }
   prove every at, slip in slips { is_last_pickup(slips, slip) == stands(marks, marks[at]) }
   prove every count in 0..=slips.size {
     are_pickups(
