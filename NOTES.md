@@ -1,9 +1,7 @@
 # Notes
 
 ## Open questions
-SPEC.md is a brief, so these were decided here.
-
-- **Is "N/A" or "-" in the pickup box a name?** Yes, so it replaces the guardian's earlier choice and is printed as the adult. The office has to enter such a box as empty. The alternative is a list of words that mean nobody.
+- **Should a character that can't be seen make two texts differ?** It does, since only case and outer spaces are ignored. So "Mr. Bell" with a pasted zero-width space is a second adult, and "N/A" with one is a name, though both look the same in print. The alternative is to ignore such characters too, in IDs and pickup entries alike.
 
 ## Rules that must always hold
 1. My child is never put in an activity, or taken on the trip, without a guardian's signed yes.
@@ -17,6 +15,7 @@ SPEC.md is a brief, so these were decided here.
 9. My child doesn't sit out while an activity that they may do has room, and no willing volunteer is spare beside a group that's short.
 10. No plan is made from a slip that's dated before the slips went out.
 11. No child, adult or bus is counted twice because an ID was typed again in another case or with outer spaces.
+12. While my last word on pickup is that nobody else may, my child is released to no other adult.
 
 ## Other rules
 **Slips**
@@ -26,7 +25,8 @@ SPEC.md is a brief, so these were decided here.
 - A child attends on a signed yes for the trip itself, which is its own question on the slip. A yes for an activity doesn't imply it.
 - A yes and a no with the same date conflict, even from one guardian, so give a time of day to order slips from the same day.
 - A guardian's unsigned change to their own signed answer leaves the question "unsigned", which is unresolved.
-- One guardian can name an adult for pickup. Names are compared ignoring case and outer spaces, and the latest signed slip gives the spelling. To withdraw one, a later slip names someone else, such as the guardian.
+- One guardian can name an adult for pickup. Names are compared ignoring case and outer spaces, and the latest signed slip gives the spelling. To withdraw one, a later signed slip names someone else, or has a word for nobody.
+- The words for nobody are all one answer, a no, so "N/A" agrees with "None" and conflicts with another guardian's name. If it's unsigned, it suspends the guardian's earlier choice, and the family is asked.
 - A pickup name or an ID is blank if nothing in it can be seen, as with spaces, zero-width characters and direction marks.
 - An unresolved pickup doesn't keep a child from attending.
 - A mistake in the records stops the whole plan, since it could hide a no: an unknown child or activity, a signer who isn't the child's guardian, a slip with no date, a future one or one before the slips went out, a child with no guardian, an ID that's blank or repeated, or an ID or pickup name that's not UTF-8.

@@ -60,6 +60,8 @@ Your program has two duties that the small caller shows. If it reads slips from 
 
 **IDs.** Two IDs in one list that differ only in case or outer spaces, such as "Mr. Bell" and "mr. bell ", are refused as a repeat. Other spellings of one person aren't detected, so "Mr Bell", or "Mr. Bell" with a pasted zero-width character, counts as another adult. A reference to a child, a guardian or an activity has to match its ID exactly, and plans give IDs as they were written.
 
+**Pickup.** These entries mean that no other adult may pick the child up, ignoring case and outer spaces: `-`, `N/A`, `NA`, `no`, `none`, `nobody` and `no one`. Only a whole entry counts, so "Nona Park" and "N/A." are names, and an adult who's called Na needs a full name. When a signed no stands and nothing contradicts it, pickup is `refused`, no adult is given and nobody is contacted about it. The small caller prints that as "guardians only". An empty box replaces nothing.
+
 ## How slips are read
 Each question is settled separately. A guardian's signed answer replaces their own earlier ones, and a blank replaces nothing. The answer is yes if some guardian's last word is a signed yes, and no guardian's is a no, signed or not. A child attends if that's so for the trip itself, and they aren't absent.
 
@@ -70,7 +72,8 @@ Once a trip has been read from JSON, it's refused exactly when its records have 
 - No plan is made from a slip, signed or not, that's dated before `SentOut` or after `AsOf`.
 - A child is in an activity only if one of their guardians signed a yes for it, and each guardian who ever said no has signed a later yes. A child is in a group or on a bus only if that's so for the trip itself, and they aren't absent.
 - Each child has a decision on the trip and on every activity. It's granted exactly when the answer is yes by the rule above, and it's conflicting if two guardians' last words disagree. Its other statuses, and the slips that it names, are just what those last words call for.
-- Pickup is granted exactly when the guardians' last words on it all name the same adult, and one is signed. It's conflicting if two guardians' last words name different adults. A name is given exactly when it's granted, isn't blank, and comes from a signed slip.
+- Pickup is granted exactly when the guardians' last words on it all name the same adult, and one is signed. It's refused exactly when they all say nobody, and one is signed. It's conflicting if two guardians' last words name different adults, or one names an adult and the other says nobody. A name is given exactly when it's granted, isn't blank or a word for nobody, and comes from a signed slip.
+- While a guardian's last word on pickup is that nobody else may, signed or not, no adult is given.
 
 **Groups and buses**
 - Every attending child is in exactly one group at each stop, and no other child is in any.
@@ -85,7 +88,7 @@ Once a trip has been read from JSON, it's refused exactly when its records have 
 - The adults to find are those that the worst stop's groups lack, or that the buses lack if that's more. The seats to find are those that everyone, with those adults, needs beyond all of the trip's buses.
 - A plan is ready exactly when nothing is missing, which is when every group and bus is ready, everyone has a seat, and no family is listed. Each child who isn't absent is then on a bus, or has a signed no for the trip.
 
-The proofs stop at the Stet function `plan`, and don't show that it always returns. They take two things as given: Stet's own comparison of names, and which characters count as blank.
+The proofs stop at the Stet function `plan`, and don't show that it always returns. They take three things as given: Stet's own comparison of names and IDs, which characters count as blank, and which words mean nobody.
 
 ## What's checked on every call
 Places are shared out by a graph library whose answer isn't proved, so it's checked each time. It's proved that a plan which passes the check keeps these rules:
@@ -98,7 +101,7 @@ Indexes and arithmetic are checked too, where they aren't proved. If a check fai
 ## What's only tested
 - That no reshuffle of the children would sit fewer out, that no reshuffle of the volunteers would leave the groups less short, that the adults who are asked for are enough once they come, and who goes first when places, adults or seats are short.
 - That groups are as few and as even as they can be, and that the plan takes no more buses from the top of the list than it needs. Another choice of buses might need fewer.
-- The reason for each alternative, the spelling of a pickup name, which characters count as blank, and that alternatives and a family's questions are in order and aren't repeated.
+- The reason for each alternative, the spelling of a pickup name, which characters count as blank, which words mean nobody, that case and outer spaces are ignored, and that alternatives and a family's questions are in order and aren't repeated.
 - That each mistake in the records is reported, with its kind and place.
 - The JSON that carries a trip and its plan, including that a missing date or a number out of range is refused. The Go package and the caller.
 

@@ -14,7 +14,7 @@ pub type Question = trip | activity(Text)
 pub type Status =
   // A signed slip says yes, or names an adult for pickup, and nothing contradicts it.
   | granted
-  // A signed slip says no, and nothing contradicts it.
+  // A signed slip says no, or that no other adult may pick up, and nothing contradicts it.
   | refused
   | unanswered
   // The latest answer needs a signature.
@@ -96,7 +96,8 @@ fn reply_to(slip: Slip, question: Question) -> Reply {
 }
 
 fn pickup_reply(slip: Slip) -> Reply {
-  if is_visible(slip.pickup) { :adult(unicode.name_key(slip.pickup)) } else { :blank }
+  if not is_visible(slip.pickup) { return :blank }
+  if means_nobody(slip.pickup) { :no } else { :adult(unicode.name_key(slip.pickup)) }
 }
 
 // Returns the answers that haven't been replaced.

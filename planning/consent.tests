@@ -103,3 +103,22 @@ test "a pickup box that only looks empty is a blank" {
   expect decide_pickup([first, signed("mom", 2, :yes, "\u{200B}")]).adult == "Aunt Jo"
   expect decide_pickup([first, signed("dad", 2, :yes, "\u{FEFF} ")]).adult == "Aunt Jo"
 }
+
+test "a signed word for nobody refuses pickup, and an empty box doesn't undo that" {
+  slips = [
+    signed("mom", 1, :blank, "Aunt Jo"),
+    signed("mom", 2, :blank, "N/A"),
+    signed("mom", 3, :yes, ""),
+    unsigned("dad", 3, :blank, "-"),
+  ]
+  expect decide_pickup(slips)
+    == Pickup { decision: Decision { status: :refused, slips: ["mom 2", "dad 3"] }, adult: none }
+}
+
+test "a word for nobody is in doubt if it's unsigned or contradicted" {
+  no = signed("mom", 1, :blank, "none")
+  expect doubtful_pickup([unsigned("mom", 1, :blank, "none")]) == :unsigned
+  expect doubtful_pickup([no, unsigned("mom", 2, :blank, "Rosa")]) == :unsigned
+  expect doubtful_pickup([no, signed("mom", 1, :blank, "Rosa")]) == :conflicting
+  expect doubtful_pickup([no, signed("dad", 2, :blank, "Rosa")]) == :conflicting
+}

@@ -40,7 +40,7 @@ pub data Slip {
   trip: Answer = :blank,
   // The answers by activity ID. An activity that's left out is blank.
   activities: Map<Text, Answer> = Map(),
-  // The name of the adult who will pick the child up, or blank.
+  // The name of the adult who will pick the child up, a word for nobody such as "N/A", or blank.
   pickup: Text = "",
 }
 

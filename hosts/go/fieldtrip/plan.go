@@ -33,7 +33,7 @@ type Decision struct {
 	Slips  []string `json:"slips"`
 }
 
-// Pickup says whether another adult may pick a child up.
+// Pickup says whether another adult may pick a child up. If it's Refused, only guardians may.
 type Pickup struct {
 	Decision Decision `json:"decision"`
 	// Adult is the name on the slip, and is empty unless the decision is Granted. It's just as

@@ -52,7 +52,8 @@ type Slip struct {
 	Trip Answer `json:"trip,omitempty"`
 	// Activities has the answers by activity ID. One that's left out is Blank.
 	Activities map[string]Answer `json:"activities,omitempty"`
-	// Pickup is the name of the adult who will pick the child up, or empty.
+	// Pickup is the name of the adult who will pick the child up, or empty. To say that no other
+	// adult may, it's "-", "N/A", "NA", "no", "none", "nobody" or "no one", in any case.
 	Pickup string `json:"pickup,omitempty"`
 }
 

@@ -119,6 +119,8 @@ func (p *page) children(roster []fieldtrip.Child, children []fieldtrip.Permissio
 			staying = append(staying, fmt.Sprintf("%s (%s)", child.Child, child.Trip.Status))
 		case pickup == fieldtrip.Granted:
 			pickups = append(pickups, child.Child+": "+child.Pickup.Adult)
+		case pickup == fieldtrip.Refused:
+			pickups = append(pickups, child.Child+": guardians only")
 		case pickup != fieldtrip.Unanswered:
 			pickups = append(pickups, fmt.Sprintf("%s: UNRESOLVED (%s)", child.Child, pickup))
 		}
