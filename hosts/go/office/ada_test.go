@@ -173,3 +173,12 @@ func TestANoToPickupNeedsASignatureAndCanBeReplaced(t *testing.T) {
 	trip.Slips[2].Dated = midnight(2027, time.January, 5)
 	expectPickup(t, mustPlan(t, trip), fieldtrip.Granted, "Nona Park", "s3")
 }
+
+func TestAnActivityCalledPickupIsNotThePickupQuestion(t *testing.T) {
+	trip := adasTrip(laterSlip("s2", "Obi", map[string]fieldtrip.Answer{"pickup": fieldtrip.No}, "Uncle Al"))
+	trip.Stops[0].Activities[0].ID = "pickup"
+	trip.Slips[0].Activities = map[string]fieldtrip.Answer{"pickup": fieldtrip.Yes}
+	expectInReport(t, trip, "  Contact Ngozi, Obi\n"+
+		"    Ada, activity pickup: conflicting (see s1, s2)\n"+
+		"    Ada, pickup: conflicting (see s1, s2)\n")
+}
