@@ -182,3 +182,19 @@ func TestAnActivityCalledPickupIsNotThePickupQuestion(t *testing.T) {
 		"    Ada, activity pickup: conflicting (see s1, s2)\n"+
 		"    Ada, pickup: conflicting (see s1, s2)\n")
 }
+
+// With every question open, each has a line of its own, whatever the activities are called.
+func TestEachQuestionReadsDifferently(t *testing.T) {
+	trip := adasTrip()
+	trip.Slips[0].IsSigned = false
+	want := "  Contact Ngozi, Obi\n    Ada, trip: unsigned (see s1)\n    Ada, activity boat: unsigned (see s1)\n"
+	for _, topic := range []fieldtrip.Topic{fieldtrip.TopicTrip, fieldtrip.TopicActivity, fieldtrip.TopicPickup} {
+		for _, id := range []string{string(topic), "activity " + string(topic)} {
+			activity := fieldtrip.Activity{ID: id, Supervision: trip.SittingOut}
+			trip.Stops[0].Activities = append(trip.Stops[0].Activities, activity)
+			trip.Slips[0].Activities[id] = fieldtrip.Yes
+			want += "    Ada, activity " + id + ": unsigned (see s1)\n"
+		}
+	}
+	expectInReport(t, trip, want+"    Ada, pickup: unsigned (see s1)\n")
+}
