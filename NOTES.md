@@ -58,4 +58,5 @@
 - A family is asked about an activity even if it's full, since places are shared out afresh. The child may still not get it, and the plan isn't ready until the family answers.
 - While the trip itself is unresolved, the same call asks about pickup, and about the activities that come before the first one that the child may do at each stop. If that one turns out to be full, a later plan asks about the rest, so the family gets a second call.
 - Pickup is asked about only if it's unsigned or conflicting.
+- Under Contact, the small caller puts the word "activity" before each activity's ID, so that one called "trip" or "pickup" doesn't read like that question.
 - A child who sits out, with enough adults, doesn't keep the plan from being ready.

@@ -66,7 +66,7 @@ func (p *page) missing(missing fieldtrip.Missing) {
 			if len(need.Decision.Slips) > 0 {
 				slips = " (see " + list(need.Decision.Slips) + ")"
 			}
-			p.line("    %s, %s: %s%s", need.Child, cmp.Or(need.Activity, string(need.Topic)), need.Decision.Status, slips)
+			p.line("    %s, %s: %s%s", need.Child, question(need), need.Decision.Status, slips)
 		}
 	}
 	if missing.Adults > 0 {
@@ -127,6 +127,14 @@ func (p *page) children(roster []fieldtrip.Child, children []fieldtrip.Permissio
 	}
 	p.section("Pickup changes", pickups)
 	p.section("Not attending", staying)
+}
+
+// question marks an activity as one, since its ID may be "trip" or "pickup".
+func question(need fieldtrip.Need) string {
+	if need.Topic == fieldtrip.TopicActivity {
+		return "activity " + need.Activity
+	}
+	return string(need.Topic)
 }
 
 func doing(activity string) string { return cmp.Or(activity, "sitting out") }

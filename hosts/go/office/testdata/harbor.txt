@@ -1,11 +1,11 @@
 NOT READY
   Contact Luis Reyes, Marta Reyes
-    Ben Reyes, boat ride: conflicting (see slip 2, slip 3)
+    Ben Reyes, activity boat ride: conflicting (see slip 2, slip 3)
   Contact Tom Novak
     Eli Novak, trip: unsigned (see slip 7)
-    Eli Novak, gallery tour: unsigned (see slip 7)
-    Eli Novak, boat ride: unsigned (see slip 7)
-    Eli Novak, tide pools: unanswered
+    Eli Novak, activity gallery tour: unsigned (see slip 7)
+    Eli Novak, activity boat ride: unsigned (see slip 7)
+    Eli Novak, activity tide pools: unanswered
   Find 1 more adult
     Harbor, group 3 (sitting out): 1 more adult
   Find 1 more seat
