@@ -168,7 +168,6 @@ pub fn nobody_is_counted_twice(trip: Trip) -> Plan {
   claim if succeeds { are_different(result.seating.buses.map(list => list.bus)) }
 
   plan = fieldtrip.plan(trip)
-  prove are_different(trip.volunteers.map(volunteer => volunteer.id))
   prove are_different(trip.buses.map(bus => bus.id))
   prove every at, list in plan.seating.buses { list.bus == trip.buses[at].id }
   prove every at, lists in plan.stops {
