@@ -71,6 +71,14 @@ pub fn decide_pickup(slips: [Slip]) -> Pickup {
   // Slips that agree may spell the name differently, and their order mustn't decide which is shown.
   signed = kept.filter(each => each.slip.is_signed)
   latest = signed.max_by(each => (each.slip.dated, each.slip.pickup[..]))
+
+  // The slip that gives the spelling names an adult, and every last word agrees with it.
+  prove if decision.status == :granted and latest is some(chosen) {
+    names_an_adult(chosen.slip) and every at, slip in slips {
+      if stands(marks, marks[at]) { name_the_same_adult(chosen.slip, slip) }
+    }
+  }
+
   Pickup { decision, adult: if decision.status == :granted { latest?.slip.pickup } else { none } }
 }
 
