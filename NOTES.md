@@ -30,9 +30,9 @@
 - A pickup name or an ID is blank if nothing in it can be seen, as with spaces, zero-width characters and direction marks.
 - An unresolved pickup doesn't keep a child from attending.
 - A mistake in the records stops the whole plan, since it could hide a no: an unknown child or activity, a signer who isn't the child's guardian, a slip with no date, a future one or one before the slips went out, a child with no guardian, an ID that's blank or repeated, or an ID or pickup name that's not UTF-8.
-- An ID is repeated only within one list: the children, slips, stops, volunteers or buses, one child's guardians, or one stop's activities. Each later one is reported as it was written. So "boat" and "Boat" at two stops are two activities, each with its own answer, and "Ngozi" and "ngozi" under two children get two calls.
+- An ID is repeated only within one list: the children, slips, stops, volunteers or buses, one child's guardians, or one stop's activities. Each later one is reported as it was written. So "boat" and "Boat" at two stops are two activities, each with its own answer, and "Ngozi" and "ngozi" under two children are two guardians.
 - If the slips go out after the plan is made, a slip that's dated between the two is reported both as in the future and as too early.
-- The small caller refuses a file in which an object has a key twice, for the same reason.
+- The small caller refuses a file in which an object has a key twice, since that could hide a no too.
 - The small caller spells out line breaks and other control characters in its report, so that a name can't forge a line.
 - To call an activity off, give it a capacity of 0 at each stop where it's off, and to withdraw a child, mark them absent. Their old slips then stay valid.
 
