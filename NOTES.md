@@ -1,7 +1,8 @@
 # Notes
 
 ## Open questions
-- **Should a character that can't be seen make two texts differ?** It does, since only case and outer spaces are ignored. So "Mr. Bell" with a pasted zero-width space is a second adult, and "N/A" with one is a name, though both look the same in print. The alternative is to ignore such characters too, in IDs and pickup entries alike.
+- **Should a wish that wasn't granted still count at a stop?** It doesn't. "A chaperone who was their wish" is read as the child's own chaperone, so a parent whose child is in another team isn't drawn to that child's activity. The alternative is to count that child too, which could take the parent away from their own team.
+- **Should children who are kept apart stay apart at the stops?** They needn't. `chaperone` only chooses a team, so two teams can share a group, and a child who's handed over or unmatched can join any other child. To promise more, a trip would have to say who is kept from whom.
 
 ## Rules that must always hold
 1. My child is never put in an activity, or taken on the trip, without a guardian's signed yes.
@@ -14,8 +15,10 @@
 8. No activity has more children than its capacity, so nobody is sent to one that's called off.
 9. My child doesn't sit out while an activity that they may do has room, and no willing volunteer is spare beside a group that's short.
 10. No plan is made from a slip that's dated before the slips went out.
-11. No child, adult or bus is counted twice because an ID was typed again in another case or with outer spaces.
+11. No child, adult or bus is counted twice because an ID was typed again in another case, or with outer spaces or characters that can't be seen.
 12. While my last word on pickup is that nobody else may, my child is released to no other adult.
+13. My child is in at most one team, and rides its chaperone's bus. In a ready plan in teams, every attending child has a team.
+14. At every stop, each child in my team is either in my group or in exactly one of my handovers, which names the group that they're really in.
 
 ## Other rules
 **Slips**
@@ -25,11 +28,12 @@
 - A child attends on a signed yes for the trip itself, which is its own question on the slip. A yes for an activity doesn't imply it.
 - A yes and a no with the same date conflict, even from one guardian, so give a time of day to order slips from the same day.
 - A guardian's unsigned change to their own signed answer leaves the question "unsigned", which is unresolved.
-- One guardian can name an adult for pickup. Names are compared ignoring case and outer spaces, and the latest signed slip gives the spelling. To withdraw one, a later signed slip names someone else, or has a word for nobody.
+- One guardian can name an adult for pickup. Names are compared ignoring case, outer spaces and characters that can't be seen, and the latest signed slip gives the spelling. To withdraw one, a later signed slip names someone else, or has a word for nobody.
 - The words for nobody are all one answer, a no, so "N/A" agrees with "None" and conflicts with another guardian's name. If it's unsigned, it suspends the guardian's earlier choice, and the family is asked.
 - A pickup name or an ID is blank if nothing in it can be seen, as with spaces, zero-width characters and direction marks.
+- A tab or a line break inside a name or an ID counts, as a space does. Other control characters are ignored, and so are joiners and direction marks, in any script.
 - An unresolved pickup doesn't keep a child from attending.
-- A mistake in the records stops the whole plan, since it could hide a no: an unknown child or activity, a signer who isn't the child's guardian, a slip with no date, a future one or one before the slips went out, a child with no guardian, an ID that's blank or repeated, or an ID or pickup name that's not UTF-8.
+- A mistake in the records stops the whole plan, since it could hide a no: an unknown child, activity or chaperone, a signer who isn't the child's guardian, a slip with no date, a future one or one before the slips went out, a child with no guardian, an ID that's blank or repeated, or an ID or pickup name that's not UTF-8.
 - An ID is repeated only within one list: the children, slips, stops, volunteers or buses, one child's guardians, or one stop's activities. Each later one is reported as it was written. So "boat" and "Boat" at two stops are two activities, each with its own answer, and "Ngozi" and "ngozi" under two children are two guardians.
 - If the slips go out after the plan is made, a slip that's dated between the two is reported both as in the future and as too early.
 - The small caller refuses a file in which an object has a key twice, since that could hide a no too.
@@ -41,16 +45,27 @@
 - As few children sit out as possible, and after that the earlier activities are filled first. So a child who has an alternative can lose a place in a full activity to one who has none. Among children who may do the same activities at a stop, not counting any that's called off, the roster's order decides.
 - A child is never moved to another activity to save an adult. The shortage is reported.
 - If adults are short, the earlier activities and groups get theirs first, and the children who sit out get theirs last.
-- Groups are formed afresh at each stop and in each call, so one new slip can move other children. A volunteer isn't matched with their own child.
+- Groups are formed afresh at each stop and in each call, so one new slip can move other children. Without teams, a volunteer isn't matched with their own child.
 - A group's readiness is about its adults alone. Seats are reported separately.
 
 **Buses**
 - Every volunteer comes and takes a seat, even if they're spare. A trip on foot isn't supported, and would be reported as lacking seats.
-- Buses are taken in the order given until everyone fits, counting the adults who have yet to be found. Riders are spread in proportion to the seats.
+- Buses are taken in the order given until everyone fits, counting the adults who have yet to be found. Adults are spread in proportion to the seats, and without teams, so are children.
 - No bus is skipped. With a van listed before a coach that would hold everyone, both are used if the van alone is too small, and the van's adults are asked for too.
 - If seats are short, adults get theirs first, and the last children on the roster go without. Those children stay in their groups. A spare volunteer keeps their seat even then.
 - The adults and seats to find leave out children whose trip answer is pending, and the adults of a bus that has yet to be hired, so a later plan can ask for more.
 - Seats, group sizes and adults per group or bus are from 1 to 4,294,967,295.
+
+**Teams**
+- A `chaperone` has to match a volunteer's ID exactly, even without teams or for a child who isn't attending. One that's only spaces is a mistake.
+- A child's wish is their `chaperone`, or else the earliest of the volunteers whose ID is exactly one of their guardians'.
+- In roster order, each child who has a seat gets their wish if that volunteer's bus has a free one. Seats that are kept for a bus's own missing adults aren't free. Those for adults whom only the groups lack aren't kept on any one bus.
+- For each child left, a place goes to the smallest team whose bus has a free seat, the earliest on a tie. They fill the places in roster order, the first volunteer's first. Any still left have no team, and fill the buses that have no adult, in order.
+- An attending child is unmatched if they have a wish and it isn't their chaperone, even if that's because they have no seat.
+- At a stop, each activity gets at least the adults that it would without teams, and none who declined it. Sitting out counts as an activity. Within that, the most children who got their wish are at their chaperone's activity, then the most children of all are, and then the most adults are spare. Other ties fall the same way in every call.
+- An activity has as many groups as its adults can fully staff, and no fewer than without teams. Its adults fill them in the volunteers' order, and any left over join the last.
+- Children join their chaperone's group if it has their activity and room: first those who got their wish, then the others, each in roster order. The rest each join their activity's smallest group, the earliest on a tie.
+- A chaperone who's spare at a stop hands over their whole team there. A child who has no team is in no handover.
 
 **Families**
 - A family isn't contacted about a child who is absent or refused the trip, or about an activity that's called off.
