@@ -1,8 +1,6 @@
 // The harm that a plan must never do, in a guardian's terms. These claims use only the trip and the
-// plan, and of the definitions that the library's other claims share, only `is_visible` and
-// `means_nobody`.
-
-import unicode
+// plan, and of the definitions that the library's other claims share, only `is_visible`,
+// `means_nobody` and `name_key`.
 
 import ./fieldtrip { Plan }
 import ./planning/buses
@@ -12,7 +10,7 @@ import ./planning/groups
 import ./planning/problems
 import ./planning/roster
 import ./planning/rules
-import ./planning/text { is_visible, means_nobody }
+import ./planning/text { is_visible, means_nobody, name_key }
 import ./planning/trip { Answer, Slip, Trip }
 
 // If my child is in an activity, or has it as their alternative, one of their guardians signed a
@@ -153,8 +151,8 @@ pub fn nobody_is_released_after_my_no(trip: Trip) -> Plan {
   plan
 }
 
-// Whatever the case or the outer spaces of their IDs, no child has two sets of permissions, no
-// adult fills two places at a stop or on the buses, and no bus is used twice.
+// Whatever the case, outer spaces or unseen characters of their IDs, no child has two sets of
+// permissions, no adult fills two places at a stop or on the buses, and no bus is used twice.
 pub fn nobody_is_counted_twice(trip: Trip) -> Plan {
   claim if succeeds { are_different(result.children.map(each => each.child)) }
   claim if succeeds {
@@ -269,7 +267,7 @@ pub spec fn may_come(trip: Trip, child: Text) -> Bool {
     and any listed in trip.children { listed.id == child and not listed.is_absent }
 }
 
-pub spec fn are_different(ids: [Text]) -> Bool { ids.all_distinct(id => unicode.name_key(id)) }
+pub spec fn are_different(ids: [Text]) -> Bool { ids.all_distinct(id => name_key(id)) }
 
 pub spec fn is_signed_for(trip: Trip, child: Text, name: Text) -> Bool {
   any slip in trip.slips {
@@ -281,7 +279,7 @@ pub spec fn is_name(entry: Text) -> Bool { is_visible(entry) and not means_nobod
 
 pub spec fn allows_pickup(trip: Trip, slip: Slip, name: Text) -> Bool {
   not is_visible(slip.pickup)
-    or unicode.name_key(slip.pickup) == unicode.name_key(name)
+    or name_key(slip.pickup) == name_key(name)
     or is_answered_again(trip, slip)
 }
 

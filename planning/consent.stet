@@ -3,9 +3,7 @@
 
 part proofs/consent
 
-import unicode
-
-import ./text { is_visible, means_nobody }
+import ./text { is_visible, means_nobody, name_key }
 import ./trip { Answer, Slip }
 
 // What a slip answers with a yes or a no.
@@ -105,7 +103,7 @@ fn reply_to(slip: Slip, question: Question) -> Reply {
 
 fn pickup_reply(slip: Slip) -> Reply {
   if not is_visible(slip.pickup) { return :blank }
-  if means_nobody(slip.pickup) { :no } else { :adult(unicode.name_key(slip.pickup)) }
+  if means_nobody(slip.pickup) { :no } else { :adult(name_key(slip.pickup)) }
 }
 
 // Returns the answers that haven't been replaced.
@@ -257,7 +255,7 @@ pub spec fn names_an_adult(slip: Slip) -> Bool {
 }
 
 pub spec fn name_the_same_adult(one: Slip, other: Slip) -> Bool {
-  names_an_adult(one) and unicode.name_key(one.pickup) == unicode.name_key(other.pickup)
+  names_an_adult(one) and name_key(one.pickup) == name_key(other.pickup)
 }
 
 pub spec fn agree_on_pickup(one: Slip, other: Slip) -> Bool {
@@ -274,7 +272,7 @@ pub spec fn may_pick_up(slips: [Slip], name: Str) -> Bool {
 
   is_signed_for and every slip in slips {
     not answers_pickup(slip)
-      or unicode.name_key(slip.pickup) == unicode.name_key(name)
+      or name_key(slip.pickup) == name_key(name)
       or any later in slips { is_signed_after(later, slip) and answers_pickup(later) }
   }
 }

@@ -122,3 +122,9 @@ test "a word for nobody is in doubt if it's unsigned or contradicted" {
   expect doubtful_pickup([no, signed("mom", 1, :blank, "Rosa")]) == :conflicting
   expect doubtful_pickup([no, signed("dad", 2, :blank, "Rosa")]) == :conflicting
 }
+
+test "a character that can't be seen changes neither a name nor a word for nobody" {
+  first = signed("mom", 1, :blank, "Aunt\u{200E} Jo")
+  expect decide_pickup([first, signed("dad", 2, :blank, "Aunt Jo")]).adult == "Aunt Jo"
+  expect decide_pickup([first, signed("mom", 2, :blank, "N/A\u{200B}")]).decision.status == :refused
+}

@@ -1,9 +1,7 @@
 // Finds the mistakes in a trip's records. A trip that has one isn't planned, since a slip with a
 // mistyped child or activity could be hiding a guardian's no.
 
-import unicode
-
-import ./text { is_visible }
+import ./text { is_visible, name_key }
 import ./trip { Slip, Trip }
 
 pub type ProblemKind =
@@ -52,7 +50,7 @@ fn in_ids(list: Str, ids: [Text]) -> List<Problem> {
   var problems = List<Problem>(), seen = Set<Text>()
   for at, id in ids {
     invariant every key: Text {
-      seen.has(key) == ids[..at].any(done => unicode.name_key(done) == key)
+      seen.has(key) == ids[..at].any(done => name_key(done) == key)
     }
 
     path = "{list}[{at}]"
@@ -62,7 +60,7 @@ fn in_ids(list: Str, ids: [Text]) -> List<Problem> {
     }
 
     // "mr. bell " is surely "Mr. Bell" again, who mustn't count as two adults.
-    if not seen.add(unicode.name_key(id)) {
+    if not seen.add(name_key(id)) {
       problems.push(Problem { kind: :duplicate_id, path, detail: id })
     }
   }
@@ -186,7 +184,7 @@ pub spec fn has_no_mistakes(trip: Trip) -> Bool {
 }
 
 pub spec fn are_sound_ids(ids: [Text]) -> Bool {
-  ids.all_distinct(id => unicode.name_key(id))
+  ids.all_distinct(id => name_key(id))
     and every id in ids { is_visible(id) and not id.contains("\u{FFFD}") }
 }
 

@@ -1,4 +1,5 @@
 import random
+import unicode
 
 import ./samples { activity, day, harbor_trip, slip }
 import ./trip { Bus, Child, Volunteer }
@@ -61,6 +62,13 @@ test "an ID that's typed again in any case, or with outer spaces, is a repeat" (
     "children[1].guardians[1] duplicate_id {retyped("bo's mom", seed)}",
     "stops[0].activities[1] duplicate_id {retyped("museum", seed)}",
   ]
+}
+
+test "an ID that's typed again with a character that can't be seen is a repeat" {
+  var trip = harbor_trip()
+  id = each("uma\u{200B}", "u\u{AD}ma", "\u{FEFF} Uma")
+  trip.volunteers.push(Volunteer { id })
+  expect found(trip) == ["volunteers[3] duplicate_id {id}"]
 }
 
 test "other spellings are other IDs" {

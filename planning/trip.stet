@@ -1,6 +1,6 @@
 // What the office passes in. People and things are known by the caller's own IDs, so names and
-// phone numbers can stay with the caller. The IDs in one list have to differ by more than case and
-// outer spaces, and a reference to one has to match it exactly.
+// phone numbers can stay with the caller. The IDs in one list have to differ by more than case,
+// outer spaces and characters that can't be seen, and a reference to one has to match it exactly.
 
 import json { Json }
 

@@ -47,7 +47,7 @@ spec fn are_pickups(marks: [Mark], slips: [Slip]) -> Bool {
       and if means_nobody(each.slip.pickup) {
         each.reply == :no
       } else {
-        each.reply is :adult(key) and key == unicode.name_key(each.slip.pickup)
+        each.reply is :adult(key) and key == name_key(each.slip.pickup)
       }
   }
 }

@@ -4,7 +4,8 @@ import "time"
 
 // Trip is all that the office knows so far. People and things are known by the caller's own IDs,
 // so names and phone numbers can stay with the caller. The IDs in one list have to differ by more
-// than case and outer spaces, and a reference to one has to match it exactly.
+// than case, outer spaces and characters that can't be seen, and a reference to one has to match it
+// exactly.
 type Trip struct {
 	// AsOf is when the plan is made. It's required, and no slip may be dated later.
 	AsOf time.Time `json:"as_of,omitzero"`
