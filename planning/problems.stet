@@ -14,6 +14,7 @@ pub type ProblemKind =
   | unknown_child
   | not_a_guardian
   | unknown_activity
+  | unknown_volunteer
   | dated_in_future
   | dated_too_early
 
@@ -39,6 +40,7 @@ pub fn find(trip: Trip) -> List<Problem> {
     + in_ids("stops", trip.stops.map(stop => stop.id))
     + in_ids("buses", trip.buses.map(bus => bus.id))
     + in_guardians(trip)
+    + in_chaperones(trip)
     + in_activities(trip)
     + in_slip_senders(trip)
     + in_slip_contents(trip)
@@ -80,6 +82,21 @@ fn in_guardians(trip: Trip) -> List<Problem> {
     problems.append(in_ids(path, child.guardians))
     if child.guardians.is_empty() {
       problems.push(Problem { kind: :no_guardian, path, detail: child.id })
+    }
+  }
+
+  problems
+}
+
+fn in_chaperones(trip: Trip) -> List<Problem> {
+  claim result.is_empty() == has_sound_chaperones(trip)
+
+  known = Set.of(trip.volunteers.map(volunteer => volunteer.id))
+  var problems = List<Problem>()
+  for at, child in trip.children {
+    if child.chaperone != "" and not known.has(child.chaperone) {
+      path = "children[{at}].chaperone"
+      problems.push(Problem { kind: :unknown_volunteer, path, detail: child.chaperone })
     }
   }
 
@@ -177,6 +194,7 @@ pub spec fn has_no_mistakes(trip: Trip) -> Bool {
     and are_sound_ids(trip.stops.map(stop => stop.id))
     and are_sound_ids(trip.buses.map(bus => bus.id))
     and has_sound_guardians(trip)
+    and has_sound_chaperones(trip)
     and has_sound_activities(trip)
     and every slip in trip.slips {
       is_from_guardian(trip, slip) and has_sound_contents(trip, slip)
@@ -190,6 +208,12 @@ pub spec fn are_sound_ids(ids: [Text]) -> Bool {
 
 pub spec fn has_sound_guardians(trip: Trip) -> Bool {
   every child in trip.children { child.guardians.size > 0 and are_sound_ids(child.guardians) }
+}
+
+pub spec fn has_sound_chaperones(trip: Trip) -> Bool {
+  every child in trip.children {
+    child.chaperone == "" or any volunteer in trip.volunteers { volunteer.id == child.chaperone }
+  }
 }
 
 pub spec fn has_sound_activities(trip: Trip) -> Bool {

@@ -90,6 +90,15 @@ test "a reference has to match its ID exactly" {
   ]
 }
 
+test "a chaperone has to be exactly a volunteer's ID, even for a child who's absent" {
+  var trip = harbor_trip()
+  id = each("Uma", "uma\u{200B}", " ", "bo's mom")
+  trip.children[0].chaperone = "uma"
+  trip.children[1].chaperone = id
+  trip.children[1].is_absent = each(true, false)
+  expect found(trip) == ["children[1].chaperone unknown_volunteer {id}"]
+}
+
 test "an activity may be offered at two stops" {
   var trip = harbor_trip()
   trip.stops[0].activities.push(trip.stops[1].activities[1])

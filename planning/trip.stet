@@ -22,7 +22,13 @@ pub data Trip is Json {
   buses: List<Bus> = [],
 }
 
-pub data Child { id: Text, guardians: List<Text> = [], is_absent: Bool = false }
+pub data Child {
+  id: Text,
+  guardians: List<Text> = [],
+  is_absent: Bool = false,
+  // The ID of the volunteer whose team the office wants them in, or empty.
+  chaperone: Text = "",
+}
 
 pub type Answer = blank | yes | no
 

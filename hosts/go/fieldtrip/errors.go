@@ -13,14 +13,15 @@ const (
 	Malformed ProblemKind = "malformed"
 	BlankID   ProblemKind = "blank_id"
 	// DamagedText means that an ID or a name isn't UTF-8, or has the replacement character U+FFFD.
-	DamagedText     ProblemKind = "damaged_text"
-	DuplicateID     ProblemKind = "duplicate_id"
-	NoGuardian      ProblemKind = "no_guardian"
-	UnknownChild    ProblemKind = "unknown_child"
-	NotAGuardian    ProblemKind = "not_a_guardian"
-	UnknownActivity ProblemKind = "unknown_activity"
-	DatedInFuture   ProblemKind = "dated_in_future"
-	DatedTooEarly   ProblemKind = "dated_too_early"
+	DamagedText      ProblemKind = "damaged_text"
+	DuplicateID      ProblemKind = "duplicate_id"
+	NoGuardian       ProblemKind = "no_guardian"
+	UnknownChild     ProblemKind = "unknown_child"
+	NotAGuardian     ProblemKind = "not_a_guardian"
+	UnknownActivity  ProblemKind = "unknown_activity"
+	UnknownVolunteer ProblemKind = "unknown_volunteer"
+	DatedInFuture    ProblemKind = "dated_in_future"
+	DatedTooEarly    ProblemKind = "dated_too_early"
 )
 
 // Problem is one mistake in a trip's records.

@@ -178,6 +178,7 @@ func TestMistakes(t *testing.T) {
 		{UnknownChild, "slips[0].child", func(trip *Trip) { trip.Slips[0].Child = "Ann" }},
 		{NotAGuardian, "slips[0].guardian", func(trip *Trip) { trip.Slips[0].Guardian = "jan" }},
 		{UnknownActivity, "slips[0].activities", func(trip *Trip) { trip.Slips[0].Activities["baot"] = No }},
+		{UnknownVolunteer, "children[1].chaperone", func(trip *Trip) { trip.Children[1].Chaperone = "Uma" }},
 		{DatedInFuture, "slips[0].dated", func(trip *Trip) { trip.Slips[0].Dated = day(10) }},
 		{DatedTooEarly, "slips[0].dated", func(trip *Trip) { trip.Slips[0].Dated = day(0) }},
 	} {

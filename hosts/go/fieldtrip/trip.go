@@ -30,6 +30,9 @@ type Child struct {
 	// Guardians has the IDs of those who may sign for the child. There has to be at least one.
 	Guardians []string `json:"guardians,omitempty"`
 	IsAbsent  bool     `json:"is_absent,omitempty"`
+	// Chaperone is the ID of the volunteer whose team the office wants the child in. If it's empty,
+	// their wish is the first volunteer whose ID is exactly one of their Guardians.
+	Chaperone string `json:"chaperone,omitempty"`
 }
 
 // Answer is what a slip says to one question.
