@@ -9,6 +9,7 @@ import ./planning/problems { Problem }
 import ./planning/roster { Permissions }
 import ./planning/rules
 import ./planning/stops { StopPlan }
+import ./planning/teams { Team }
 import ./planning/trip { Trip }
 
 pub data Plan {
@@ -19,6 +20,10 @@ pub data Plan {
   children: List<Permissions>,
   stops: List<StopPlan>,
   seating: Seating,
+  // In the volunteers' order. This and `unmatched` are empty unless the trip is in teams.
+  teams: List<Team>,
+  // The attending children whose wish isn't their chaperone.
+  unmatched: List<Text>,
 }
 
 pub data InvalidTrip { problems: List<Problem> }
@@ -69,7 +74,14 @@ pub fn plan(trip: Trip) -> Plan fails InvalidTrip {
   adults = trip.volunteers.map(volunteer => volunteer.id)
   fleet =
     buses.choose(trip.buses, attending.size, adults.size, missing.adults_for_groups(stop_plans))
-  seating = buses.seat(fleet.buses, attending.map(child => child.child), adults)
+  ids = attending.map(child => child.child)
+  var seating = buses.seat(fleet.buses, ids, adults)
+  var wishes = Map<Text, Text>(), formed = List<Team>()
+  if trip.in_teams {
+    wishes = teams.wishes_of(trip)
+    formed = teams.form(edit seating, fleet.buses, wishes)
+  }
+
   proof rules.sound_seating_keeps_them(trip, children, seating)
 
   to_contact = families.to_contact(trip, children, stop_plans)
@@ -77,7 +89,15 @@ pub fn plan(trip: Trip) -> Plan fails InvalidTrip {
     to_contact.is_empty() and stop_plans.all(each => each.is_ready()) and seating.is_ready()
   lacking = missing.gather(to_contact, stop_plans, seating.buses, fleet)
   proof rules.no_shortage_is_lacking_nobody(trip, stop_plans, seating, lacking)
-  Plan { is_ready, missing: lacking, children, stops: stop_plans, seating }
+  Plan {
+    is_ready,
+    missing: lacking,
+    children,
+    stops: stop_plans,
+    seating,
+    teams: formed,
+    unmatched: teams.unmatched(ids, formed, wishes),
+  }
 }
 
 pub type Response = plan(Plan) | invalid(InvalidTrip)

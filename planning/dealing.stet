@@ -16,12 +16,13 @@ pub fn Deal.new(people: Size, take pool_of: List<Size>, take room: List<Size>) -
   Deal { pool_of, room, picks: List<Size?>.filled(people, none), free: room }
 }
 
+pub fn Deal.has_room(self, list: Size) -> Bool { @free[@pool_of[list]] > 0 }
+
 // Puts a person in this list, unless they have one already or it has no room.
 pub fn Deal.offer(edit self, person: Size, list: Size) {
-  pool = @pool_of[list]
-  if @picks[person] is none and @free[pool] > 0 {
+  if @picks[person] is none and @has_room(list) {
     @picks[person] = list
-    @free[pool] -= 1
+    @free[@pool_of[list]] -= 1
   }
 }
 

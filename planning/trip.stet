@@ -11,6 +11,8 @@ pub data Trip is Json {
   as_of: Moment,
   // When the slips went out, which may be after the plan is made. A slip can't be dated earlier.
   sent_out: Moment,
+  // Whether each child gets one chaperone for the day.
+  in_teams: Bool = false,
   // The roster. Children who are next to each other here tend to share a group and a bus.
   children: List<Child> = [],
   slips: List<Slip> = [],

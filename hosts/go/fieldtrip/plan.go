@@ -9,6 +9,11 @@ type Plan struct {
 	Children []Permissions `json:"children"`
 	Stops    []StopPlan    `json:"stops"`
 	Seating  Seating       `json:"seating"`
+	// Teams are in the volunteers' order. This and Unmatched are empty unless the trip is InTeams.
+	Teams []Team `json:"teams"`
+	// Unmatched has the attending children whose wish isn't their chaperone. The plan can still be
+	// ready.
+	Unmatched []string `json:"unmatched"`
 }
 
 // Status is where a child's slips leave one question. Only Granted is a yes.
@@ -111,4 +116,12 @@ type BusList struct {
 	AdultsMissing int `json:"adults_missing"`
 	// IsReady is true if the bus has all of its adults.
 	IsReady bool `json:"is_ready"`
+}
+
+// Team is one volunteer and their children for the day, who all ride the same bus. It has at least
+// one child.
+type Team struct {
+	Chaperone string   `json:"chaperone"`
+	Bus       string   `json:"bus"`
+	Children  []string `json:"children"`
 }

@@ -12,6 +12,8 @@ type Trip struct {
 	// SentOut is the start of the day that the slips went out. It's required, and no slip may be
 	// dated earlier. It may be after AsOf.
 	SentOut time.Time `json:"sent_out,omitzero"`
+	// InTeams gives each child one chaperone for the day. See Plan.Teams.
+	InTeams bool `json:"in_teams,omitempty"`
 	// Children who are next to each other here tend to share a group and a bus.
 	Children []Child `json:"children,omitempty"`
 	// Slips has every slip that came back, including old ones, in any order.

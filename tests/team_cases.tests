@@ -1,0 +1,97 @@
+// One small trip in teams, and what each change to it does.
+
+import /fieldtrip { Plan, plan }
+import /planning/samples { activity, day, slip }
+import /planning/trip { Bus, Child, Slip, Stop, Supervision, Trip, Volunteer }
+
+const roster: List<Text> = ["Ada", "Ben", "Cleo", "Dev", "Eli", "Fay"]
+
+// Everyone may do everything, and Cleo's guardian is a volunteer.
+fn team_trip() -> Trip {
+  var children = roster.map(id => Child { id, guardians: ["{id}'s mom"] })
+  children[2].guardians = ["Park"]
+  var slips = children.map(child => {
+    Slip {
+      ..slip(child.id, [("gallery", :yes), ("boat", :yes), ("pools", :yes)]),
+      guardian: child.guardians[0],
+    }
+  })
+
+  slips[0].pickup = "Aunt Jo"
+  Trip {
+    as_of: day(9),
+    sent_out: day(0),
+    in_teams: true,
+    children,
+    slips,
+    stops: [
+      Stop { id: "museum", activities: [activity("gallery", 4, 1)] },
+      Stop { id: "harbor", activities: [activity("boat", 6, 2), activity("pools", 4, 1)] },
+    ],
+    sitting_out: Supervision { max_children: 6, adults: 1 },
+    volunteers: [Volunteer { id: "Bell" }, Volunteer { id: "Ito" }, Volunteer { id: "Park" }],
+    buses: [Bus { id: "coach", seats: 20, adults: 1 }],
+  }
+}
+
+fn Trip.ask_for(edit self, chaperone: Str, ids: [Text]) {
+  for edit child in @children {
+    if ids.has(child.id) { child.chaperone = chaperone }
+  }
+}
+
+fn teams(result: Plan) -> List<Text> {
+  result.teams.map(team => "{team.chaperone} on {team.bus}: {team.children.join(" ")}")
+}
+
+fn riders(result: Plan) -> List<Text> { result.seating.buses.map(list => list.children.join(" ")) }
+
+test "a parent has their own child, and the teams are even" {
+  result = plan(team_trip())
+  expect teams(result)
+    == ["Bell on coach: Ada Ben", "Ito on coach: Dev Eli", "Park on coach: Cleo Fay"]
+  expect result.unmatched == [] and result.is_ready
+}
+
+test "a trip that isn't in teams has none, and nobody is unmatched" {
+  result = plan(Trip { ..team_trip(), in_teams: false })
+  expect result.teams == [] and result.unmatched == []
+}
+
+test "the office's choice comes before a parent, and a volunteer may have no team" {
+  var trip = team_trip()
+  trip.ask_for("Bell", roster[1..])
+  result = plan(trip)
+  expect teams(result) == ["Bell on coach: Ben Cleo Dev Eli Fay", "Ito on coach: Ada"]
+  expect result.unmatched == []
+}
+
+test "a child whose wish is on a full bus is unmatched" {
+  var trip = team_trip()
+  trip.ask_for("Bell", ["Dev", "Eli", "Fay"])
+  trip.buses = [Bus { id: "car", seats: 3, adults: 1 }, Bus { id: "van", seats: 6, adults: 2 }]
+  result = plan(trip)
+  expect teams(result) == ["Bell on car: Dev Eli", "Ito on van: Ada Ben", "Park on van: Cleo Fay"]
+  expect riders(result) == ["Dev Eli", "Ada Ben Cleo Fay"]
+  expect result.unmatched == ["Fay"] and result.is_ready
+}
+
+test "a child has no team on a bus with no adult, or without a seat" {
+  var trip = team_trip()
+  trip.volunteers = [Volunteer { id: "Park" }]
+  trip.buses = [Bus { id: "van", seats: 4, adults: 1 }, Bus { id: "car", seats: 3, adults: 1 }]
+  result = plan(trip)
+  expect teams(result) == ["Park on van: Ada Ben Cleo"]
+  expect riders(result) == ["Ada Ben Cleo", "Dev Eli"]
+  expect result.seating.children_without_seats == ["Fay"]
+  expect not result.is_ready and result.missing.adults == 1 and result.missing.seats == 1
+
+  trip.ask_for("Park", ["Fay"])
+  expect plan(trip) == Plan { ..result, unmatched: ["Fay"] }
+}
+
+test "of two guardians who volunteer, the wish is the earlier volunteer, by their exact ID" {
+  var trip = team_trip()
+  trip.children[2].guardians = ["Park", "bell", "Ito"]
+  expect teams(plan(trip))[1] == "Ito on coach: Cleo Dev"
+}
