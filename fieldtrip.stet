@@ -62,18 +62,10 @@ pub fn plan(trip: Trip) -> Plan fails InvalidTrip {
 
   children = roster.resolve(trip)
   attending = children.filter(child => child.is_attending)
-  var stop_plans = List<StopPlan>()
-  for at, stop in trip.stops {
-    invariant stop_plans.size == at
-
-    lists = stops.plan(trip, stop, attending)
-    proof rules.sound_stop_keeps_them(trip, children, stop, lists)
-    stop_plans.push(lists)
-  }
+  drafts = trip.stops.map(stop => stops.draft(trip, stop, attending))
 
   adults = trip.volunteers.map(volunteer => volunteer.id)
-  fleet =
-    buses.choose(trip.buses, attending.size, adults.size, missing.adults_for_groups(stop_plans))
+  fleet = buses.choose(trip.buses, attending.size, adults.size, missing.adults_for_groups(drafts))
   ids = attending.map(child => child.child)
   var seating = buses.seat(fleet.buses, ids, adults)
   var wishes = Map<Text, Text>(), formed = List<Team>()
@@ -83,6 +75,15 @@ pub fn plan(trip: Trip) -> Plan fails InvalidTrip {
   }
 
   proof rules.sound_seating_keeps_them(trip, children, seating)
+
+  var stop_plans = List<StopPlan>()
+  for at, stop in trip.stops {
+    invariant stop_plans.size == at
+
+    lists = stops.plan(trip, stop, attending, drafts[at])
+    proof rules.sound_stop_keeps_them(trip, children, stop, lists)
+    stop_plans.push(lists)
+  }
 
   to_contact = families.to_contact(trip, children, stop_plans)
   is_ready =

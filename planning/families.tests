@@ -4,7 +4,9 @@ import ./trip { Child, Slip }
 fn calls(trip: Trip) -> List<Family> {
   children = roster.resolve(trip)
   attending = children.filter(each => each.is_attending)
-  to_contact(trip, children, trip.stops.map(stop => stops.plan(trip, stop, attending)))
+  stop_plans =
+    trip.stops.map(stop => stops.plan(trip, stop, attending, stops.draft(trip, stop, attending)))
+  to_contact(trip, children, stop_plans)
 }
 
 fn asks(trip: Trip) -> List<Text> {

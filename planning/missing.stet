@@ -2,7 +2,7 @@
 
 import ./buses { BusList, Fleet }
 import ./families { Family }
-import ./stops { StopPlan }
+import ./stops { Draft, StopPlan }
 
 pub data Missing {
   families: List<Family>,
@@ -21,12 +21,12 @@ pub data ShortGroup { stop: Text, group: Size, activity: Text?, adults: Int }
 pub data ShortBus { bus: Text, adults: Int }
 
 // How many more adults the groups need at the stop that's shortest of them.
-pub fn adults_for_groups(stop_plans: [StopPlan]) -> Int {
-  claim every lists in stop_plans { adults_short(lists) <= result }
-  claim (stop_plans.is_empty() and result == 0)
-    or any lists in stop_plans { adults_short(lists) == result }
+pub fn adults_for_groups(drafts: [Draft]) -> Int {
+  claim every draft in drafts { draft.shortages.sum() <= result }
+  claim (drafts.is_empty() and result == 0)
+    or any draft in drafts { draft.shortages.sum() == result }
 
-  stop_plans.map(lists => lists.groups.sum(group => group.adults_missing)).max() else 0
+  drafts.map(draft => draft.shortages.sum()).max() else 0
 }
 
 pub fn gather(

@@ -28,8 +28,32 @@ pub type Reason = no_room | refused | unanswered | unsigned | conflicting
 
 pub fn StopPlan.is_ready(self) -> Bool { @groups.all(group => group.is_ready) }
 
+// Everyone's place at a stop, before any teams or groups are formed. That's enough to know how many
+// adults are missing, which decides the buses, and so the teams.
+pub type Draft {
+  placed: List<Placement>,
+  posted: List<Placement>,
+  // How many adults each place lacks.
+  pub readonly shortages: List<Int>,
+}
+
 // `children` are the ones who attend.
-pub fn plan(trip: Trip, stop: Stop, children: [Permissions]) -> StopPlan {
+pub fn draft(trip: Trip, stop: Stop, children: [Permissions]) -> Draft {
+  placed = place_children(stop, children)
+  posted = post_adults(trip, stop, placed)
+  Draft { placed, posted, shortages: shortages(trip, stop, placed, posted) }
+}
+
+fn shortages(trip: Trip, stop: Stop, placed: [Placement], posted: [Placement]) -> List<Int> {
+  List.filled_by(stop.activities.size + 1, place => {
+    headcount = placed.count(child => child.place == place)
+    needed = groups.adults_needed(headcount, supervision_at(trip, stop, place))
+    max(needed - posted.count(adult => adult.place == place), 0)
+  })
+}
+
+// Forms the groups, from the draft for the same children.
+pub fn plan(trip: Trip, stop: Stop, children: [Permissions], drafted: Draft) -> StopPlan {
   proved require stop.activities.all_distinct(activity => activity.id)
   claim is_sound(result, trip, stop, children)
   claim keeps_to_capacity(result, stop)
@@ -37,8 +61,8 @@ pub fn plan(trip: Trip, stop: Stop, children: [Permissions]) -> StopPlan {
   claim wastes_no_adult(result, trip)
   claim alternatives_match_groups(result, stop)
 
-  placed = place_children(stop, children)
-  posted = post_adults(trip, stop, placed)
+  placed = drafted.placed
+  posted = drafted.posted
   var formed = List<Group>()
   for place in 0..stop.activities.size + 1 {
     invariant every group in formed { is_supervised(group, trip, stop) }

@@ -1,6 +1,9 @@
 import ./samples { child, harbor_trip, slip }
 
-fn at_harbor(trip: Trip) -> StopPlan { plan(trip, trip.stops[1], roster.resolve(trip)) }
+fn at_harbor(trip: Trip) -> StopPlan {
+  children = roster.resolve(trip)
+  plan(trip, trip.stops[1], children, draft(trip, trip.stops[1], children))
+}
 
 fn lists(trip: Trip) -> List<Text> {
   at_harbor(trip).groups.map(group => {
@@ -51,6 +54,7 @@ test "a spare adult who declines the boat doesn't make it ready" {
   expect lists(trip) == ["boat: ann with wes", "beach: bo with uma"]
   expect at_harbor(trip).groups.map(group => group.is_ready) == [false, true]
   expect at_harbor(trip).spare_adults == ["vic"]
+  expect draft(trip, trip.stops[1], roster.resolve(trip)).shortages == [1, 0, 0]
 }
 
 test "each child who misses the main activity is listed, with the reason" {
