@@ -1,6 +1,6 @@
 // Shares out places that have limited room among people who can each take only some of them.
 
-import graph { Network }
+import ./flow { Edge }
 
 // Returns a place for each person, or none. `choices` has the places that each person can take, in
 // rising order, and `room` has how many people each place takes.
@@ -62,12 +62,7 @@ fn share_out(choices: [List<Size>], room: [Size]) -> Map<List<Size>, List<Int>> 
   sink = source + 1
   var edges = List<Edge>()
   for place, size in room {
-    edges.push(Edge {
-      from: place,
-      to: sink,
-      capacity: u32(min(size, choices.size)),
-      cost: u32(place),
-    })
+    edges.push(Edge { from: place, to: sink, capacity: u32(min(size, choices.size)), cost: place })
   }
 
   for at, own in kinds {
@@ -77,22 +72,14 @@ fn share_out(choices: [List<Size>], room: [Size]) -> Map<List<Size>, List<Int>> 
     for place in own { edges.push(Edge { from: node, to: place, capacity }) }
   }
 
-  network = Network.from_edges(sink + 1, edges.map(edge => (edge.from, edge.to)))
-    else panic("each choice is one of the places")
-  capacities = edges.map(edge => edge.capacity)
-  flow = network.min_cost_flow(source, sink, capacities, edges.map(edge => edge.cost), choices.size)
-
+  flows = flow.cheapest(edges, sink + 1, source, sink, choices.size)
   var quotas = Map.of(kinds, own => (own, List.filled(room.size, 0)))
   for at, edge in edges {
-    if edge.to < room.size {
-      quotas[kinds[edge.from - room.size]][edge.to] = flow.edge_flows[at]
-    }
+    if edge.to < room.size { quotas[kinds[edge.from - room.size]][edge.to] = flows[at] }
   }
 
   quotas
 }
-
-type Edge { from: Int, to: Int, capacity: u32, cost: u32 = 0 }
 
 pub spec fn headcount(places: [Size?], place: Int) -> Int {
   places.count(each => each is some(given) and given == place)
