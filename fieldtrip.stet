@@ -76,11 +76,13 @@ pub fn plan(trip: Trip) -> Plan fails InvalidTrip {
 
   proof rules.sound_seating_keeps_them(trip, children, seating)
 
+  members = teams.members_of(formed, wishes)
+  unmatched = ids.filter(id => wishes.has(id) and members.get(id)?.is_wish != true)
   var stop_plans = List<StopPlan>()
   for at, stop in trip.stops {
     invariant stop_plans.size == at
 
-    lists = stops.plan(trip, stop, attending, drafts[at])
+    lists = stops.plan(trip, stop, attending, drafts[at], members)
     proof rules.sound_stop_keeps_them(trip, children, stop, lists)
     stop_plans.push(lists)
   }
@@ -97,7 +99,7 @@ pub fn plan(trip: Trip) -> Plan fails InvalidTrip {
     stops: stop_plans,
     seating,
     teams: formed,
-    unmatched: teams.unmatched(ids, formed, wishes),
+    unmatched,
   }
 }
 

@@ -1,5 +1,7 @@
 // Splits the children who are doing the same thing into groups, and deals out their adults.
 
+import ./dealing { Deal }
+import ./teams { Member }
 import ./trip { Supervision }
 
 pub data Group {
@@ -99,6 +101,60 @@ fn next_size(children_left: Size, supervision: Supervision) -> Size {
 
   groups_left = children_left.ceil_div(supervision.max_children)
   children_left.ceil_div(groups_left)
+}
+
+// Makes as many groups as the adults can staff, and no fewer than `split` would. Children are with
+// their chaperone if there's room. There may be more adults than the children need only if each has
+// a child of their own here, or a group could be empty.
+pub fn split_by_team(
+  activity: Text?,
+  supervision: Supervision,
+  children: [Text],
+  adults: [Text],
+  members: Map<Text, Member>,
+) -> List<Group> {
+  count = max(children.size.ceil_div(supervision.max_children), adults.size / supervision.adults)
+  posts = List<Size>.filled_by(adults.size, at => min(at / supervision.adults, count - 1))
+  staffs = dealing.lists_of(adults, posts, count)
+  lists = join_chaperones(children, staffs, supervision.max_children, members)
+  if lists.any(list => list.is_empty()) { panic("a group has no children") }
+
+  List.filled_by(count, at => {
+    Group {
+      activity,
+      children: lists[at],
+      adults: staffs[at],
+      adults_missing: max(supervision.adults - staffs[at].size, 0),
+      is_ready: staffs[at].size >= supervision.adults,
+    }
+  })
+}
+
+// Returns each group's children, given each group's adults.
+fn join_chaperones(
+  children: [Text],
+  staffs: [List<Text>],
+  max_children: Size,
+  members: Map<Text, Member>,
+) -> List<List<Text>> {
+  var group_of = Map<Text, Size>()
+  for group, staff in staffs {
+    for adult in staff { group_of[adult] = group }
+  }
+
+  own_pools = List<Size>.filled_by(staffs.size, group => group)
+  var deal = Deal(children.size, own_pools, List.filled(staffs.size, max_children))
+  for is_wish in [true, false] {
+    for at, child in children {
+      member = members.get(child) else continue
+      if member.is_wish == is_wish and group_of.get(member.chaperone) is some(group) {
+        deal.offer(at, group)
+      }
+    }
+  }
+
+  deal.fill(deal.places_in_smallest(staffs.size))
+  dealing.lists_of(children, deal.finish(), staffs.size)
 }
 
 // The group isn't empty or too large, and it says truly whether it has enough adults.

@@ -7,7 +7,9 @@ part proofs/stops
 import ./consent { Status }
 import ./groups { Group }
 import ./matching
+import ./posting { Choice }
 import ./roster { Permissions }
+import ./teams { Member }
 import ./trip { Activity, Stop, Supervision, Trip, Volunteer }
 
 pub data StopPlan {
@@ -52,8 +54,14 @@ fn shortages(trip: Trip, stop: Stop, placed: [Placement], posted: [Placement]) -
   })
 }
 
-// Forms the groups, from the draft for the same children.
-pub fn plan(trip: Trip, stop: Stop, children: [Permissions], drafted: Draft) -> StopPlan {
+// Forms the groups, from the draft for the same children. `members` has those who are in a team.
+pub fn plan(
+  trip: Trip,
+  stop: Stop,
+  children: [Permissions],
+  drafted: Draft,
+  members: Map<Text, Member> = Map(),
+) -> StopPlan {
   proved require stop.activities.all_distinct(activity => activity.id)
   claim is_sound(result, trip, stop, children)
   claim keeps_to_capacity(result, stop)
@@ -62,7 +70,7 @@ pub fn plan(trip: Trip, stop: Stop, children: [Permissions], drafted: Draft) -> 
   claim alternatives_match_groups(result, stop)
 
   placed = drafted.placed
-  posted = drafted.posted
+  posted = if trip.in_teams { follow_teams(trip, stop, drafted, members) } else { drafted.posted }
   var formed = List<Group>()
   for place in 0..stop.activities.size + 1 {
     invariant every group in formed { is_supervised(group, trip, stop) }
@@ -86,7 +94,15 @@ pub fn plan(trip: Trip, stop: Stop, children: [Permissions], drafted: Draft) -> 
 
     activity = stop.activities.get(place)?.id
     supervision = supervision_at(trip, stop, place)
-    formed.append(groups.split(activity, supervision, ids_at(placed, place), ids_at(posted, place)))
+    here = ids_at(placed, place)
+    adults = ids_at(posted, place)
+    formed.append(
+      if trip.in_teams {
+        groups.split_by_team(activity, supervision, here, adults, members)
+      } else {
+        groups.split(activity, supervision, here, adults)
+      }
+    )
   }
 
   proof groups_waste_no_place(formed, stop, children, placed)
@@ -235,6 +251,58 @@ fn post_adults(trip: Trip, stop: Stop, children: [Placement]) -> List<Placement>
   }
 
   posted
+}
+
+// Posts the adults again, to be with their teams. Each place keeps at least as many as it had.
+fn follow_teams(
+  trip: Trip,
+  stop: Stop,
+  drafted: Draft,
+  members: Map<Text, Member>,
+) -> List<Placement> {
+  all_places = first_places(stop.activities.size + 1)
+  least: List<Size> = all_places.map(place => drafted.posted.count(adult => adult.place == place))
+  places = posting.assign(team_choices(trip, stop, drafted.placed, members), least)
+  posted = List.filled_by(trip.volunteers.size, at => {
+    Placement { id: trip.volunteers[at].id, place: places[at] else spare_place(stop) }
+  })
+
+  // The draft posts as many adults as can be, so a place that's short can't have gained one, and no
+  // spare adult can be willing to go there. Nothing is proved of either flow, so that's checked.
+  short_places = all_places.filter(place => drafted.shortages[place] > 0)
+  is_anyone_wasted = any at, volunteer in trip.volunteers {
+    places[at] is none and short_places.any(place => is_willing(volunteer, stop, place))
+  }
+
+  if is_anyone_wasted or shortages(trip, stop, drafted.placed, posted) != drafted.shortages {
+    panic("the teams changed a shortage, or wasted an adult")
+  }
+
+  posted
+}
+
+// Returns the places that each volunteer would go to, and who from their team is at each.
+fn team_choices(
+  trip: Trip,
+  stop: Stop,
+  placed: [Placement],
+  members: Map<Text, Member>,
+) -> List<List<Choice>> {
+  var children = Map<(Text, Size), Int>(), wishes = Map<(Text, Size), Int>()
+  for child in placed {
+    member = members.get(child.id) else continue
+    children.increment((member.chaperone, child.place))
+    if member.is_wish { wishes.increment((member.chaperone, child.place)) }
+  }
+
+  trip.volunteers.map(volunteer => {
+    willing =
+      first_places(stop.activities.size + 1).filter(place => is_willing(volunteer, stop, place))
+    willing.map(place => {
+      key: (Text, Size) = (volunteer.id, place)
+      Choice { place, children: children.get(key) else 0, wishes: wishes.get(key) else 0 }
+    })
+  })
 }
 
 fn is_willing(volunteer: Volunteer, stop: Stop, place: Size) -> Bool {

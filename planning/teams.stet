@@ -90,11 +90,18 @@ fn pick_hosts(
   deal.finish()
 }
 
-// Returns those of the children who have a wish that isn't their chaperone.
-pub fn unmatched(children: [Text], teams: [Team], wishes: Map<Text, Text>) -> List<Text> {
-  matched = Set.of(teams.flat_map(team => {
-    team.children.filter(child => wishes.get(child) == team.chaperone)
-  }))
+// `is_wish` is true if the chaperone is the one whom the child wished for.
+pub data Member { chaperone: Text, is_wish: Bool }
 
-  children.filter(child => wishes.has(child) and not matched.has(child))
+// Returns each child who has a team, by their ID.
+pub fn members_of(teams: [Team], wishes: Map<Text, Text>) -> Map<Text, Member> {
+  var members = Map<Text, Member>()
+  for team in teams {
+    for child in team.children {
+      is_wish = wishes.get(child) == team.chaperone
+      members[child] = Member { chaperone: team.chaperone, is_wish }
+    }
+  }
+
+  members
 }

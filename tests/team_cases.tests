@@ -40,6 +40,20 @@ fn Trip.ask_for(edit self, chaperone: Str, ids: [Text]) {
   }
 }
 
+fn Trip.refuse(edit self, activity_id: Str, ids: [Text]) {
+  for edit sent in @slips {
+    if ids.has(sent.child) { sent.activities[activity_id] = :no }
+  }
+}
+
+fn groups(result: Plan, stop: Size) -> List<Text> {
+  result.stops[stop].groups.map(group => {
+    "{group.activity else "out"} ({group.adults.join(" ")}: {group.children.join(" ")})"
+  })
+}
+
+fn spares(result: Plan) -> List<Text> { result.stops.map(lists => lists.spare_adults.join(" ")) }
+
 fn teams(result: Plan) -> List<Text> {
   result.teams.map(team => "{team.chaperone} on {team.bus}: {team.children.join(" ")}")
 }
@@ -50,12 +64,58 @@ test "a parent has their own child, and the teams are even" {
   result = plan(team_trip())
   expect teams(result)
     == ["Bell on coach: Ada Ben", "Ito on coach: Dev Eli", "Park on coach: Cleo Fay"]
+  expect groups(result, 0)
+    == ["gallery (Bell: Ada Ben)", "gallery (Ito: Dev Eli)", "gallery (Park: Cleo Fay)"]
+  expect groups(result, 1) == ["boat (Bell Ito Park: Ada Ben Cleo Dev Eli Fay)"]
+  expect spares(result) == ["", ""]
   expect result.unmatched == [] and result.is_ready
 }
 
 test "a trip that isn't in teams has none, and nobody is unmatched" {
   result = plan(Trip { ..team_trip(), in_teams: false })
   expect result.teams == [] and result.unmatched == []
+  expect groups(result, 0) == ["gallery (Bell: Ada Ben Cleo)", "gallery (Ito: Dev Eli Fay)"]
+}
+
+test "a parent goes with their child to an alternative" {
+  var trip = team_trip()
+  trip.refuse("boat", ["Ada", "Cleo"])
+  result = plan(trip)
+  expect teams(result) == teams(plan(team_trip()))
+  expect groups(result, 1) == ["boat (Bell Ito: Ben Dev Eli Fay)", "pools (Park: Ada Cleo)"]
+}
+
+test "one wish outweighs two other children" {
+  var trip = team_trip()
+  trip.refuse("boat", ["Ada", "Ben", "Cleo"])
+  expect groups(plan(trip), 1) == ["boat (Bell Ito: Dev Eli Fay)", "pools (Park: Ada Ben Cleo)"]
+}
+
+test "a parent leaves their child if the boat would otherwise be short" {
+  var trip = team_trip()
+  trip.refuse("boat", ["Ada", "Cleo"])
+  trip.volunteers[1].declines = ["boat"]
+  result = plan(trip)
+  expect groups(result, 1) == ["boat (Bell Park: Ben Dev Eli Fay)", "pools (Ito: Ada Cleo)"]
+  expect result.unmatched == []
+}
+
+test "a parent isn't taken off the boat to sit out with their child" {
+  var trip = team_trip()
+  trip.volunteers = [Volunteer { id: "Bell" }, Volunteer { id: "Park" }]
+  trip.refuse("boat", ["Cleo"])
+  trip.refuse("pools", ["Cleo"])
+  result = plan(trip)
+  expect teams(result) == ["Bell on coach: Ada Ben Dev", "Park on coach: Cleo Eli Fay"]
+  expect groups(result, 1) == ["boat (Bell Park: Ada Ben Dev Eli Fay)", "out (: Cleo)"]
+  expect result.missing.adults == 1
+}
+
+test "in a team that's too large for a group, a child who got their wish stays" {
+  var trip = team_trip()
+  trip.volunteers = [Volunteer { id: "Park" }]
+  trip.ask_for("Park", ["Fay"])
+  expect groups(plan(trip), 0) == ["gallery (Park: Ada Ben Cleo Fay)", "gallery (: Dev Eli)"]
 }
 
 test "the office's choice comes before a parent, and a volunteer may have no team" {
@@ -63,6 +123,9 @@ test "the office's choice comes before a parent, and a volunteer may have no tea
   trip.ask_for("Bell", roster[1..])
   result = plan(trip)
   expect teams(result) == ["Bell on coach: Ben Cleo Dev Eli Fay", "Ito on coach: Ada"]
+  expect groups(result, 0) == ["gallery (Bell: Ben Cleo Dev Eli)", "gallery (Ito: Ada Fay)"]
+  expect groups(result, 1) == ["boat (Bell Ito: Ada Ben Cleo Dev Eli Fay)"]
+  expect spares(result) == ["Park", "Park"]
   expect result.unmatched == []
 }
 
@@ -84,6 +147,8 @@ test "a child has no team on a bus with no adult, or without a seat" {
   expect teams(result) == ["Park on van: Ada Ben Cleo"]
   expect riders(result) == ["Ada Ben Cleo", "Dev Eli"]
   expect result.seating.children_without_seats == ["Fay"]
+  expect groups(result, 0) == ["gallery (Park: Ada Ben Cleo)", "gallery (: Dev Eli Fay)"]
+  expect result.missing == plan(Trip { ..trip, in_teams: false }).missing
   expect not result.is_ready and result.missing.adults == 1 and result.missing.seats == 1
 
   trip.ask_for("Park", ["Fay"])
