@@ -4,6 +4,7 @@ import json { Json }
 
 import ./planning/buses { Seating }
 import ./planning/families
+import ./planning/handovers
 import ./planning/missing { Missing }
 import ./planning/problems { Problem }
 import ./planning/roster { Permissions }
@@ -98,7 +99,7 @@ pub fn plan(trip: Trip) -> Plan fails InvalidTrip {
     children,
     stops: stop_plans,
     seating,
-    teams: formed,
+    teams: handovers.fill_in(formed, stop_plans),
     unmatched,
   }
 }

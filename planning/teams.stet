@@ -4,7 +4,16 @@ import ./buses { BusList, Seating }
 import ./dealing { Deal }
 import ./trip { Bus, Trip }
 
-pub data Team { chaperone: Text, bus: Text, children: List<Text> }
+pub data Team {
+  chaperone: Text,
+  bus: Text,
+  children: List<Text>,
+  // In the order of the stops, and then of the roster.
+  handovers: List<Handover>,
+}
+
+// A child who isn't in their chaperone's group. `group` is the position of theirs at that stop.
+pub data Handover { stop: Text, child: Text, group: Size }
 
 // Returns the volunteer whom each child wishes for, by the child's ID. Some have no wish.
 pub fn wishes_of(trip: Trip) -> Map<Text, Text> {
@@ -21,8 +30,8 @@ pub fn wishes_of(trip: Trip) -> Map<Text, Text> {
   wishes
 }
 
-// Returns the teams in the volunteers' order. Of the seating, it changes only which of the children
-// who have a seat ride which bus. `fleet` has the buses that are used.
+// Returns the teams in the volunteers' order, with no handovers yet. Of the seating, it changes
+// only which of the children who have a seat ride which bus. `fleet` has the buses that are used.
 pub fn form(edit seating: Seating, fleet: [Bus], wishes: Map<Text, Text>) -> List<Team> {
   require fleet.size == seating.buses.size
 
@@ -40,7 +49,8 @@ pub fn form(edit seating: Seating, fleet: [Bus], wishes: Map<Text, Text>) -> Lis
   var teams = List<Team>()
   for at, own in dealing.lists_of(children, picks, hosts.size) {
     if hosts[at].adult is some(chaperone) and not own.is_empty() {
-      teams.push(Team { chaperone, bus: seating.buses[hosts[at].bus].bus, children: own })
+      bus = seating.buses[hosts[at].bus].bus
+      teams.push(Team { chaperone, bus, children: own, handovers: [] })
     }
   }
 

@@ -58,6 +58,12 @@ fn teams(result: Plan) -> List<Text> {
   result.teams.map(team => "{team.chaperone} on {team.bus}: {team.children.join(" ")}")
 }
 
+fn handovers(result: Plan) -> List<Text> {
+  result.teams.flat_map(team => {
+    team.handovers.map(each => "{team.chaperone}: {each.stop} {each.child} {each.group}")
+  })
+}
+
 fn riders(result: Plan) -> List<Text> { result.seating.buses.map(list => list.children.join(" ")) }
 
 test "a parent has their own child, and the teams are even" {
@@ -67,7 +73,7 @@ test "a parent has their own child, and the teams are even" {
   expect groups(result, 0)
     == ["gallery (Bell: Ada Ben)", "gallery (Ito: Dev Eli)", "gallery (Park: Cleo Fay)"]
   expect groups(result, 1) == ["boat (Bell Ito Park: Ada Ben Cleo Dev Eli Fay)"]
-  expect spares(result) == ["", ""]
+  expect spares(result) == ["", ""] and handovers(result) == []
   expect result.unmatched == [] and result.is_ready
 }
 
@@ -83,6 +89,7 @@ test "a parent goes with their child to an alternative" {
   result = plan(trip)
   expect teams(result) == teams(plan(team_trip()))
   expect groups(result, 1) == ["boat (Bell Ito: Ben Dev Eli Fay)", "pools (Park: Ada Cleo)"]
+  expect handovers(result) == ["Bell: harbor Ada 1", "Park: harbor Fay 0"] and result.is_ready
 }
 
 test "one wish outweighs two other children" {
@@ -97,6 +104,8 @@ test "a parent leaves their child if the boat would otherwise be short" {
   trip.volunteers[1].declines = ["boat"]
   result = plan(trip)
   expect groups(result, 1) == ["boat (Bell Park: Ben Dev Eli Fay)", "pools (Ito: Ada Cleo)"]
+  expect handovers(result)
+    == ["Bell: harbor Ada 1", "Ito: harbor Dev 0", "Ito: harbor Eli 0", "Park: harbor Cleo 1"]
   expect result.unmatched == []
 }
 
@@ -108,7 +117,16 @@ test "a parent isn't taken off the boat to sit out with their child" {
   result = plan(trip)
   expect teams(result) == ["Bell on coach: Ada Ben Dev", "Park on coach: Cleo Eli Fay"]
   expect groups(result, 1) == ["boat (Bell Park: Ada Ben Dev Eli Fay)", "out (: Cleo)"]
+  expect handovers(result) == ["Park: harbor Cleo 1"]
   expect result.missing.adults == 1
+}
+
+test "a chaperone who's spare hands over their whole team" {
+  var trip = team_trip()
+  trip.volunteers[1].declines = ["gallery"]
+  result = plan(trip)
+  expect spares(result) == ["Ito", ""]
+  expect handovers(result) == ["Ito: museum Dev 0", "Ito: museum Eli 1"]
 }
 
 test "in a team that's too large for a group, a child who got their wish stays" {
@@ -126,6 +144,7 @@ test "the office's choice comes before a parent, and a volunteer may have no tea
   expect groups(result, 0) == ["gallery (Bell: Ben Cleo Dev Eli)", "gallery (Ito: Ada Fay)"]
   expect groups(result, 1) == ["boat (Bell Ito: Ada Ben Cleo Dev Eli Fay)"]
   expect spares(result) == ["Park", "Park"]
+  expect handovers(result) == ["Bell: museum Fay 1"]
   expect result.unmatched == []
 }
 
@@ -144,7 +163,7 @@ test "a child has no team on a bus with no adult, or without a seat" {
   trip.volunteers = [Volunteer { id: "Park" }]
   trip.buses = [Bus { id: "van", seats: 4, adults: 1 }, Bus { id: "car", seats: 3, adults: 1 }]
   result = plan(trip)
-  expect teams(result) == ["Park on van: Ada Ben Cleo"]
+  expect teams(result) == ["Park on van: Ada Ben Cleo"] and handovers(result) == []
   expect riders(result) == ["Ada Ben Cleo", "Dev Eli"]
   expect result.seating.children_without_seats == ["Fay"]
   expect groups(result, 0) == ["gallery (Park: Ada Ben Cleo)", "gallery (: Dev Eli Fay)"]

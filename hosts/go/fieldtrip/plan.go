@@ -124,4 +124,15 @@ type Team struct {
 	Chaperone string   `json:"chaperone"`
 	Bus       string   `json:"bus"`
 	Children  []string `json:"children"`
+	// Handovers has one for each stop where a child isn't in the chaperone's group, ordered by stop
+	// and then by roster. The plan can still be ready.
+	Handovers []Handover `json:"handovers"`
+}
+
+// Handover says where a child is while they aren't with their chaperone.
+type Handover struct {
+	Stop  string `json:"stop"`
+	Child string `json:"child"`
+	// Group is the index of the child's group in that stop's Groups.
+	Group int `json:"group"`
 }
