@@ -22,6 +22,7 @@ func report(trip fieldtrip.Trip, plan *fieldtrip.Plan) string {
 		p.stop(stop)
 	}
 	p.seating(plan.Seating)
+	p.teams(plan)
 	p.children(trip.Children, plan.Children)
 	return p.text.String()
 }
@@ -109,24 +110,61 @@ func (p *page) seating(seating fieldtrip.Seating) {
 	p.section("Adults without a seat", seating.AdultsWithoutSeats)
 }
 
+// teams prints a card for each chaperone to carry.
+func (p *page) teams(plan *fieldtrip.Plan) {
+	groups := map[string][]fieldtrip.Group{}
+	for _, stop := range plan.Stops {
+		groups[stop.Stop] = stop.Groups
+	}
+	pickups := map[string]string{}
+	for _, child := range plan.Children {
+		pickups[child.Child] = pickupChange(child)
+	}
+	for _, team := range plan.Teams {
+		p.heading("Team of %s, on %s", team.Chaperone, team.Bus)
+		p.line("  Children: %s", list(team.Children))
+		for _, handover := range team.Handovers {
+			group := groups[handover.Stop][handover.Group]
+			p.line("  At %s: %s goes to group %d (%s), adults: %s",
+				handover.Stop, handover.Child, handover.Group+1, doing(group.Activity), list(group.Adults))
+		}
+		for _, child := range team.Children {
+			if change := pickups[child]; change != "" {
+				p.line("  Pickup, %s", change)
+			}
+		}
+	}
+	p.section("Not with the chaperone they wished for", plan.Unmatched)
+}
+
 func (p *page) children(roster []fieldtrip.Child, children []fieldtrip.Permissions) {
 	var pickups, staying []string
 	for i, child := range children {
-		switch pickup := child.Pickup.Decision.Status; {
+		switch change := pickupChange(child); {
 		case roster[i].IsAbsent:
 			staying = append(staying, child.Child+" (absent)")
 		case !child.IsAttending:
 			staying = append(staying, fmt.Sprintf("%s (%s)", child.Child, child.Trip.Status))
-		case pickup == fieldtrip.Granted:
-			pickups = append(pickups, child.Child+": "+child.Pickup.Adult)
-		case pickup == fieldtrip.Refused:
-			pickups = append(pickups, child.Child+": guardians only")
-		case pickup != fieldtrip.Unanswered:
-			pickups = append(pickups, fmt.Sprintf("%s: UNRESOLVED (%s)", child.Child, pickup))
+		case change != "":
+			pickups = append(pickups, change)
 		}
 	}
 	p.section("Pickup changes", pickups)
 	p.section("Not attending", staying)
+}
+
+// pickupChange is the child's line under Pickup changes, or empty if no slip answers that question.
+func pickupChange(child fieldtrip.Permissions) string {
+	switch status := child.Pickup.Decision.Status; status {
+	case fieldtrip.Unanswered:
+		return ""
+	case fieldtrip.Granted:
+		return child.Child + ": " + child.Pickup.Adult
+	case fieldtrip.Refused:
+		return child.Child + ": guardians only"
+	default:
+		return fmt.Sprintf("%s: UNRESOLVED (%s)", child.Child, status)
+	}
 }
 
 // question marks an activity as one, since its ID may be "trip" or "pickup".
