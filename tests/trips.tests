@@ -34,6 +34,32 @@ pub fn random_trip(seed: u64) -> Trip {
   }
 }
 
+// More of its children attend, so that teams outgrow groups and buses, and many have a wish.
+pub fn random_trip_in_teams(seed: u64) -> Trip {
+  var trip = Trip { ..random_trip(seed), in_teams: true }, rng = random.new(~seed)
+  offered = trip.activity_ids().keys()
+  for id in names("pupil ", rng.below(10)) {
+    pupil = random_child(edit rng, id)
+    trip.slips.push(Slip {
+      ..random_slip(edit rng, id, pupil, offered),
+      is_signed: true,
+      trip: :yes,
+    })
+
+    trip.children.push(pupil)
+  }
+
+  rng.shuffle(edit trip.children)
+  rng.shuffle(edit trip.volunteers)
+  for edit bus in trip.buses { bus.seats += rng.below(6) }
+  for edit child in trip.children {
+    if rng.below(4) == 0 { child.chaperone = rng.choice(trip.volunteers)?.id else "" }
+    child.guardians += names("adult ", 9).filter(_ => rng.below(12) == 0)
+  }
+
+  trip
+}
+
 // Stops draw on the same few activities, so one is often offered twice, in a different position.
 fn random_stop(edit rng: Rng, id: Str) -> Stop {
   var ids: List<Text> = ["museum", "boat", "beach", "garden", "zoo"]

@@ -63,15 +63,35 @@ func TestAWholeDistrict(t *testing.T) {
 	}
 }
 
+func TestAWholeDistrictInTeams(t *testing.T) {
+	const children = 10_000
+	trip := largeTrip(children, 4)
+	trip.InTeams = true
+	for c := 0; c < children; c += 5 {
+		trip.Children[c].Chaperone = trip.Volunteers[c/10].ID
+	}
+	plan := mustPlan(t, trip)
+	expectEqual(t, plan.Missing.Adults+plan.Missing.Seats, 0)
+	expectEqual(t, len(plan.Seating.Buses), 241)
+	expectEqual(t, plan.Unmatched, []string{})
+	inTeams := 0
+	for _, team := range plan.Teams {
+		inTeams += len(team.Children)
+	}
+	expectEqual(t, inTeams, children)
+}
+
 func TestTheLargestNumbers(t *testing.T) {
 	const most = math.MaxUint32
 	capacity := most
 	trip := harborTrip()
 	trip.Stops[0].Activities[0] = Activity{ID: "boat", Supervision: Supervision{most, most}, Capacity: &capacity}
 	trip.Buses = []Bus{{ID: "one", Seats: most, Adults: most - 1}, {ID: "two", Seats: most, Adults: most - 1}}
-	plan := mustPlan(t, trip)
-	expectEqual(t, plan.Missing.Adults, 2*(most-1)-len(trip.Volunteers))
-	expectEqual(t, plan.Missing.Seats, 0)
+	for _, trip.InTeams = range []bool{false, true} {
+		plan := mustPlan(t, trip)
+		expectEqual(t, plan.Missing.Adults, 2*(most-1)-len(trip.Volunteers))
+		expectEqual(t, plan.Missing.Seats, 0)
+	}
 }
 
 func BenchmarkASchool(b *testing.B) {
