@@ -58,6 +58,23 @@ pub fn plan(trip: Trip) -> Plan fails InvalidTrip {
       == (result.missing.families.is_empty() and rules.lack_nobody(result.stops, result.seating))
   }
 
+  claim if succeeds and not trip.in_teams {
+    result.teams.is_empty() and result.unmatched.is_empty()
+  }
+
+  claim if succeeds { teams.are_aboard(result.teams, result.seating) }
+  claim if succeeds and trip.in_teams and result.is_ready {
+    teams.leave_nobody_out(result.teams, result.seating)
+  }
+
+  claim if succeeds {
+    every team in result.teams {
+      every lists in result.stops {
+        handovers.account_for(team.handovers, team.chaperone, team.children, lists)
+      }
+    }
+  }
+
   found = problems.find(trip)
   if not found.is_empty() { fail InvalidTrip { problems: found } }
 
@@ -75,6 +92,10 @@ pub fn plan(trip: Trip) -> Plan fails InvalidTrip {
     formed = teams.form(edit seating, fleet.buses, wishes)
   }
 
+  prove buses.adults_short(seating) == max(buses.total_adults(fleet.buses) - adults.size, 0)
+  prove buses.all_children(seating).size == attending.size
+  prove if fleet.adults_missing == 0 { buses.unseated(seating) == fleet.seats_missing }
+  prove teams.are_aboard(formed, seating)
   proof rules.sound_seating_keeps_them(trip, children, seating)
 
   members = teams.members_of(formed, wishes)
@@ -82,11 +103,29 @@ pub fn plan(trip: Trip) -> Plan fails InvalidTrip {
   var stop_plans = List<StopPlan>()
   for at, stop in trip.stops {
     invariant stop_plans.size == at
+    invariant every done, each in stop_plans {
+      missing.adults_short(each) == drafts[done].shortages.sum()
+    }
 
     lists = stops.plan(trip, stop, attending, drafts[at], members)
     proof rules.sound_stop_keeps_them(trip, children, stop, lists)
     stop_plans.push(lists)
   }
+
+  prove buses.adults_short(seating) <= fleet.adults_missing by {
+    prove every draft in drafts { draft.shortages.sum() >= 0 }
+  }
+
+  prove every lists in stop_plans { missing.adults_short(lists) <= fleet.adults_missing }
+  prove every at, draft in drafts {
+    missing.adults_short(stop_plans[at]) == draft.shortages.sum()
+  }
+
+  prove buses.adults_short(seating) == fleet.adults_missing
+    or any lists in stop_plans { missing.adults_short(lists) == fleet.adults_missing }
+
+  prove every at, lists in stop_plans { lists.stop == trip.stops[at].id }
+  prove stop_plans.all_distinct(lists => lists.stop)
 
   to_contact = families.to_contact(trip, children, stop_plans)
   is_ready =

@@ -7,9 +7,12 @@ import ./planning/buses
 import ./planning/consent { Question }
 import ./planning/families
 import ./planning/groups
+import ./planning/handovers
 import ./planning/problems
 import ./planning/roster
 import ./planning/rules
+import ./planning/stops { StopPlan }
+import ./planning/teams { Team }
 import ./planning/text { is_visible, means_nobody, name_key }
 import ./planning/trip { Answer, Slip, Trip }
 
@@ -238,6 +241,79 @@ pub fn a_ready_plan_forgets_nobody(trip: Trip) -> Plan {
   plan
 }
 
+// My child is in at most one team, and rides its chaperone's bus. In a ready plan in teams, they
+// have one if they attend.
+pub fn a_child_has_one_chaperone(trip: Trip) -> Plan {
+  claim if succeeds {
+    every child: Text { result.teams.sum(team => team.children.count_of(child)) <= 1 }
+  }
+
+  claim if succeeds {
+    every team in result.teams {
+      any bus in result.seating.buses {
+        bus.bus == team.bus
+          and bus.adults.has(team.chaperone)
+          and every child in team.children { bus.children.has(child) }
+      }
+    }
+  }
+
+  claim if succeeds and trip.in_teams and result.is_ready {
+    every each in result.children {
+      if each.is_attending {
+        any team in result.teams { team.children.has(each.child) }
+      }
+    }
+  }
+
+  plan = fieldtrip.plan(trip)
+  prove every at, each in plan.children {
+    if each.is_attending { buses.all_children(plan.seating).count_of(each.child) == 1 }
+  } by {
+    prove roster.is_true_to(each, trip.children[at], roster.slips_for(trip, each.child))
+  }
+
+  plan
+}
+
+// At every stop, each child in my team is either in my group or in exactly one of my handovers,
+// which names the group that they're really in.
+pub fn a_chaperone_knows_where_each_child_is(trip: Trip) -> Plan {
+  claim if succeeds {
+    every team in result.teams {
+      every lists in result.stops {
+        every child in team.children { is_accounted_for(child, team, lists) }
+      }
+    }
+  }
+
+  plan = fieldtrip.plan(trip)
+  prove every team in plan.teams {
+    every lists in plan.stops {
+      every child in team.children { is_accounted_for(child, team, lists) }
+    }
+  } by {
+    prove rules.has_each_child_once(trip, lists)
+    prove team.children.count_of(child) <= teams.times_in_team(plan.teams, child) <= 1
+    one_group_decides(child, team, lists)
+  }
+
+  plan
+}
+
+pub spec fn is_accounted_for(child: Text, team: Team, lists: StopPlan) -> Bool {
+  is_with_me = any group in lists.groups {
+    group.adults.has(team.chaperone) and group.children.has(child)
+  }
+
+  times = team.handovers.count(each => each.stop == lists.stop and each.child == child)
+  times == (if is_with_me { 0 } else { 1 }) and every each in team.handovers {
+    if each.stop == lists.stop and each.child == child {
+      lists.groups.get(each.group) is some(group) and group.children.has(child)
+    }
+  }
+}
+
 pub spec fn has_consent(trip: Trip, child: Text, question: Question) -> Bool {
   opaque
   has_yes = any slip in trip.slips {
@@ -294,6 +370,18 @@ pub spec fn is_answered_again(trip: Trip, slip: Slip) -> Bool {
       and later.is_signed
       and later.dated > slip.dated
       and is_visible(later.pickup)
+  }
+}
+
+proof fn one_group_decides(child: Text, team: Team, lists: StopPlan) {
+  require handovers.account_for(team.handovers, team.chaperone, team.children, lists)
+  require team.children.count_of(child) == 1, groups.times_as_child(lists.groups, child) <= 1
+  claim is_accounted_for(child, team, lists)
+
+  prove every at, one in lists.groups {
+    every earlier in 0..at {
+      not (one.children.has(child) and lists.groups[earlier].children.has(child))
+    }
   }
 }
 

@@ -11,6 +11,13 @@ pub type Deal {
   // How many more each pool takes.
   free: List<Size>,
 }
+  claim every pick in @picks {
+    if pick is some(list) { list < @pool_of.size }
+  }
+
+  claim @free.size == @room.size and every pool, size in @room {
+    @picks.count(pick => pick is some(list) and @pool_of.get(list) == pool) + @free[pool] == size
+  }
 
 pub fn Deal.new(people: Size, take pool_of: List<Size>, take room: List<Size>) -> Deal {
   Deal { pool_of, room, picks: List<Size?>.filled(people, none), free: room }
@@ -56,18 +63,32 @@ pub fn Deal.places_in_smallest(self, list_count: Size) -> List<Size> {
 
 // Gives these places to the people who are waiting, in order.
 pub fn Deal.fill(edit self, places: [Size]) {
+  claim @pool_of == old @pool_of and @room == old @room and @picks.size == old @picks.size
+
   waiting = @waiting()
   for at, list in places { @offer(waiting[at], list) }
 }
 
 // Returns each person's list. Everyone has to have one by now.
 pub fn Deal.finish(self) -> List<Size> {
+  claim result.size == @picks.size and every list in result { list < @pool_of.size }
+  claim every pool, size in @room { result.count(list => @pool_of.get(list) == pool) <= size }
+
   @picks.map(pick => pick else panic("there's room for everyone"))
 }
 
 // Writes out `count` lists, with each ID in the one that's picked for it. They keep their order.
 pub fn lists_of(ids: [Text], picks: [Size], count: Size) -> List<List<Text>> {
-  require picks.size == ids.size
+  require picks.size == ids.size, every pick in picks { pick < count }
+  claim result.size == count and result.sum(list => list.size) == ids.size
+  claim every id: Text { result.sum(list => list.count_of(id)) == ids.count_of(id) }
+  claim every at, list in result { list.size == picks.count(pick => pick == at) }
+  claim every person, id in ids { result[picks[person]].has(id) }
+  claim every at, list in result {
+    every id in list {
+      any person, pick in picks { pick == at and ids[person] == id }
+    }
+  }
 
   var lists = List.filled(count, List<Text>())
   for at, id in ids { lists[picks[at]].push(id) }

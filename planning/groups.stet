@@ -56,6 +56,8 @@ pub fn split(
     headcount(result, id) == if activity == id { children.size } else { 0 }
   }
 
+  claim adults_short(result) == max(full_staff(children.size, supervision) - adults.size, 0)
+
   var groups = List<Group>(), child_at = 0, adult_at = 0
   spec var wanted = 0
   while child_at < children.size {
@@ -73,7 +75,7 @@ pub fn split(
     // `wanted` is how many adults those groups call for.
     invariant wanted + full_staff(children.size - child_at, supervision)
       == full_staff(children.size, supervision)
-    invariant adult_at == min(wanted, adults.size)
+    invariant adult_at == min(wanted, adults.size) and adults_short(groups) == wanted - adult_at
 
     size = next_size(children.size - child_at, supervision)
     staff = min(supervision.adults, adults.size - adult_at)
@@ -113,9 +115,32 @@ pub fn split_by_team(
   adults: [Text],
   members: Map<Text, Member>,
 ) -> List<Group> {
+  claim every group in result { group.activity == activity and follows(group, supervision) }
+  claim every group in result {
+    every child in group.children { children.has(child) }
+  }
+
+  claim every child in children {
+    any group in result { group.children.has(child) }
+  }
+
+  claim every group in result {
+    every adult in group.adults { adults.has(adult) }
+  }
+
+  claim every id: Text { times_as_child(result, id) == children.count_of(id) }
+  claim every id: Text { times_as_adult(result, id) == adults.count_of(id) }
+  claim every id: Text {
+    headcount(result, id) == if activity == id { children.size } else { 0 }
+  }
+
+  claim adults_short(result) == max(full_staff(children.size, supervision) - adults.size, 0)
+  claim if adults.size >= full_staff(children.size, supervision) {
+    every group in result { group.is_ready }
+  }
+
   count = max(children.size.ceil_div(supervision.max_children), adults.size / supervision.adults)
-  posts = List<Size>.filled_by(adults.size, at => min(at / supervision.adults, count - 1))
-  staffs = dealing.lists_of(adults, posts, count)
+  staffs = fill_in_order(adults, count, supervision.adults)
   lists = join_chaperones(children, staffs, supervision.max_children, members)
   if lists.any(list => list.is_empty()) { panic("a group has no children") }
 
@@ -130,6 +155,41 @@ pub fn split_by_team(
   })
 }
 
+// Returns the adults of each of `count` groups. Any who are left over join the last.
+fn fill_in_order(adults: [Text], count: Size, per_group: Size) -> List<List<Text>> {
+  require count > 0 or adults.is_empty()
+  claim result.size == count
+  claim every id: Text {
+    result.sum(staff => staff.count_of(id)) == adults.count_of(id)
+  }
+
+  claim every staff in result {
+    every adult in staff { adults.has(adult) }
+  }
+
+  claim result.sum(staff => max(per_group - staff.size, 0))
+    == max(count * per_group - adults.size, 0)
+
+  var staffs = List<List<Text>>(), start = 0
+  for group in 0..count {
+    invariant staffs.size == group
+    invariant start
+      == if group == count { adults.size } else { min(group * per_group, adults.size) }
+    invariant every id: Text {
+      staffs.sum(staff => staff.count_of(id)) == adults[..start].count_of(id)
+    }
+
+    invariant staffs.sum(staff => max(per_group - staff.size, 0))
+      == max(group * per_group - adults.size, 0)
+
+    end = if group == count - 1 { adults.size } else { min(start + per_group, adults.size) }
+    staffs.push(adults[start..end])
+    start = end
+  }
+
+  staffs
+}
+
 // Returns each group's children, given each group's adults.
 fn join_chaperones(
   children: [Text],
@@ -137,6 +197,16 @@ fn join_chaperones(
   max_children: Size,
   members: Map<Text, Member>,
 ) -> List<List<Text>> {
+  claim result.size == staffs.size and every list in result { list.size <= max_children }
+  claim result.sum(list => list.size) == children.size
+  claim every id: Text {
+    result.sum(list => list.count_of(id)) == children.count_of(id)
+  }
+
+  claim every id: Text {
+    children.has(id) == any list in result { list.has(id) }
+  }
+
   var group_of = Map<Text, Size>()
   for group, staff in staffs {
     for adult in staff { group_of[adult] = group }
@@ -176,6 +246,8 @@ pub spec fn full_staff(children: Int, supervision: Supervision) -> Int {
 pub spec fn headcount(groups: [Group], activity: Text) -> Int {
   groups.sum(group => if group.activity == activity { group.children.size } else { 0 })
 }
+
+pub spec fn adults_short(groups: [Group]) -> Int { groups.sum(group => group.adults_missing) }
 
 pub spec fn times_as_child(groups: [Group], id: Text) -> Int {
   groups.sum(group => group.children.count_of(id))

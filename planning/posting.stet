@@ -12,6 +12,10 @@ pub data Choice { place: Size, children: Size = 0, wishes: Size = 0 }
 // Of the ways to do that, it takes one that has the most wishes, then the most children, and then
 // the most spare adults. Among adults with the same choices, the earlier get the earlier places.
 pub fn assign(choices: [List<Choice>], least: [Size]) -> List<Size?> {
+  claim result.size == choices.size and every adult, place in result {
+    if place is some(given) { choices[adult].any(choice => choice.place == given) }
+  }
+
   var quotas = share_out(choices, least), places = List<Size?>()
   for own in choices {
     edit quota = quotas.get(own) else panic("each list of choices has a quota")

@@ -26,6 +26,7 @@ pub fn find(trip: Trip) -> List<Problem> {
   claim result.is_empty() == has_no_mistakes(trip)
   claim if result.is_empty() { trip.children.all_distinct(child => child.id) }
   claim if result.is_empty() { trip.volunteers.all_distinct(volunteer => volunteer.id) }
+  claim if result.is_empty() { trip.stops.all_distinct(stop => stop.id) }
   claim if result.is_empty() {
     every stop in trip.stops { stop.activities.all_distinct(activity => activity.id) }
   }

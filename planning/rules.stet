@@ -150,13 +150,16 @@ pub proof fn sound_stop_keeps_them(
   }
 }
 
-// The same goes for `buses.seat`.
+// The same goes for the seating.
 pub proof fn sound_seating_keeps_them(trip: Trip, children: [Permissions], seating: Seating) {
   require follows_slips(trip, children), trip.children.all_distinct(child => child.id)
   require seating.buses.size <= trip.buses.size
   require every at, list in seating.buses { buses.fits(list, trip.buses[at]) }
-  require buses.all_children(seating)
-    == children.filter(child => child.is_attending).map(child => child.child)
+  require every id: Text {
+    buses.all_children(seating).count_of(id)
+      == children.filter(child => child.is_attending).map(child => child.child).count_of(id)
+  }
+
   require buses.all_adults(seating) == trip.volunteers.map(volunteer => volunteer.id)
   claim hold_on_buses(trip, seating)
 

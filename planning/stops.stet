@@ -36,17 +36,21 @@ pub type Draft {
   placed: List<Placement>,
   posted: List<Placement>,
   // How many adults each place lacks.
-  pub readonly shortages: List<Int>,
+  pub readonly shortages: List<Size>,
 }
 
 // `children` are the ones who attend.
 pub fn draft(trip: Trip, stop: Stop, children: [Permissions]) -> Draft {
+  claim is_draft_for(result, trip, stop, children)
+
   placed = place_children(stop, children)
   posted = post_adults(trip, stop, placed)
   Draft { placed, posted, shortages: shortages(trip, stop, placed, posted) }
 }
 
-fn shortages(trip: Trip, stop: Stop, placed: [Placement], posted: [Placement]) -> List<Int> {
+fn shortages(trip: Trip, stop: Stop, placed: [Placement], posted: [Placement]) -> List<Size> {
+  claim are_shortages(result, trip, stop, placed, posted)
+
   List.filled_by(stop.activities.size + 1, place => {
     headcount = placed.count(child => child.place == place)
     needed = groups.adults_needed(headcount, supervision_at(trip, stop, place))
@@ -63,16 +67,22 @@ pub fn plan(
   members: Map<Text, Member> = Map(),
 ) -> StopPlan {
   proved require stop.activities.all_distinct(activity => activity.id)
+  proved require is_draft_for(drafted, trip, stop, children)
   claim is_sound(result, trip, stop, children)
   claim keeps_to_capacity(result, stop)
   claim wastes_no_place(result, stop, children)
   claim wastes_no_adult(result, trip)
   claim alternatives_match_groups(result, stop)
+  claim groups.adults_short(result.groups) == drafted.shortages.sum()
 
   placed = drafted.placed
   posted = if trip.in_teams { follow_teams(trip, stop, drafted, members) } else { drafted.posted }
+  prove are_willing(posted, trip, stop) and spares_avoid(drafted.shortages, trip, stop, posted)
+  prove are_shortages(drafted.shortages, trip, stop, placed, posted)
+
   var formed = List<Group>()
   for place in 0..stop.activities.size + 1 {
+    invariant groups.adults_short(formed) == drafted.shortages[..place].sum()
     invariant every group in formed { is_supervised(group, trip, stop) }
     invariant every group in formed { is_as_placed(group, stop, placed) }
     invariant every each in placed { each.place >= place or is_grouped(each, formed, stop) }
@@ -165,21 +175,7 @@ fn supervision_at(trip: Trip, stop: Stop, place: Size) -> Supervision {
 }
 
 fn place_children(stop: Stop, children: [Permissions]) -> List<Placement> {
-  claim result.size == children.size
-  claim every at, each in result {
-    each.id == children[at].child and each.place <= stop.activities.size
-  }
-
-  claim every at, each in result {
-    if each.place < stop.activities.size {
-      is_granted(children[at], stop.activities[each.place].id)
-    }
-  }
-
-  claim every place, activity in stop.activities {
-    if activity.capacity is some(capacity) { count_at(result, place) <= capacity }
-  }
-
+  claim are_permitted(result, stop, children) and are_within_capacity(result, stop)
   claim passes_over_only_full(result, stop, children)
 
   choices = children.map(child => {
@@ -211,15 +207,7 @@ fn place_children(stop: Stop, children: [Permissions]) -> List<Placement> {
 }
 
 fn post_adults(trip: Trip, stop: Stop, children: [Placement]) -> List<Placement> {
-  claim result.size == trip.volunteers.size
-  claim every at, each in result { each.id == trip.volunteers[at].id }
-  claim every at, each in result {
-    if each.place < stop.activities.size {
-      not trip.volunteers[at].declines.has(stop.activities[each.place].id)
-    }
-  }
-
-  claim every each in result { each.place <= spare_place(stop) }
+  claim are_willing(result, trip, stop)
   claim is_staffed_well(result, trip, stop, children)
 
   place_count = stop.activities.size + 1
@@ -260,6 +248,10 @@ fn follow_teams(
   drafted: Draft,
   members: Map<Text, Member>,
 ) -> List<Placement> {
+  claim are_willing(result, trip, stop)
+  claim are_shortages(drafted.shortages, trip, stop, drafted.placed, result)
+  claim spares_avoid(drafted.shortages, trip, stop, result)
+
   all_places = first_places(stop.activities.size + 1)
   least: List<Size> = all_places.map(place => drafted.posted.count(adult => adult.place == place))
   places = posting.assign(team_choices(trip, stop, drafted.placed, members), least)
@@ -288,6 +280,12 @@ fn team_choices(
   placed: [Placement],
   members: Map<Text, Member>,
 ) -> List<List<Choice>> {
+  claim result.size == trip.volunteers.size and every at, own in result {
+    every choice in own {
+      choice.place <= stop.activities.size and is_willing(trip.volunteers[at], stop, choice.place)
+    }
+  }
+
   var children = Map<(Text, Size), Int>(), wishes = Map<(Text, Size), Int>()
   for child in placed {
     member = members.get(child.id) else continue
@@ -313,6 +311,15 @@ fn is_willing(volunteer: Volunteer, stop: Stop, place: Size) -> Bool {
 fn first_places(count: Size) -> List<Size> { List.filled_by(count, place => place) }
 
 // The rest states the rules for the claims.
+
+pub spec fn is_draft_for(drafted: Draft, trip: Trip, stop: Stop, children: [Permissions]) -> Bool {
+  are_permitted(drafted.placed, stop, children)
+    and are_within_capacity(drafted.placed, stop)
+    and passes_over_only_full(drafted.placed, stop, children)
+    and are_willing(drafted.posted, trip, stop)
+    and is_staffed_well(drafted.posted, trip, stop, drafted.placed)
+    and are_shortages(drafted.shortages, trip, stop, drafted.placed, drafted.posted)
+}
 
 pub spec fn is_sound(result: StopPlan, trip: Trip, stop: Stop, children: [Permissions]) -> Bool {
   result.stop == stop.id

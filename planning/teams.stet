@@ -34,6 +34,12 @@ pub fn wishes_of(trip: Trip) -> Map<Text, Text> {
 // only which of the children who have a seat ride which bus. `fleet` has the buses that are used.
 pub fn form(edit seating: Seating, fleet: [Bus], wishes: Map<Text, Text>) -> List<Team> {
   require fleet.size == seating.buses.size
+  proved require every at, list in seating.buses { buses.fits(list, fleet[at]) }
+  claim seating.buses.size == fleet.size
+    and every at, list in seating.buses { buses.fits(list, fleet[at]) }
+  claim carry_the_same_people(seating, old seating)
+  claim are_aboard(result, seating)
+  claim if seating.is_ready() { leave_nobody_out(result, seating) }
 
   children = seating.buses.flat_map(list => list.children)
   hosts = hosts_on(seating.buses)
@@ -43,13 +49,60 @@ pub fn form(edit seating: Seating, fleet: [Bus], wishes: Map<Text, Text>) -> Lis
 
   picks = pick_hosts(children, hosts, free_seats, wishes)
   riders = dealing.lists_of(children, picks.map(pick => hosts[pick].bus), fleet.size)
-  seating.buses =
-    List.filled_by(fleet.size, at => BusList { ..seating.buses[at], children: riders[at] })
+  seating.buses = with_riders(seating.buses, riders)
+
+  teams_of(hosts, dealing.lists_of(children, picks, hosts.size), seating.buses)
+}
+
+fn with_riders(lists: [BusList], riders: [List<Text>]) -> List<BusList> {
+  require riders.size == lists.size
+  claim result.size == lists.size
+    and every at, list in result { list == BusList { ..lists[at], children: riders[at] } }
+  claim result.flat_map(list => list.adults) == lists.flat_map(list => list.adults)
+  claim result.sum(list => list.adults_missing) == lists.sum(list => list.adults_missing)
+  claim result.flat_map(list => list.children).size == riders.sum(own => own.size)
+  claim every id: Text {
+    result.flat_map(list => list.children).count_of(id) == riders.sum(own => own.count_of(id))
+  }
+
+  var changed = List<BusList>()
+  for at, before in lists {
+    invariant changed.flat_map(list => list.adults) == lists[..at].flat_map(list => list.adults)
+    invariant changed.flat_map(list => list.children).size == riders[..at].sum(own => own.size)
+    invariant every id: Text {
+      changed.flat_map(list => list.children).count_of(id)
+        == riders[..at].sum(own => own.count_of(id))
+    }
+
+    changed.push(BusList { ..before, children: riders[at] })
+  }
+
+  changed
+}
+
+// `guests` has each host's children.
+fn teams_of(hosts: [Host], guests: [List<Text>], lists: [BusList]) -> List<Team> {
+  require guests.size == hosts.size
+  proved require are_hosts_on(hosts, lists)
+  proved require every at, own in guests {
+    every child in own { lists[hosts[at].bus].children.has(child) }
+  }
+
+  claim every team in result { rides_together(team, lists) }
+  claim every id: Text {
+    times_in_team(result, id) <= guests.sum(own => own.count_of(id))
+  }
+
+  claim if every list in lists { not list.adults.is_empty() } {
+    every id: Text {
+      times_in_team(result, id) == guests.sum(own => own.count_of(id))
+    }
+  }
 
   var teams = List<Team>()
-  for at, own in dealing.lists_of(children, picks, hosts.size) {
+  for at, own in guests {
     if hosts[at].adult is some(chaperone) and not own.is_empty() {
-      bus = seating.buses[hosts[at].bus].bus
+      bus = lists[hosts[at].bus].bus
       teams.push(Team { chaperone, bus, children: own, handovers: [] })
     }
   }
@@ -62,6 +115,8 @@ type Host { adult: Text?, bus: Size }
 
 // The adults come first, and they're seated in the volunteers' order.
 fn hosts_on(lists: [BusList]) -> List<Host> {
+  claim are_hosts_on(result, lists)
+
   var adults = List<Host>(), unstaffed = List<Host>()
   for bus, list in lists {
     adults.append(list.adults.map(adult => Host { adult, bus }))
@@ -78,6 +133,11 @@ fn pick_hosts(
   free_seats: [Size],
   wishes: Map<Text, Text>,
 ) -> List<Size> {
+  claim result.size == children.size and every pick in result { pick < hosts.size }
+  claim every bus, seats in free_seats {
+    result.count(pick => hosts.get(pick)?.bus == bus) <= seats
+  }
+
   var adults = Map<Text, Size>()
   for at, host in hosts {
     if host.adult is some(id) { adults[id] = at }
@@ -114,4 +174,50 @@ pub fn members_of(teams: [Team], wishes: Map<Text, Text>) -> Map<Text, Member> {
   }
 
   members
+}
+
+// The rest states the rules for the claims.
+
+pub spec fn times_in_team(teams: [Team], id: Text) -> Int {
+  teams.sum(team => team.children.count_of(id))
+}
+
+// The chaperone and all of the children are on the team's bus.
+pub spec fn rides_together(team: Team, lists: [BusList]) -> Bool {
+  any list in lists {
+    list.bus == team.bus
+      and list.adults.has(team.chaperone)
+      and every child in team.children { list.children.has(child) }
+  }
+}
+
+pub spec fn are_aboard(teams: [Team], seating: Seating) -> Bool {
+  (every team in teams { rides_together(team, seating.buses) }) and every id: Text {
+    times_in_team(teams, id) <= buses.all_children(seating).count_of(id)
+  }
+}
+
+pub spec fn leave_nobody_out(teams: [Team], seating: Seating) -> Bool {
+  every id: Text {
+    times_in_team(teams, id) == buses.all_children(seating).count_of(id)
+  }
+}
+
+pub spec fn carry_the_same_people(one: Seating, other: Seating) -> Bool {
+  buses.all_adults(one) == buses.all_adults(other)
+    and buses.adults_short(one) == buses.adults_short(other)
+    and buses.unseated(one) == buses.unseated(other)
+    and buses.all_children(one).size == buses.all_children(other).size
+    and every id: Text {
+      buses.all_children(one).count_of(id) == buses.all_children(other).count_of(id)
+    }
+}
+
+spec fn are_hosts_on(hosts: [Host], lists: [BusList]) -> Bool {
+  every host in hosts {
+    host.bus < lists.size and match host.adult {
+      some(id) => lists[host.bus].adults.has(id)
+      none => lists[host.bus].adults.is_empty()
+    }
+  }
 }

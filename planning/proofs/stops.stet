@@ -37,6 +37,22 @@ spec fn are_as_placed(found: [Alternative], stop: Stop, placed: [Placement]) -> 
     }
 }
 
+spec fn are_permitted(placed: [Placement], stop: Stop, children: [Permissions]) -> Bool {
+  placed.size == children.size and every at, each in placed {
+    each.id == children[at].child
+      and each.place <= stop.activities.size
+      and if each.place < stop.activities.size {
+        is_granted(children[at], stop.activities[each.place].id)
+      }
+  }
+}
+
+spec fn are_within_capacity(placed: [Placement], stop: Stop) -> Bool {
+  every place, activity in stop.activities {
+    if activity.capacity is some(capacity) { count_at(placed, place) <= capacity }
+  }
+}
+
 spec fn passes_over_only_full(placed: [Placement], stop: Stop, children: [Permissions]) -> Bool {
   placed.size == children.size and every at, each in placed {
     every place, activity in stop.activities {
@@ -71,6 +87,41 @@ proof fn groups_waste_no_place(
 
 spec fn staff_at(trip: Trip, stop: Stop, placed: [Placement], place: Size) -> Int {
   groups.full_staff(count_at(placed, place), supervision_at(trip, stop, place))
+}
+
+spec fn are_willing(posted: [Placement], trip: Trip, stop: Stop) -> Bool {
+  posted.size == trip.volunteers.size and every at, each in posted {
+    each.id == trip.volunteers[at].id
+      and each.place <= spare_place(stop)
+      and if each.place < stop.activities.size {
+        not trip.volunteers[at].declines.has(stop.activities[each.place].id)
+      }
+  }
+}
+
+spec fn are_shortages(
+  lacking: [Size],
+  trip: Trip,
+  stop: Stop,
+  placed: [Placement],
+  posted: [Placement],
+) -> Bool {
+  lacking.size == stop.activities.size + 1 and every place, count in lacking {
+    count == max(staff_at(trip, stop, placed, place) - count_at(posted, place), 0)
+  }
+}
+
+// No spare adult would go to a place that lacks one.
+spec fn spares_avoid(lacking: [Size], trip: Trip, stop: Stop, posted: [Placement]) -> Bool {
+  posted.size == trip.volunteers.size
+    and lacking.size == stop.activities.size + 1
+    and every place, count in lacking {
+      every at, each in posted {
+        if each.place == spare_place(stop) and count > 0 {
+          not is_willing(trip.volunteers[at], stop, place)
+        }
+      }
+    }
 }
 
 // No place has too many adults, and one that a spare adult would take has all that it needs.
