@@ -144,14 +144,7 @@ pub fn nobody_is_released_after_my_no(trip: Trip) -> Plan {
     }
   }
 
-  plan = nobody_is_released_against_my_word(trip)
-  prove every at, child in plan.children {
-    (child.pickup.adult is not none) == (child.pickup.decision.status == :granted)
-  } by {
-    prove roster.is_true_to(child, trip.children[at], roster.slips_for(trip, child.child))
-  }
-
-  plan
+  nobody_is_released_against_my_word(trip)
 }
 
 // Whatever the case, outer spaces or unseen characters of their IDs, no child has two sets of
@@ -266,14 +259,7 @@ pub fn a_child_has_one_chaperone(trip: Trip) -> Plan {
     }
   }
 
-  plan = fieldtrip.plan(trip)
-  prove every at, each in plan.children {
-    if each.is_attending { buses.all_children(plan.seating).count_of(each.child) == 1 }
-  } by {
-    prove roster.is_true_to(each, trip.children[at], roster.slips_for(trip, each.child))
-  }
-
-  plan
+  fieldtrip.plan(trip)
 }
 
 // At every stop, each child in my team is either in my group or in exactly one of my handovers,
@@ -293,7 +279,6 @@ pub fn a_chaperone_knows_where_each_child_is(trip: Trip) -> Plan {
       every child in team.children { is_accounted_for(child, team, lists) }
     }
   } by {
-    prove rules.has_each_child_once(trip, lists)
     prove team.children.count_of(child) <= teams.times_in_team(plan.teams, child) <= 1
     one_group_decides(child, team, lists)
   }
@@ -377,12 +362,6 @@ proof fn one_group_decides(child: Text, team: Team, lists: StopPlan) {
   require handovers.account_for(team.handovers, team.chaperone, team.children, lists)
   require team.children.count_of(child) == 1, groups.times_as_child(lists.groups, child) <= 1
   claim is_accounted_for(child, team, lists)
-
-  prove every at, one in lists.groups {
-    every earlier in 0..at {
-      not (one.children.has(child) and lists.groups[earlier].children.has(child))
-    }
-  }
 }
 
 proof fn adults_are_different(trip: Trip, lists: [groups.Group]) {

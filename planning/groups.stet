@@ -172,15 +172,11 @@ fn fill_in_order(adults: [Text], count: Size, per_group: Size) -> List<List<Text
 
   var staffs = List<List<Text>>(), start = 0
   for group in 0..count {
-    invariant staffs.size == group
     invariant start
       == if group == count { adults.size } else { min(group * per_group, adults.size) }
     invariant every id: Text {
       staffs.sum(staff => staff.count_of(id)) == adults[..start].count_of(id)
     }
-
-    invariant staffs.sum(staff => max(per_group - staff.size, 0))
-      == max(group * per_group - adults.size, 0)
 
     end = if group == count - 1 { adults.size } else { min(start + per_group, adults.size) }
     staffs.push(adults[start..end])

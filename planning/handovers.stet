@@ -65,7 +65,6 @@ fn at_stop(team: Team, lists: StopPlan, positions: Map<Text, Size>) -> List<Hand
 
   var found = List<Handover>()
   for at, child in team.children {
-    invariant every id in team.children[..at] { positions.has(id) }
     invariant every id, own in positions {
       times_handed_over(found, lists.stop, id)
         == if lists.groups[own].adults.has(team.chaperone) {

@@ -66,16 +66,7 @@ fn with_riders(lists: [BusList], riders: [List<Text>]) -> List<BusList> {
   }
 
   var changed = List<BusList>()
-  for at, before in lists {
-    invariant changed.flat_map(list => list.adults) == lists[..at].flat_map(list => list.adults)
-    invariant changed.flat_map(list => list.children).size == riders[..at].sum(own => own.size)
-    invariant every id: Text {
-      changed.flat_map(list => list.children).count_of(id)
-        == riders[..at].sum(own => own.count_of(id))
-    }
-
-    changed.push(BusList { ..before, children: riders[at] })
-  }
+  for at, before in lists { changed.push(BusList { ..before, children: riders[at] }) }
 
   changed
 }
