@@ -77,6 +77,13 @@ pub fn decide_pickup(slips: [Slip]) -> Pickup {
     }
   }
 
+  // Every other answer has been replaced.
+  prove every at, slip in slips {
+    if answers_pickup(slip) and not stands(marks, marks[at]) {
+      any later in slips { is_signed_after(later, slip) and answers_pickup(later) }
+    }
+  }
+
   Pickup { decision, adult: if decision.status == :granted { latest?.slip.pickup } else { none } }
 }
 
