@@ -83,7 +83,8 @@ pub fn plan(trip: Trip) -> Plan fails InvalidTrip {
   drafts = trip.stops.map(stop => stops.draft(trip, stop, attending))
 
   adults = trip.volunteers.map(volunteer => volunteer.id)
-  fleet = buses.choose(trip.buses, attending.size, adults.size, missing.adults_for_groups(drafts))
+  for_groups = missing.adults_for_groups(drafts)
+  fleet = buses.choose(trip.buses, attending.size, adults.size, for_groups)
   ids = attending.map(child => child.child)
   var seating = buses.seat(fleet.buses, ids, adults)
   var wishes = Map<Text, Text>(), formed = List<Team>()
@@ -92,6 +93,7 @@ pub fn plan(trip: Trip) -> Plan fails InvalidTrip {
     formed = teams.form(edit seating, fleet.buses, wishes)
   }
 
+  // These hold with or without teams, which spares the later proofs from trying both.
   prove buses.adults_short(seating) == max(buses.total_adults(fleet.buses) - adults.size, 0)
   prove buses.all_children(seating).size == attending.size
   prove if fleet.adults_missing == 0 { buses.unseated(seating) == fleet.seats_missing }
@@ -112,18 +114,7 @@ pub fn plan(trip: Trip) -> Plan fails InvalidTrip {
     stop_plans.push(lists)
   }
 
-  prove buses.adults_short(seating) <= fleet.adults_missing by {
-    prove every draft in drafts { draft.shortages.sum() >= 0 }
-  }
-
-  prove every lists in stop_plans { missing.adults_short(lists) <= fleet.adults_missing }
-  prove every at, draft in drafts {
-    missing.adults_short(stop_plans[at]) == draft.shortages.sum()
-  }
-
-  prove buses.adults_short(seating) == fleet.adults_missing
-    or any lists in stop_plans { missing.adults_short(lists) == fleet.adults_missing }
-
+  proof rules.drafts_tell_the_shortage(drafts, stop_plans, for_groups)
   prove every at, lists in stop_plans { lists.stop == trip.stops[at].id }
   prove stop_plans.all_distinct(lists => lists.stop)
 

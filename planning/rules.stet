@@ -6,7 +6,7 @@ import ./consent
 import ./groups
 import ./missing { Missing }
 import ./roster { Permissions }
-import ./stops { StopPlan }
+import ./stops { Draft, StopPlan }
 import ./trip { Stop, Trip }
 
 pub spec fn follows_slips(trip: Trip, children: [Permissions]) -> Bool {
@@ -168,6 +168,20 @@ pub proof fn sound_seating_keeps_them(trip: Trip, children: [Permissions], seati
   } by {
     attends_once(trip, children, id)
   }
+}
+
+// The stop whose draft lacks the most adults is the one whose groups do.
+pub proof fn drafts_tell_the_shortage(drafts: [Draft], stop_plans: [StopPlan], most: Int) {
+  require stop_plans.size == drafts.size
+  require every at, lists in stop_plans {
+    missing.adults_short(lists) == drafts[at].shortages.sum()
+  }
+
+  require every draft in drafts { draft.shortages.sum() <= most }
+  require (drafts.is_empty() and most == 0) or any draft in drafts { draft.shortages.sum() == most }
+  claim most >= 0 and every lists in stop_plans { missing.adults_short(lists) <= most }
+  claim (stop_plans.is_empty() and most == 0)
+    or any lists in stop_plans { missing.adults_short(lists) == most }
 }
 
 pub proof fn no_shortage_is_lacking_nobody(
