@@ -50,23 +50,32 @@ fmt.Println(group.Activity, group.Children, group.IsReady, plan.Missing.Adults)
 | `Children` | Each child's decision on the trip, each activity and pickup, with the slips behind it |
 | `Stops` | Each stop's groups and their adults, and what each child who misses the main activity does instead, and why |
 | `Seating` | Each bus's list, and anyone who has no seat |
+| `Teams` | If the trip is in teams, each chaperone's bus, children and handovers |
+| `Unmatched` | If the trip is in teams, the attending children whose wish isn't their chaperone |
 
 Your program has two duties that the small caller shows. If it reads slips from JSON, it has to refuse a key that's given twice, since Go keeps the last one and so can lose a no. And it has to escape line breaks when it prints a pickup name, which is a guardian's own text.
 
-`go doc -all ./fieldtrip` in hosts/go describes every field, and NOTES.md has the finer rules. A plan for 1,000 children and 20 activities takes about 0.1 s, and one for 10,000 about 1.2 s.
+`go doc -all ./fieldtrip` in hosts/go describes every field, and NOTES.md has the finer rules. A plan for 1,000 children and 20 activities takes about 0.1 s, and one for 10,000 about 1.2 s, or 1.4 s in teams.
 
 ## Entering the records
 **Dates.** A trip has to say when its slips went out, in `SentOut` (`sent_out` in JSON). Give the start of that day, in the time zone that you use for the slips' dates, so that a slip which is signed on the same day counts. A slip that's dated before `SentOut` or after `AsOf` is a mistake, and stops the plan. A wrong date between the two can't be detected. `SentOut` may be later than `AsOf`, so you can plan before any slip goes out.
 
-**IDs.** Two IDs in one list that differ only in case or outer spaces, such as "Mr. Bell" and "mr. bell ", are refused as a repeat. Other spellings of one person aren't detected, so "Mr Bell", or "Mr. Bell" with a pasted zero-width character, counts as another adult. A reference to a child, a guardian or an activity has to match its ID exactly, and plans give IDs as they were written.
+**IDs.** Two IDs in one list that differ only in case, outer spaces or characters that can't be seen are refused as a repeat. So "mr. bell " repeats "Mr. Bell", with or without a pasted zero-width space. Other spellings of one person aren't detected, so "Mr Bell" or "Mr.Bell" counts as another adult. A reference to a child, a guardian, a volunteer or an activity has to match its ID exactly, and plans give IDs as they were written.
 
-**Pickup.** These entries mean that no other adult may pick the child up, ignoring case and outer spaces: `-`, `N/A`, `NA`, `no`, `none`, `nobody` and `no one`. Only a whole entry counts, so "Nona Park" and "N/A." are names, and an adult who's called Na needs a full name. When a signed no stands and nothing contradicts it, pickup is `refused`, no adult is given and nobody is contacted about it. The small caller prints that as "guardians only". An empty box replaces nothing.
+**Pickup.** These entries mean that no other adult may pick the child up, ignoring case, outer spaces and characters that can't be seen: `-`, `N/A`, `NA`, `no`, `none`, `nobody` and `no one`. Only a whole entry counts, so "Nona Park" and "N/A." are names, and an adult who's called Na needs a full name. When a signed no stands and nothing contradicts it, pickup is `refused`, no adult is given and nobody is contacted about it. The small caller prints that as "guardians only". An empty box replaces nothing.
 
 ## How slips are read
 Each question is settled separately. A guardian's signed answer replaces their own earlier ones, and a blank replaces nothing. The answer is yes if some guardian's last word is a signed yes, and no guardian's is a no, signed or not. A child attends if that's so for the trip itself, and they aren't absent.
 
+## Teams
+Set `InTeams` (`in_teams` in JSON) to give each child one chaperone for the day. A team rides its chaperone's bus, and stays with them at each stop as far as permissions, supervision and group sizes allow. Teams don't change a child's activity, the buses and their adults, who has a seat, or what's missing, apart from group numbers.
+
+A child's wish is the volunteer in their `Chaperone`, or else the first volunteer whose ID is exactly one of their guardians'. So give a parent the same ID in both lists. Wishes are granted in roster order while that volunteer's bus has seats, and the other children go to the smallest teams. Children in different teams can still share a bus or a group.
+
+A handover names the group that a child is in whenever it isn't their chaperone's. The small caller prints a card for each team, with its handovers and pickup changes, and then lists the children who didn't get their wish. Neither keeps a plan from being ready.
+
 ## What's proved
-Once a trip has been read from JSON, it's refused exactly when its records have one of the mistakes that NOTES.md lists. The rest holds for every plan that the Stet library returns.
+Once a trip has been read from JSON, it's refused exactly when its records have one of the mistakes that NOTES.md lists. The rest holds for every plan that the Stet library returns, with or without teams.
 
 **Permissions**
 - No plan is made from a slip, signed or not, that's dated before `SentOut` or after `AsOf`.
@@ -79,8 +88,13 @@ Once a trip has been read from JSON, it's refused exactly when its records have 
 - Every attending child is in exactly one group at each stop, and no other child is in any.
 - A stop's alternatives have just the children whose group misses its main activity, each with that group's activity. So nobody's alternative lacks a signed yes.
 - A group is ready exactly when it has the adults that its activity calls for, and it never has too many children. Only volunteers count, none is in two groups at a stop, and none is in an activity that they declined.
-- No child is listed twice among the permissions, no adult fills two places at a stop or on the buses, and no bus is used twice, even under IDs that differ in case or outer spaces.
+- No child is listed twice among the permissions, no adult fills two places at a stop or on the buses, and no bus is used twice, even under IDs that differ in case, outer spaces or characters that can't be seen.
 - No bus is overfull, and a bus is ready exactly when it has its adults. Each attending child and each volunteer is listed once, on a bus or as having no seat.
+
+**Teams**
+- A child is in at most one team, and is on the same bus as its chaperone. In a ready plan in teams, every attending child has a team.
+- At every stop, each child in a team is either in their chaperone's group, or in exactly one of the team's handovers, and never both. That handover names the group that they're in.
+- A plan without teams lists none, and nobody is unmatched.
 
 **What's missing**
 - Each question that NOTES.md calls for is listed under the child's guardians, and no other is.
@@ -88,7 +102,7 @@ Once a trip has been read from JSON, it's refused exactly when its records have 
 - The adults to find are those that the worst stop's groups lack, or that the buses lack if that's more. The seats to find are those that everyone, with those adults, needs beyond all of the trip's buses.
 - A plan is ready exactly when nothing is missing, which is when every group and bus is ready, everyone has a seat, and no family is listed. Each child who isn't absent is then on a bus, or has a signed no for the trip.
 
-The proofs stop at the Stet function `plan`, and don't show that it always returns. They take three things as given: Stet's own comparison of names and IDs, which characters count as blank, and which words mean nobody.
+The proofs stop at the Stet function `plan`, and don't show that it always returns. They take three things as given: how names and IDs are compared, which characters count as blank, and which words mean nobody.
 
 ## What's checked on every call
 Places are shared out by a graph library whose answer isn't proved, so it's checked each time. It's proved that a plan which passes the check keeps these rules:
@@ -96,12 +110,18 @@ Places are shared out by a graph library whose answer isn't proved, so it's chec
 - A child sits out, or has a later alternative, only if each earlier activity that they may do is full.
 - Each volunteer is in a group or is spare, and one who's spare declined the activity of every group that's short there.
 
+In teams, these are checked too, and what's proved of such a plan relies on them:
+- Every child found room in a group, and every child who has a seat found room with a chaperone, or on a bus with no adult.
+- No group is left without children.
+- Moving the adults to their teams left each activity's shortage as it was, and no willing adult spare beside one.
+
 Indexes and arithmetic are checked too, where they aren't proved. If a check fails, `MakePlan` returns an error and no plan. That none fails is only tested.
 
 ## What's only tested
 - That no reshuffle of the children would sit fewer out, that no reshuffle of the volunteers would leave the groups less short, that the adults who are asked for are enough once they come, and who goes first when places, adults or seats are short.
-- That groups are as few and as even as they can be, and that the plan takes no more buses from the top of the list than it needs. Another choice of buses might need fewer.
-- The reason for each alternative, the spelling of a pickup name, which characters count as blank, which words mean nobody, that case and outer spaces are ignored, and that alternatives and a family's questions are in order and aren't repeated.
+- Who gets which chaperone, who's unmatched, that no other posting of the adults keeps teams together better, how a team's groups are formed, the order of the lists, and that teams leave the rest of the plan as it would be without them.
+- That without teams, groups are as few and as even as they can be, and that the plan takes no more buses from the top of the list than it needs. Another choice of buses might need fewer.
+- The reason for each alternative, the spelling of a pickup name, which characters count as blank, which words mean nobody, that case, outer spaces and unseen characters are ignored, and that alternatives and a family's questions are in order and aren't repeated.
 - That each mistake in the records is reported, with its kind and place.
 - The JSON that carries a trip and its plan, including that a missing date or a number out of range is refused. The Go package and the caller.
 
