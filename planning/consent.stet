@@ -77,11 +77,11 @@ pub fn decide_pickup(slips: [Slip]) -> Pickup {
     }
   }
 
-  // Every other answer has been replaced.
-  prove every at, slip in slips {
-    if answers_pickup(slip) and not stands(marks, marks[at]) {
-      any later in slips { is_signed_after(later, slip) and answers_pickup(later) }
-    }
+  // Without this step, the proof needs the long search.
+  prove if decision.status == :granted and latest is some(chosen) {
+    may_pick_up(slips, chosen.slip.pickup)
+  } by {
+    if latest is some(chosen) { agreed_adult_may_pick_up(marks, slips, chosen.slip) }
   }
 
   Pickup { decision, adult: if decision.status == :granted { latest?.slip.pickup } else { none } }

@@ -65,6 +65,7 @@ proof fn pickups_stand(marks: [Mark], slips: [Slip]) {
   }
 
   claim are_pickups(standing(marks), last_pickups(slips))
+  claim every at, slip in slips { is_last_pickup(slips, slip) == stands(marks, marks[at]) }
 
   prove every at, slip in slips { (marks[at].reply != :blank) == answers_pickup(slip) }
   prove every at, slip in slips { is_last_pickup(slips, slip) == stands(marks, marks[at]) }
@@ -74,4 +75,18 @@ proof fn pickups_stand(marks: [Mark], slips: [Slip]) {
       slips[..count].filter(slip => is_last_pickup(slips, slip)),
     )
   }
+}
+
+proof fn agreed_adult_may_pick_up(marks: [Mark], slips: [Slip], chosen: Slip) {
+  require marks.size == slips.size <= 1 << 48
+  require any slip in slips {
+    slip.is_signed and names_an_adult(slip) and slip.pickup == chosen.pickup
+  }
+
+  require every at, slip in slips { is_last_pickup(slips, slip) == stands(marks, marks[at]) }
+  require every at, slip in slips {
+    if stands(marks, marks[at]) { name_the_same_adult(chosen, slip) }
+  }
+
+  claim may_pick_up(slips, chosen.pickup)
 }
