@@ -1,8 +1,8 @@
 # Notes
 
 ## Open questions
-- **Should a wish that wasn't granted still count at a stop?** It doesn't. "A chaperone who was their wish" is read as the child's own chaperone, so a parent whose child is in another team isn't drawn to that child's activity. The alternative is to count that child too, which could take the parent away from their own team.
-- **Should children who are kept apart stay apart at the stops?** They needn't. `chaperone` only chooses a team, so two teams can share a group, and a child who's handed over or unmatched can join any other child. To promise more, a trip would have to say who is kept from whom.
+- **Should a place be held for a promised child who has no signed yes for it yet?** It isn't. The ticket places each attending child on the list, but rules 1 and 2 outrank that, and an empty place could break rule 9. So the child is placed as if they had no promise, and takes the place once the yes comes.
+- **Who should get the places if more are promised than there are?** Rule 8 outranks the promises, so the activity is filled with promised children, chosen by the usual rules: the fewest sit out, and then the roster decides among children who are alike. The rest have `no_room`, and the plan can still be ready, so nothing else tells the office of a broken promise. The alternative is to refuse such a trip as a mistake, which would also stop the plan when the activity is called off.
 
 ## Rules that must always hold
 1. My child is never put in an activity, or taken on the trip, without a guardian's signed yes.
@@ -19,6 +19,7 @@
 12. While my last word on pickup is that nobody else may, my child is released to no other adult.
 13. My child is in at most one team, and rides its chaperone's bus. In a ready plan in teams, every attending child has a team.
 14. At every stop, each child in my team is either in my group or in exactly one of my handovers, which names the group that they're really in.
+15. If my child was promised a place, I'm never told that there was no room while a child with no promise is in that activity.
 
 ## Other rules
 **Slips**
@@ -42,11 +43,16 @@
 
 **Groups**
 - A child who may do nothing at a stop goes into a supervised group that has no activity.
-- As few children sit out as possible, and after that the earlier activities are filled first. So a child who has an alternative can lose a place in a full activity to one who has none. Among children who may do the same activities at a stop, not counting any that's called off, the roster's order decides.
+- Promises are kept first. Within that, as few children sit out as possible, and after that the earlier activities are filled first. So a child who has an alternative can lose a place in a full activity to one who has none. Among children who may do the same activities at a stop, not counting any that's called off, the roster's order decides.
 - A child is never moved to another activity to save an adult. The shortage is reported.
 - If adults are short, the earlier activities and groups get theirs first, and the children who sit out get theirs last.
 - Groups are formed afresh at each stop and in each call, so one new slip can move other children. Without teams, a volunteer isn't matched with their own child.
 - A group's readiness is about its adults alone. Seats are reported separately.
+
+**Promises**
+- An attending child in a stop's `promised` is placed in its main activity before anyone else, if they have a signed yes for it and it has room. The other children share the places that are left, even if one of them then sits out.
+- A promise is only for the main activity at its own stop. A child whose promise can't be kept has no better claim on an alternative than anyone else.
+- Each entry has to match a child's ID exactly, even at a stop with no activities. Every one that doesn't is reported as `unknown_child`, even if it's a repeat.
 
 **Buses**
 - Every volunteer comes and takes a seat, even if they're spare. A trip on foot isn't supported, and would be reported as lacking seats.
@@ -62,7 +68,7 @@
 - In roster order, each child who has a seat gets their wish if that volunteer's bus has a free one. Seats that are kept for a bus's own missing adults aren't free. Those for adults whom only the groups lack aren't kept on any one bus.
 - For each child left, a place goes to the smallest team whose bus has a free seat, the earliest on a tie. They fill the places in roster order, the first volunteer's first. Any still left have no team, and fill the buses that have no adult, in order.
 - An attending child is unmatched if they have a wish and it isn't their chaperone, even if that's because they have no seat.
-- At a stop, each activity gets at least the adults that it would without teams, and none who declined it. Sitting out counts as an activity. Within that, the most children who got their wish are at their chaperone's activity, then the most children of all are, and then the most adults are spare. Other ties fall the same way in every call.
+- At a stop, each activity gets at least the adults that it would without teams, and none who declined it. Sitting out counts as an activity. Within that, the most children who got their wish are at their chaperone's activity, then the most children of all are, and then the most adults are spare. A wish that wasn't granted doesn't count. Other ties fall the same way in every call.
 - An activity has as many groups as its adults can fully staff, and no fewer than without teams. Its adults fill them in the volunteers' order, and any left over join the last.
 - Children join their chaperone's group if it has their activity and room: first those who got their wish, then the others, each in roster order. The rest each join their activity's smallest group, the earliest on a tie.
 - A chaperone who's spare at a stop hands over their whole team there. A child who has no team is in no handover.
