@@ -43,6 +43,7 @@ pub fn find(trip: Trip) -> List<Problem> {
     + in_guardians(trip)
     + in_chaperones(trip)
     + in_activities(trip)
+    + in_promises(trip)
     + in_slip_senders(trip)
     + in_slip_contents(trip)
 }
@@ -132,6 +133,23 @@ fn unknown_activities(path: Str, ids: [Text], known: Set<Text>) -> List<Problem>
     .map(id => Problem { kind: :unknown_activity, path, detail: id })
 }
 
+fn in_promises(trip: Trip) -> List<Problem> {
+  claim result.is_empty() == has_sound_promises(trip)
+
+  known = Set.of(trip.children.map(child => child.id))
+  var problems = List<Problem>()
+  for at, stop in trip.stops {
+    for entry, id in stop.promised {
+      if not known.has(id) {
+        path = "stops[{at}].promised[{entry}]"
+        problems.push(Problem { kind: :unknown_child, path, detail: id })
+      }
+    }
+  }
+
+  problems
+}
+
 fn in_slip_senders(trip: Trip) -> List<Problem> {
   claim if result.is_empty() {
     every slip in trip.slips { is_from_guardian(trip, slip) }
@@ -197,6 +215,7 @@ pub spec fn has_no_mistakes(trip: Trip) -> Bool {
     and has_sound_guardians(trip)
     and has_sound_chaperones(trip)
     and has_sound_activities(trip)
+    and has_sound_promises(trip)
     and every slip in trip.slips {
       is_from_guardian(trip, slip) and has_sound_contents(trip, slip)
     }
@@ -225,6 +244,14 @@ pub spec fn has_sound_activities(trip: Trip) -> Bool {
     and every volunteer in trip.volunteers {
       every id in volunteer.declines { trip.offers(id) }
     }
+}
+
+pub spec fn has_sound_promises(trip: Trip) -> Bool {
+  every stop in trip.stops {
+    every id in stop.promised {
+      any child in trip.children { child.id == id }
+    }
+  }
 }
 
 pub spec fn is_from_guardian(trip: Trip, slip: Slip) -> Bool {

@@ -2,7 +2,7 @@ import random
 import unicode
 
 import ./samples { activity, day, harbor_trip, slip }
-import ./trip { Bus, Child, Volunteer }
+import ./trip { Bus, Child, Stop, Volunteer }
 
 fn found(trip: Trip) -> List<Text> {
   find(trip).map(problem => "{problem.path} {problem.kind.name} {problem.detail}")
@@ -166,4 +166,21 @@ test "a volunteer whose ID only looks empty isn't counted as an adult" {
   var trip = harbor_trip()
   trip.volunteers[2].id = "\u{200E}"
   expect found(trip) == ["volunteers[2] blank_id \u{200E}"]
+}
+
+test "a promise has to name a child exactly, even at a stop with no activities" {
+  var trip = harbor_trip()
+  trip.children[1].is_absent = true
+  trip.stops[1].promised = ["bo", "ann", "bo"]
+  expect found(trip) == []
+
+  trip.stops[1].promised = ["bo", "Ann", "ann ", "Ann"]
+  trip.stops.push(Stop { id: "lunch", promised: ["", "uma"] })
+  expect found(trip) == [
+    "stops[1].promised[1] unknown_child Ann",
+    "stops[1].promised[2] unknown_child ann ",
+    "stops[1].promised[3] unknown_child Ann",
+    "stops[2].promised[0] unknown_child ",
+    "stops[2].promised[1] unknown_child uma",
+  ]
 }

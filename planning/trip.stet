@@ -54,7 +54,12 @@ pub data Slip {
 
 // Stops come one after another, and a stop's activities run at the same time. The first is the main
 // one, and the others are its alternatives, in order of preference.
-pub data Stop { id: Text, activities: List<Activity> = [] }
+pub data Stop {
+  id: Text,
+  activities: List<Activity> = [],
+  // The IDs of the children who were promised a place in the main activity, in any order.
+  promised: List<Text> = [],
+}
 
 // An activity may be offered at several stops, and one answer then covers them all.
 pub data Activity {

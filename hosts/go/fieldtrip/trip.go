@@ -68,6 +68,9 @@ type Slip struct {
 type Stop struct {
 	ID         string     `json:"id"`
 	Activities []Activity `json:"activities,omitempty"`
+	// Promised has the IDs of the children who were promised a place in the main activity, in any
+	// order. They're placed first, if they attend, have a signed yes for it and fit its Capacity.
+	Promised []string `json:"promised,omitempty"`
 }
 
 // Activity is something that needs permission. It may be offered at several stops, and one answer
