@@ -40,6 +40,40 @@ pub fn assign(choices: [List<Size>], room: [Size]) -> List<Size?> {
   places
 }
 
+// Does what `assign` does, but first gives place 0 to the people who were promised it and can take
+// it. If they don't all fit, it chooses among them as `assign` would.
+pub fn assign_promised_first(
+  choices: [List<Size>],
+  room: [Size],
+  is_promised: [Bool],
+) -> List<Size?> {
+  require is_promised.size == choices.size
+  claim result.size == choices.size
+  claim every person, place in result {
+    if place is some(given) { choices[person].has(given) }
+  }
+
+  claim fits(result, room) and wastes_no_room(result, choices, room)
+
+  has_promises = any person, own in choices { is_promised[person] and own.has(0) }
+  if not has_promises { return assign(choices, room) }
+
+  // The first round closes place 0 to everyone else. They still take part, so that if promises have
+  // to be broken, the fewest people are left with no place.
+  reserved = List.filled_by(choices.size, person => {
+    choices[person].filter(place => place > 0 or is_promised[person])
+  })
+
+  is_kept = assign(reserved, room).map(place => place == 0)
+
+  // In the second round, the rest share what's left, and a broken promise counts for nothing.
+  rest = List.filled_by(choices.size, person => choices[person].filter(_ => not is_kept[person]))
+  var left = copy room
+  left[0] -= is_kept.count(each => each)
+  places = assign(rest, left)
+  List.filled_by(choices.size, person => if is_kept[person] { 0 } else { places[person] })
+}
+
 fn uses_room_well(places: [Size?], choices: [List<Size>], room: [Size]) -> Bool {
   require places.size == choices.size
   claim result == (fits(places, room) and wastes_no_room(places, choices, room))

@@ -184,7 +184,9 @@ fn place_children(stop: Stop, children: [Permissions]) -> List<Placement> {
   })
 
   room: List<Size> = stop.activities.map(activity => activity.capacity else children.size)
-  places = matching.assign(choices, room)
+  promised = Set.of(stop.promised)
+  is_promised = children.map(child => promised.has(child.child))
+  places = matching.assign_promised_first(choices, room, is_promised)
   placed = List.filled_by(children.size, at => {
     Placement { id: children[at].child, place: places[at] else stop.activities.size }
   })
