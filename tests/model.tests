@@ -137,8 +137,19 @@ fn own_activity(trip: Trip, stop: Stop, lists: StopPlan, of: Child) -> Text? {
   })?.id
 }
 
-// The fewest children who can sit a stop out. Any set of its activities leaves out the children who
-// may do nothing else, beyond those that it has room for. By Hall's theorem, the worst set decides.
+// The children whose promise can be kept if there's room, in the roster's order.
+pub fn promised(trip: Trip, stop: Stop) -> List<Child> {
+  main = stop.activities.first() else return []
+  trip.children.filter(child => {
+    stop.promised.has(child.id)
+      and attends(trip, child)
+      and activity_decision(trip, child, main.id).status == :granted
+  })
+}
+
+// The fewest children who can sit a stop out, promises aside. Any set of its activities leaves out
+// the children who may do nothing else, beyond those that it has room for. By Hall's theorem, the
+// worst set decides.
 pub fn fewest_sitting_out(trip: Trip, stop: Stop) -> Int {
   permitted = trip.children.filter(child => attends(trip, child)).map(child => {
     stop.activities.filter(each => activity_decision(trip, child, each.id).status == :granted)

@@ -34,7 +34,8 @@ pub fn random_trip(seed: u64) -> Trip {
   }
 }
 
-// More of its children attend, so that teams outgrow groups and buses, and many have a wish.
+// More of its children attend, so that teams outgrow groups and buses, and many have a wish. Some
+// stops have promises, which may be repeated, or be more than can be kept.
 pub fn random_trip_in_teams(seed: u64) -> Trip {
   var trip = Trip { ..random_trip(seed), in_teams: true }, rng = random.new(~seed)
   offered = trip.activity_ids().keys()
@@ -55,6 +56,13 @@ pub fn random_trip_in_teams(seed: u64) -> Trip {
   for edit child in trip.children {
     if rng.below(4) == 0 { child.chaperone = rng.choice(trip.volunteers)?.id else "" }
     child.guardians += names("adult ", 9).filter(_ => rng.below(12) == 0)
+  }
+
+  for edit stop in trip.stops {
+    if rng.below(3) == 0 { continue }
+    for _ in 0..rng.below(12) {
+      if rng.choice(trip.children) is some(child) { stop.promised.push(child.id) }
+    }
   }
 
   trip

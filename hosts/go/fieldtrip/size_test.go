@@ -81,6 +81,42 @@ func TestAWholeDistrictInTeams(t *testing.T) {
 	expectEqual(t, inTeams, children)
 }
 
+func TestAWholeDistrictWithPromises(t *testing.T) {
+	const children = 10_000
+	trip := largeTrip(children, 4)
+	for s := range trip.Stops {
+		// The first stop's promises all fit, and the last one's are for everyone.
+		for _, child := range trip.Children[children-(s+1)*children/5:] {
+			trip.Stops[s].Promised = append(trip.Stops[s].Promised, child.ID)
+		}
+	}
+	for s, stop := range mustPlan(t, trip).Stops {
+		promised := map[string]bool{}
+		for _, id := range trip.Stops[s].Promised {
+			promised[id] = true
+		}
+		main := trip.Stops[s].Activities[0]
+		placed, unpromised, broken := 0, 0, 0
+		for _, group := range stop.Groups {
+			for _, id := range group.Children {
+				if group.Activity == main.ID {
+					placed++
+					if !promised[id] {
+						unpromised++
+					}
+				}
+			}
+		}
+		for _, other := range stop.Alternatives {
+			if promised[other.Child] && other.Reason == ReasonNoRoom {
+				broken++
+			}
+		}
+		expectEqual(t, placed, *main.Capacity)
+		expectEqual(t, min(unpromised, broken), 0)
+	}
+}
+
 func TestTheLargestNumbers(t *testing.T) {
 	const most = math.MaxUint32
 	capacity := most
