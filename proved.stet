@@ -189,6 +189,26 @@ pub fn nobody_is_sent_to_what_is_called_off(trip: Trip) -> Plan {
   fieldtrip.plan(trip)
 }
 
+// If my child was promised a place, I'm never told that there was no room while a child with no
+// promise is in that activity.
+pub fn no_promise_gives_way_to_a_child_without_one(trip: Trip) -> Plan {
+  claim if succeeds {
+    result.stops.size == trip.stops.size and every at, stop in trip.stops {
+      every mine in result.stops[at].alternatives {
+        if stop.promised.has(mine.child) and mine.reason == :no_room {
+          every group in result.stops[at].groups {
+            if stop.activities.first() is some(main) and group.activity == main.id {
+              every child in group.children { stop.promised.has(child) }
+            }
+          }
+        }
+      }
+    }
+  }
+
+  fieldtrip.plan(trip)
+}
+
 // A plan that's ready hasn't forgotten my child. They have a seat on a bus, unless they're absent
 // or a guardian signed a no for the trip.
 pub fn a_ready_plan_forgets_nobody(trip: Trip) -> Plan {

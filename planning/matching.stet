@@ -54,6 +54,8 @@ pub fn assign_promised_first(
   }
 
   claim fits(result, room) and wastes_no_room(result, choices, room)
+  claim keeps_promises(result, choices, is_promised)
+  claim if not is_promised.has(true) { result == assign(choices, room) }
 
   has_promises = any person, own in choices { is_promised[person] and own.has(0) }
   if not has_promises { return assign(choices, room) }
@@ -64,14 +66,33 @@ pub fn assign_promised_first(
     choices[person].filter(place => place > 0 or is_promised[person])
   })
 
-  is_kept = assign(reserved, room).map(place => place == 0)
+  first = assign(reserved, room)
 
   // In the second round, the rest share what's left, and a broken promise counts for nothing.
-  rest = List.filled_by(choices.size, person => choices[person].filter(_ => not is_kept[person]))
+  rest = List.filled_by(choices.size, person => choices[person].filter(_ => first[person] != 0))
   var left = copy room
-  left[0] -= is_kept.count(each => each)
-  places = assign(rest, left)
-  List.filled_by(choices.size, person => if is_kept[person] { 0 } else { places[person] })
+  left[0] -= first.count(place => place == 0)
+  second = assign(rest, left)
+  places: List<Size?> =
+    List.filled_by(choices.size, person => if first[person] == 0 { 0 } else { second[person] })
+  prove every person, place in first {
+    if place == 0 { is_promised[person] and second[person] is none }
+  }
+
+  proof rounds_add_up(first, second, places)
+  prove fits(places, room)
+  prove wastes_no_room(places, choices, room)
+  prove if headcount(first, 0) == room[0] {
+    every place in second { place != 0 }
+  }
+
+  prove if headcount(first, 0) != room[0] {
+    every person, place in first {
+      if is_promised[person] and choices[person].has(0) { reserved[person].has(0) and place == 0 }
+    }
+  }
+
+  places
 }
 
 fn uses_room_well(places: [Size?], choices: [List<Size>], room: [Size]) -> Bool {
@@ -130,5 +151,33 @@ pub spec fn wastes_no_room(places: [Size?], choices: [List<Size>], room: [Size])
       (places[person] is some(given) and given <= place)
         or (place < room.size and headcount(places, place) == room[place])
     }
+  }
+}
+
+// Place 0 has everyone who was promised it and can take it, or else it has nobody who wasn't.
+pub spec fn keeps_promises(places: [Size?], choices: [List<Size>], is_promised: [Bool]) -> Bool {
+  places.size == choices.size == is_promised.size
+    and ((every person, place in places {
+      if is_promised[person] and choices[person].has(0) { place == 0 }
+    })
+      or every person, place in places {
+        if place == 0 { is_promised[person] }
+      })
+}
+
+proof fn rounds_add_up(first: [Size?], second: [Size?], places: [Size?]) {
+  require first.size == second.size == places.size
+  require every person, place in places {
+    if first[person] == 0 { place == 0 and second[person] is none } else { place == second[person] }
+  }
+
+  claim every place: Int {
+    headcount(places, place)
+      == headcount(second, place) + if place == 0 { headcount(first, 0) } else { 0 }
+  }
+
+  if places.size > 0 {
+    last = places.size - 1
+    rounds_add_up(first[..last], second[..last], places[..last])
   }
 }

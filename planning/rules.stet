@@ -23,6 +23,8 @@ pub spec fn hold_at_stop(trip: Trip, stop: Stop, lists: StopPlan) -> Bool {
     and has_each_child_once(trip, lists)
     and stops.keeps_to_capacity(lists, stop)
     and wastes_no_place(trip, stop, lists)
+    and keeps_promises(trip, stop, lists)
+    and stops.gives_no_room_fairly(lists, stop)
     and stops.wastes_no_adult(lists, trip)
     and stops.alternatives_match_groups(lists, stop)
     and has_enough_adults_where_ready(trip, stop, lists)
@@ -59,6 +61,18 @@ pub spec fn wastes_no_place(trip: Trip, stop: Stop, lists: StopPlan) -> Bool {
           stops.is_full(activity, lists.groups)
         }
       }
+    }
+  }
+}
+
+// Each promised child who attends, and may do the main activity, is in it, unless it has only
+// promised children. By `wastes_no_place`, it's then full.
+pub spec fn keeps_promises(trip: Trip, stop: Stop, lists: StopPlan) -> Bool {
+  stops.has_only_promised(lists.groups, stop) or every id in stop.promised {
+    if attends(trip, id)
+        and stop.activities.first() is some(main)
+        and consent.is_permitted(roster.slips_for(trip, id), :activity(main.id)) {
+      stops.is_in_main(id, lists.groups, stop)
     }
   }
 }
@@ -122,7 +136,8 @@ pub proof fn sound_stop_keeps_them(
   require stops.is_sound(lists, trip, stop, children.filter(child => child.is_attending))
   require stops.keeps_to_capacity(lists, stop), stops.wastes_no_adult(lists, trip)
   require stops.wastes_no_place(lists, stop, children.filter(child => child.is_attending))
-  require stops.alternatives_match_groups(lists, stop)
+  require stops.keeps_promises(lists, stop, children.filter(child => child.is_attending))
+  require stops.alternatives_match_groups(lists, stop), stops.gives_no_room_fairly(lists, stop)
   claim hold_at_stop(trip, stop, lists)
 
   prove every child in children {

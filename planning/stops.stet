@@ -71,6 +71,7 @@ pub fn plan(
   claim is_sound(result, trip, stop, children)
   claim keeps_to_capacity(result, stop)
   claim wastes_no_place(result, stop, children)
+  claim keeps_promises(result, stop, children) and gives_no_room_fairly(result, stop)
   claim wastes_no_adult(result, trip)
   claim alternatives_match_groups(result, stop)
   claim groups.adults_short(result.groups) == drafted.shortages.sum()
@@ -116,6 +117,7 @@ pub fn plan(
   }
 
   proof groups_waste_no_place(formed, stop, children, placed)
+  proof groups_keep_promises(formed, stop, children, placed)
   StopPlan {
     stop: stop.id,
     groups: formed,
@@ -128,6 +130,14 @@ fn alternatives(stop: Stop, children: [Permissions], placed: [Placement]) -> Lis
   require placed.size == children.size
   claim if every at, each in placed { each.id == children[at].child } {
     are_as_placed(result, stop, placed)
+  }
+
+  claim every other in result {
+    if other.reason == :no_room {
+      any at, child in children {
+        child.child == other.child and placed[at].place > 0 and may_do_main(child, stop)
+      }
+    }
   }
 
   main = stop.activities.first() else return []
@@ -177,6 +187,7 @@ fn supervision_at(trip: Trip, stop: Stop, place: Size) -> Supervision {
 fn place_children(stop: Stop, children: [Permissions]) -> List<Placement> {
   claim are_permitted(result, stop, children) and are_within_capacity(result, stop)
   claim passes_over_only_full(result, stop, children)
+    and puts_promised_first(result, stop, children)
 
   choices = children.map(child => {
     first_places(stop.activities.size)
@@ -318,6 +329,7 @@ pub spec fn is_draft_for(drafted: Draft, trip: Trip, stop: Stop, children: [Perm
   are_permitted(drafted.placed, stop, children)
     and are_within_capacity(drafted.placed, stop)
     and passes_over_only_full(drafted.placed, stop, children)
+    and puts_promised_first(drafted.placed, stop, children)
     and are_willing(drafted.posted, trip, stop)
     and is_staffed_well(drafted.posted, trip, stop, drafted.placed)
     and are_shortages(drafted.shortages, trip, stop, drafted.placed, drafted.posted)
@@ -368,6 +380,42 @@ pub spec fn comes_after(group: Group, stop: Stop, position: Int) -> Bool {
 
 pub spec fn is_full(activity: Activity, all: [Group]) -> Bool {
   activity.capacity is some(capacity) and groups.headcount(all, activity.id) == capacity
+}
+
+// Each promised child who may do the main activity is in it, unless it has only promised children.
+pub spec fn keeps_promises(lists: StopPlan, stop: Stop, children: [Permissions]) -> Bool {
+  has_only_promised(lists.groups, stop) or every child in children {
+    if stop.promised.has(child.child) and may_do_main(child, stop) {
+      is_in_main(child.child, lists.groups, stop)
+    }
+  }
+}
+
+// Nor is a promised child told that there's no room, unless it has only promised children.
+pub spec fn gives_no_room_fairly(lists: StopPlan, stop: Stop) -> Bool {
+  has_only_promised(lists.groups, stop) or every other in lists.alternatives {
+    if stop.promised.has(other.child) { other.reason != :no_room }
+  }
+}
+
+pub spec fn has_only_promised(all: [Group], stop: Stop) -> Bool {
+  every group in all {
+    if has_main(group, stop) {
+      every id in group.children { stop.promised.has(id) }
+    }
+  }
+}
+
+pub spec fn is_in_main(id: Text, all: [Group], stop: Stop) -> Bool {
+  any group in all { has_main(group, stop) and group.children.has(id) }
+}
+
+pub spec fn has_main(group: Group, stop: Stop) -> Bool {
+  stop.activities.first() is some(main) and group.activity == main.id
+}
+
+pub spec fn may_do_main(child: Permissions, stop: Stop) -> Bool {
+  stop.activities.first() is some(main) and is_granted(child, main.id)
 }
 
 // Each volunteer is in one group or is spare, and one who's spare declined the activity of every

@@ -85,6 +85,40 @@ proof fn groups_waste_no_place(
   }
 }
 
+spec fn puts_promised_first(placed: [Placement], stop: Stop, children: [Permissions]) -> Bool {
+  placed.size == children.size
+    and (are_all_promised(placed, stop) or every at, each in placed {
+      if stop.promised.has(each.id) and may_do_main(children[at], stop) { each.place == 0 }
+    })
+}
+
+spec fn are_all_promised(placed: [Placement], stop: Stop) -> Bool {
+  every each in placed {
+    if each.place == 0 { stop.promised.has(each.id) }
+  }
+}
+
+proof fn groups_keep_promises(
+  formed: [Group],
+  stop: Stop,
+  children: [Permissions],
+  placed: [Placement],
+) {
+  require stop.activities.all_distinct(activity => activity.id)
+  require puts_promised_first(placed, stop, children)
+  require every at, each in placed { each.id == children[at].child }
+  require every group in formed { is_as_placed(group, stop, placed) }
+  require every each in placed {
+    each.place > stop.activities.size or is_grouped(each, formed, stop)
+  }
+
+  claim has_only_promised(formed, stop) or every at, child in children {
+    if stop.promised.has(child.child) and may_do_main(child, stop) {
+      placed[at].place == 0 and is_in_main(child.child, formed, stop)
+    }
+  }
+}
+
 spec fn staff_at(trip: Trip, stop: Stop, placed: [Placement], place: Size) -> Int {
   groups.full_staff(count_at(placed, place), supervision_at(trip, stop, place))
 }
