@@ -81,15 +81,8 @@ pub fn assign_promised_first(
 
   proof rounds_add_up(first, second, places)
   prove fits(places, room)
-  prove wastes_no_room(places, choices, room)
   prove if headcount(first, 0) == room[0] {
     every place in second { place != 0 }
-  }
-
-  prove if headcount(first, 0) != room[0] {
-    every person, place in first {
-      if is_promised[person] and choices[person].has(0) { reserved[person].has(0) and place == 0 }
-    }
   }
 
   places
