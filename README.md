@@ -67,6 +67,11 @@ Your program has two duties that the small caller shows. If it reads slips from 
 ## How slips are read
 Each question is settled separately. A guardian's signed answer replaces their own earlier ones, and a blank replaces nothing. The answer is yes if some guardian's last word is a signed yes, and no guardian's is a no, signed or not. A child attends if that's so for the trip itself, and they aren't absent.
 
+## Promised places
+To keep a place that the office has promised, list the child's exact ID in that stop's `Promised` (`promised` in JSON). They're placed in its main activity before anyone else, and the other children share what's left, even if one of them then sits out. A child who loses their place has the reason `no_room`. The list's order and repeats don't matter, and it has no effect on another stop's activities.
+
+A promise never stands in for a signed yes, and no place is held for a child who lacks one or isn't attending. Nor does it raise a capacity. If more are promised than fit, the usual rules choose among them, and the rest have `no_room`. The plan can still be ready, so look for them among the stop's alternatives.
+
 ## Teams
 Set `InTeams` (`in_teams` in JSON) to give each child one chaperone for the day. A team rides its chaperone's bus, and stays with them at each stop as far as permissions, supervision and group sizes allow. Teams don't change a child's activity, the buses and their adults, who has a seat, or what's missing, apart from group numbers.
 
@@ -108,6 +113,7 @@ The proofs stop at the Stet function `plan`, and don't show that it always retur
 Places are shared out by a graph library whose answer isn't proved, so it's checked each time. It's proved that a plan which passes the check keeps these rules:
 - No activity has more children than its capacity, and one that's called off has no group.
 - A child sits out, or has a later alternative, only if each earlier activity that they may do is full.
+- A promised child who attends, and may do the stop's main activity, is in it, unless it's full and has only promised children. So a promised child never has the reason `no_room` while a child with no promise is in that activity.
 - Each volunteer is in a group or is spare, and one who's spare declined the activity of every group that's short there.
 
 In teams, these are checked too, and what's proved of such a plan relies on them:
@@ -118,7 +124,8 @@ In teams, these are checked too, and what's proved of such a plan relies on them
 Indexes and arithmetic are checked too, where they aren't proved. If a check fails, `MakePlan` returns an error and no plan. That none fails is only tested.
 
 ## What's only tested
-- That no reshuffle of the children would sit fewer out, that no reshuffle of the volunteers would leave the groups less short, that the adults who are asked for are enough once they come, and who goes first when places, adults or seats are short.
+- That no reshuffle of the children would sit fewer out and keep as many promises, that no reshuffle of the volunteers would leave the groups less short, that the adults who are asked for are enough once they come, and who goes first when places, adults or seats are short.
+- That the children who are left after the promises are placed by the usual rules, who goes first when too many are promised, and that a list's order and repeats don't matter.
 - Who gets which chaperone, who's unmatched, that no other posting of the adults keeps teams together better, how a team's groups are formed, the order of the lists, and that teams leave the rest of the plan as it would be without them.
 - That without teams, groups are as few and as even as they can be, and that the plan takes no more buses from the top of the list than it needs. Another choice of buses might need fewer.
 - The reason for each alternative, the spelling of a pickup name, which characters count as blank, which words mean nobody, that case, outer spaces and unseen characters are ignored, and that alternatives and a family's questions are in order and aren't repeated.
