@@ -80,34 +80,38 @@ A child's wish is the volunteer in their `Chaperone`, or else the first voluntee
 A handover names the group that a child is in whenever it isn't their chaperone's. The small caller prints a card for each team, with its handovers and pickup changes, and then lists the children who didn't get their wish. Neither keeps a plan from being ready.
 
 ## What's proved
-Once a trip has been read from JSON, it's refused exactly when its records have one of the mistakes that NOTES.md lists. The rest holds for every plan that the Stet library returns, with or without teams.
+Once a trip has been read from JSON, it's refused exactly when its records have one of the mistakes that NOTES.md lists under Slips. The rules below hold for every plan that the Stet library returns. In teams, a few of them rest on the checks in the next section.
+
+A guardian's *last word* on a question is any answer of theirs that they haven't replaced on a later signed slip. "Later" goes by the dates as they were entered.
 
 **Permissions**
 - No plan is made from a slip, signed or not, that's dated before `SentOut` or after `AsOf`.
 - A child is in an activity only if one of their guardians signed a yes for it, and each guardian who ever said no has signed a later yes. A child is in a group or on a bus only if that's so for the trip itself, and they aren't absent.
-- Each child has a decision on the trip and on every activity. It's granted exactly when the answer is yes by the rule above, and it's conflicting if two guardians' last words disagree. Its other statuses, and the slips that it names, are just what those last words call for.
-- Pickup is granted exactly when the guardians' last words on it all name the same adult, and one is signed. It's refused exactly when they all say nobody, and one is signed. It's conflicting if two guardians' last words name different adults, or one names an adult and the other says nobody. A name is given exactly when it's granted, isn't blank or a word for nobody, and comes from a signed slip.
-- While a guardian's last word on pickup is that nobody else may, signed or not, no adult is given.
+- Each child has a decision on the trip, on every activity and on pickup, which names just the slips that hold the last words on it. It's unanswered exactly when there are none, and it's conflicting if two guardians' last words disagree.
+- The trip or an activity is granted exactly when the last words are all yes, and one is signed. It's refused exactly when they're all no, and one is signed.
+- Pickup is granted exactly when the last words all name the same adult, and one is signed. It's refused exactly when they're all words for nobody, and one is signed.
+- The plan gives an adult for pickup exactly when it's granted. The name comes from a signed slip, and is never blank or a word for nobody.
+- While a guardian's last word on pickup is a word for nobody, signed or not, no adult is given. That covers only the seven entries listed above, so "No one else" is taken for a name.
 
 **Groups and buses**
 - Every attending child is in exactly one group at each stop, and no other child is in any.
-- A stop's alternatives have just the children whose group misses its main activity, each with that group's activity. So nobody's alternative lacks a signed yes.
+- A stop's alternatives list exactly the children who aren't in its main activity, each with what their group does instead. A stop with no activities lists none.
 - A group is ready exactly when it has the adults that its activity calls for, and it never has too many children. Only volunteers count, none is in two groups at a stop, and none is in an activity that they declined.
-- No child is listed twice among the permissions, no adult fills two places at a stop or on the buses, and no bus is used twice, even under IDs that differ in case, outer spaces or characters that can't be seen.
+- No child is listed twice among the permissions, no adult fills two places at a stop or on the buses, and no bus is used twice, even under two IDs that count as the same.
 - No bus is overfull, and a bus is ready exactly when it has its adults. Each attending child and each volunteer is listed once, on a bus or as having no seat.
 
 **Teams**
 - A child is in at most one team, and is on the same bus as its chaperone. In a ready plan in teams, every attending child has a team.
 - At every stop, each child in a team is either in their chaperone's group, or in exactly one of the team's handovers, and never both. That handover names the group that they're in.
-- A plan without teams lists none, and nobody is unmatched.
+- A plan without teams lists no teams and no unmatched children.
 
 **What's missing**
-- Each question that NOTES.md calls for is listed under the child's guardians, and no other is.
+- A child's guardians are asked each question that NOTES.md calls for under Families, and no other.
 - The groups and buses that are listed are exactly those that aren't ready, each with the adults that it lacks.
 - The adults to find are those that the worst stop's groups lack, or that the buses lack if that's more. The seats to find are those that everyone, with those adults, needs beyond all of the trip's buses.
 - A plan is ready exactly when nothing is missing, which is when every group and bus is ready, everyone has a seat, and no family is listed. Each child who isn't absent is then on a bus, or has a signed no for the trip.
 
-The proofs stop at the Stet function `plan`, and don't show that it always returns. They take three things as given: how names and IDs are compared, which characters count as blank, and which words mean nobody.
+**What the proofs leave out.** They stop at the Stet function `plan`, and don't show that it always returns. Nor do they cover which names and IDs count as the same, which are blank, or which mean nobody. Those are only tested, and have known bugs, which REVIEWS.md lists. Case, outer spaces and characters that can't be seen are meant to be ignored, but "Yılmaz" and "YILMAZ" count as two people, and the blank character U+2800 counts as a name.
 
 ## What's checked on every call
 Places are shared out by a graph library whose answer isn't proved, so it's checked each time. It's proved that a plan which passes the check keeps these rules:
@@ -116,10 +120,10 @@ Places are shared out by a graph library whose answer isn't proved, so it's chec
 - A promised child who attends, and may do the stop's main activity, is in it, unless it's full and has only promised children. So a promised child never has the reason `no_room` while a child with no promise is in that activity.
 - Each volunteer is in a group or is spare, and one who's spare declined the activity of every group that's short there.
 
-In teams, these are checked too, and what's proved of such a plan relies on them:
-- Every child found room in a group, and every child who has a seat found room with a chaperone, or on a bus with no adult.
-- No group is left without children.
-- Moving the adults to their teams left each activity's shortage as it was, and no willing adult spare beside one.
+In teams, these are checked too. The rules above about every child having a group, a bus and a team, and about the adults to find, then rest on them:
+- Every child is put in a group, and no group is empty.
+- Every child who has a seat is put in a team, or on a bus that has no adult.
+- Keeping adults with their teams changes no activity's shortage, and leaves no willing adult spare beside a group that's short.
 
 Indexes and arithmetic are checked too, where they aren't proved. If a check fails, `MakePlan` returns an error and no plan. That none fails is only tested.
 
@@ -128,7 +132,7 @@ Indexes and arithmetic are checked too, where they aren't proved. If a check fai
 - That the children who are left after the promises are placed by the usual rules, who goes first when too many are promised, and that a list's order and repeats don't matter.
 - Who gets which chaperone, who's unmatched, that no other posting of the adults keeps teams together better, how a team's groups are formed, the order of the lists, and that teams leave the rest of the plan as it would be without them.
 - That without teams, groups are as few and as even as they can be, and that the plan takes no more buses from the top of the list than it needs. Another choice of buses might need fewer.
-- The reason for each alternative, the spelling of a pickup name, which characters count as blank, which words mean nobody, that case, outer spaces and unseen characters are ignored, and that alternatives and a family's questions are in order and aren't repeated.
+- The reason for each alternative, the spelling of a pickup name, and that alternatives and a family's questions are in order and aren't repeated.
 - That each mistake in the records is reported, with its kind and place.
 - The JSON that carries a trip and its plan, including that a missing date or a number out of range is refused. The Go package and the caller.
 
