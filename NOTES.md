@@ -1,8 +1,7 @@
 # Notes
 
 ## Open questions
-- **Should a place be held for a promised child who has no signed yes for it yet?** It isn't. The ticket places each attending child on the list, but rules 1 and 2 outrank that, and an empty place could break rule 9. So the child is placed as if they had no promise, and takes the place once the yes comes.
-- **Who should get the places if more are promised than there are?** Rule 8 outranks the promises, so the activity is filled with promised children, chosen by the usual rules: the fewest sit out, and then the roster decides among children who are alike. The rest have `no_room`, and the plan can still be ready, so nothing else tells the office of a broken promise. The alternative is to refuse such a trip as a mistake, which would also stop the plan when the activity is called off.
+None.
 
 ## Rules that must always hold
 1. My child is never put in an activity, or taken on the trip, without a guardian's signed yes.
@@ -51,6 +50,8 @@
 
 **Promises**
 - An attending child in a stop's `promised` is placed in its main activity before anyone else, if they have a signed yes for it and it has room. The other children share the places that are left, even if one of them then sits out.
+- No place is held for a promised child who has no signed yes for it. They're placed as if they had no promise, and take the place once the yes comes.
+- With more promises than places, the capacity holds, and the usual rules choose among the promised. The rest have `no_room`, and the plan can still be ready.
 - A promise is only for the main activity at its own stop. A child whose promise can't be kept has no better claim on an alternative than anyone else.
 - Each entry has to match a child's ID exactly, even at a stop with no activities. Every one that doesn't is reported as `unknown_child`, even if it's a repeat.
 
