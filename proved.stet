@@ -92,7 +92,7 @@ pub fn nobody_is_taken_against_a_no(trip: Trip) -> Plan {
 // whether or not it's signed. Such a date could put my no before the yes that it takes back.
 pub fn no_plan_rests_on_an_impossible_date(trip: Trip) -> Plan {
   claim if succeeds {
-    every slip in trip.slips { trip.sent_out <= slip.dated <= trip.as_of }
+    every slip in trip.slips { trip.sent_out <= slip.dated.moment <= trip.as_of }
   }
 
   fieldtrip.plan(trip)
@@ -329,7 +329,9 @@ pub spec fn has_consent(trip: Trip, child: Text, question: Question) -> Bool {
   has_yes and every no in trip.slips {
     if no.child == child and answer_to(no, question) == :no {
       any yes in trip.slips {
-        is_signed_yes(yes, child, question) and yes.guardian == no.guardian and yes.dated > no.dated
+        is_signed_yes(yes, child, question)
+          and yes.guardian == no.guardian
+          and yes.dated.moment > no.dated.moment
       }
     }
   }
@@ -373,7 +375,7 @@ pub spec fn is_answered_again(trip: Trip, slip: Slip) -> Bool {
     later.child == slip.child
       and later.guardian == slip.guardian
       and later.is_signed
-      and later.dated > slip.dated
+      and later.dated.moment > slip.dated.moment
       and is_visible(later.pickup)
   }
 }
@@ -466,7 +468,7 @@ proof fn no_was_withdrawn(slips: [Slip], no: Slip, question: Question) {
 
   // `max_by` is ordinary code, and without this step the search for its size limit is slow.
   prove later.size <= slips.size <= 1 << 48
-  if later.max_by(slip => slip.dated) is some(last) {
+  if later.max_by(slip => slip.dated.moment) is some(last) {
     prove not consent.is_last_word(slips, last, question, :no)
   }
 }

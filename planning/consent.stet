@@ -68,7 +68,7 @@ pub fn decide_pickup(slips: [Slip]) -> Pickup {
 
   // Slips that agree may spell the name differently, and their order mustn't decide which is shown.
   signed = kept.filter(each => each.slip.is_signed)
-  latest = signed.max_by(each => (each.slip.dated, each.slip.pickup[..]))
+  latest = signed.max_by(each => (each.slip.dated.moment, each.slip.pickup[..]))
 
   // The slip that gives the spelling names an adult, and every last word agrees with it.
   prove if decision.status == :granted and latest is some(chosen) {
@@ -125,7 +125,7 @@ fn Mark.replaces(self, earlier: Mark) -> Bool {
   @reply != :blank
     and @slip.is_signed
     and @slip.guardian == earlier.slip.guardian
-    and @slip.dated > earlier.slip.dated
+    and @slip.dated.moment > earlier.slip.dated.moment
 }
 
 // A guardian's unsigned change of mind isn't a conflict, since their signature would settle it.
@@ -215,7 +215,7 @@ pub spec fn says(slip: Slip, question: Question, answer: Answer) -> Bool {
 }
 
 pub spec fn is_signed_after(later: Slip, slip: Slip) -> Bool {
-  later.is_signed and later.guardian == slip.guardian and later.dated > slip.dated
+  later.is_signed and later.guardian == slip.guardian and later.dated.moment > slip.dated.moment
 }
 
 // The decision is just what the guardians' last words on pickup call for. It's settled if one is

@@ -1,11 +1,11 @@
-import ./samples { day }
+import ./samples { day, utc }
 
 fn signed(guardian: Str, on: Int, boat: Answer, pickup: Str = "") -> Slip {
   Slip {
     id: "{guardian} {on}",
     child: "ann",
     guardian,
-    dated: day(on),
+    dated: utc(day(on)),
     is_signed: true,
     activities: Map.of_pairs([("boat", boat)]),
     pickup,

@@ -183,15 +183,15 @@ fn in_slip_contents(trip: Trip) -> List<Problem> {
   var problems = List<Problem>()
   for at, slip in trip.slips {
     // A mistyped year would let this slip override everything that its guardian sends afterward.
-    if slip.dated > trip.as_of {
+    if slip.dated.moment > trip.as_of {
       path = "slips[{at}].dated"
-      problems.push(Problem { kind: :dated_in_future, path, detail: "{slip.dated}" })
+      problems.push(Problem { kind: :dated_in_future, path, detail: "{slip.dated.moment}" })
     }
 
     // Or it would let what the guardian sent before override this slip.
-    if slip.dated < trip.sent_out {
+    if slip.dated.moment < trip.sent_out {
       path = "slips[{at}].dated"
-      problems.push(Problem { kind: :dated_too_early, path, detail: "{slip.dated}" })
+      problems.push(Problem { kind: :dated_too_early, path, detail: "{slip.dated.moment}" })
     }
 
     if is_damaged(slip.pickup) {
@@ -261,5 +261,5 @@ pub spec fn is_from_guardian(trip: Trip, slip: Slip) -> Bool {
 }
 
 pub spec fn has_sound_contents(trip: Trip, slip: Slip) -> Bool {
-  trip.sent_out <= slip.dated <= trip.as_of and not slip.pickup.contains("\u{FFFD}")
+  trip.sent_out <= slip.dated.moment <= trip.as_of and not slip.pickup.contains("\u{FFFD}")
 }

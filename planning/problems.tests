@@ -1,7 +1,7 @@
 import random
 import unicode
 
-import ./samples { activity, day, harbor_trip, slip }
+import ./samples { activity, day, harbor_trip, slip, utc }
 import ./trip { Bus, Child, Stop, Volunteer }
 
 fn found(trip: Trip) -> List<Text> {
@@ -125,15 +125,15 @@ test "a no for a mistyped activity isn't lost" {
 
 test "a slip may be dated now, but no later" {
   var trip = harbor_trip()
-  trip.slips[0].dated = day(9)
-  trip.slips[1].dated = day(9) + 1s
+  trip.slips[0].dated = utc(day(9))
+  trip.slips[1].dated = utc(day(9) + 1s)
   expect found(trip) == ["slips[1].dated dated_in_future {day(9) + 1s}"]
 }
 
 test "a slip may be dated as the slips went out, but no earlier, signed or not" {
   var trip = harbor_trip()
-  trip.slips[0].dated = day(0)
-  trip.slips[1].dated = day(0) - 1us
+  trip.slips[0].dated = utc(day(0))
+  trip.slips[1].dated = utc(day(0) - 1us)
   trip.slips[1].is_signed = each(true, false)
   trip.children[1].is_absent = each(true, false)
   expect found(trip) == ["slips[1].dated dated_too_early {day(0) - 1us}"]
@@ -143,7 +143,7 @@ test "a trip can be planned before its slips go out, but no slip can be back yet
   var trip = Trip { ..harbor_trip(), sent_out: day(11), slips: [] }
   expect found(trip) == []
 
-  trip.slips.push(Slip { ..slip("ann", []), dated: day(10) })
+  trip.slips.push(Slip { ..slip("ann", []), dated: utc(day(10)) })
   expect found(trip)
     == ["slips[0].dated dated_in_future {day(10)}", "slips[0].dated dated_too_early {day(10)}"]
 }

@@ -1,8 +1,14 @@
 // Builds the records that tests start from.
 
+import ./dates { SlipDate }
 import ./trip { Activity, Answer, Bus, Child, Headcount, Slip, Stop, Supervision, Trip, Volunteer }
 
 pub fn day(number: Int) -> Moment { Moment.from_seconds(1_800_000_000 + number * 86_400) }
+
+pub fn written(date: Str) -> SlipDate { SlipDate.read(date) else panic("a test's date is valid") }
+
+// The moment, as it's written in UTC. Each `day` is at 08:00 there, so it has a time.
+pub fn utc(moment: Moment) -> SlipDate { written("{moment}") }
 
 pub fn child(id: Str) -> Child { Child { id, guardians: ["{id}'s mom", "{id}'s dad"] } }
 
@@ -12,7 +18,7 @@ pub fn slip(child_id: Str, answers: [(Text, Answer)]) -> Slip {
     id: "{child_id}'s slip",
     child: child_id,
     guardian: "{child_id}'s mom",
-    dated: day(1),
+    dated: utc(day(1)),
     is_signed: true,
     trip: :yes,
     activities: Map.of_pairs(answers),

@@ -4,6 +4,8 @@
 
 import json { Json }
 
+import ./dates { SlipDate }
+
 pub type Headcount = Int where 1 <= it <= 4_294_967_295
 
 pub data Trip is Json {
@@ -42,7 +44,7 @@ pub data Slip {
   id: Text,
   child: Text,
   guardian: Text,
-  dated: Moment,
+  dated: SlipDate,
   is_signed: Bool = false,
   // Whether the child may go on the trip at all.
   trip: Answer = :blank,

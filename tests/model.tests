@@ -53,7 +53,7 @@ fn standing(trip: Trip, of: Child, answer: fn(Slip) -> Text) -> List<Slip> {
     sent = trip.slips.filter(slip => slip.child == of.id and slip.guardian == guardian)
     var own = List<Slip>()
     for number in 0..=5 {
-      today = sent.filter(slip => slip.dated == day(number) and answer(slip) != "")
+      today = sent.filter(slip => slip.dated.moment == day(number) and answer(slip) != "")
       if today.any(slip => slip.is_signed) { own.clear() }
       own.extend(today)
     }

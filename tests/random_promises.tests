@@ -3,7 +3,7 @@
 import ./model
 import ./trips { random_trip_in_teams }
 import /fieldtrip { plan }
-import /planning/samples { day }
+import /planning/samples { day, utc }
 import /planning/stops { StopPlan }
 import /planning/trip { Child, Slip, Stop, Trip }
 
@@ -62,7 +62,7 @@ test "if promises are broken, no other choice of them sits fewer children out" (
         id: "no for {child.id}",
         child: child.id,
         guardian: child.guardians[0],
-        dated: day(4),
+        dated: utc(day(4)),
         activities: Map.of_pairs([(stop.activities[0].id, :no)]),
       })
     }

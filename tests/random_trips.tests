@@ -3,7 +3,7 @@
 import ./model
 import ./trips { random_trip }
 import /fieldtrip { Plan, plan }
-import /planning/samples { day, names }
+import /planning/samples { day, names, utc }
 import /planning/trip { Slip, Trip, Volunteer }
 
 test "permissions agree with a plain model" (seed: u64) {
@@ -180,7 +180,7 @@ test "one round of calls settles every family, and nobody else is left waiting" 
           id: "reply {trip.slips.size}",
           child: need.child,
           guardian,
-          dated: day(4),
+          dated: utc(day(4)),
           is_signed: true,
         }
 

@@ -3,7 +3,7 @@
 
 import random { Rng }
 
-import /planning/samples { activity, day, names }
+import /planning/samples { activity, day, names, utc }
 import /planning/trip { Activity, Answer, Bus, Child, Slip, Stop, Supervision, Trip, Volunteer }
 
 pub fn random_trip(seed: u64) -> Trip {
@@ -108,7 +108,7 @@ fn random_slip(edit rng: Rng, id: Str, of: Child, offered: [Text]) -> Slip {
     id,
     child: of.id,
     guardian: of.guardians[rng.below(of.guardians.size)],
-    dated: day(rng.below(3)),
+    dated: utc(day(rng.below(3))),
     is_signed: rng.below(6) > 0,
     trip: answers[rng.below(6)],
     activities: Map.of(answered, each => (each, answers[rng.below(6)])),
