@@ -18,7 +18,7 @@ import ./planning/trip { Answer, Slip, Trip }
 
 // If my child is in an activity, or has it as their alternative, one of their guardians signed a
 // yes for it. And if I ever said no, even on a slip that I forgot to sign, I signed a yes afterward
-// myself.
+// myself. A yes with a time isn't after a no that has only that day's date.
 pub fn nobody_is_placed_against_a_no(trip: Trip) -> Plan {
   claim if succeeds {
     every lists in result.stops {
@@ -329,12 +329,19 @@ pub spec fn has_consent(trip: Trip, child: Text, question: Question) -> Bool {
   has_yes and every no in trip.slips {
     if no.child == child and answer_to(no, question) == :no {
       any yes in trip.slips {
-        is_signed_yes(yes, child, question)
-          and yes.guardian == no.guardian
-          and yes.dated.moment > no.dated.moment
+        is_signed_yes(yes, child, question) and yes.guardian == no.guardian and comes_after(yes, no)
       }
     }
   }
+}
+
+// If my slip has only a date, I may have written it at any time that day, so one with a time on the
+// same day doesn't count as coming after it.
+pub spec fn comes_after(later: Slip, slip: Slip) -> Bool {
+  start = slip.dated.moment.micros()
+  is_that_day = start <= later.dated.moment.micros() < start + 24h.micros()
+  later.dated.moment > slip.dated.moment
+    and not (not slip.dated.has_time and later.dated.has_time and is_that_day)
 }
 
 pub spec fn is_signed_yes(slip: Slip, child: Text, question: Question) -> Bool {
@@ -375,7 +382,7 @@ pub spec fn is_answered_again(trip: Trip, slip: Slip) -> Bool {
     later.child == slip.child
       and later.guardian == slip.guardian
       and later.is_signed
-      and later.dated.moment > slip.dated.moment
+      and comes_after(later, slip)
       and is_visible(later.pickup)
   }
 }

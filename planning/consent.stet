@@ -215,7 +215,11 @@ pub spec fn says(slip: Slip, question: Question, answer: Answer) -> Bool {
 }
 
 pub spec fn is_signed_after(later: Slip, slip: Slip) -> Bool {
-  later.is_signed and later.guardian == slip.guardian and later.dated.moment > slip.dated.moment
+  gap = later.dated.moment.micros() - slip.dated.moment.micros()
+  later.is_signed
+    and later.guardian == slip.guardian
+    and gap > 0
+    and (slip.dated.has_time or not later.dated.has_time or gap >= 24h.micros())
 }
 
 // The decision is just what the guardians' last words on pickup call for. It's settled if one is

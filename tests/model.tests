@@ -1,8 +1,9 @@
 // A plain model of the rules in NOTES.md. It's slow and obvious, and calls none of the planner.
 
+import time { Timestamp }
+
 import /planning/consent { Decision, Status }
 import /planning/families { Family, Need }
-import /planning/samples { day }
 import /planning/stops { StopPlan }
 import /planning/trip { Activity, Answer, Child, Slip, Stop, Trip }
 
@@ -45,23 +46,36 @@ fn decision(trip: Trip, of: Child, answer: fn(Slip) -> Text) -> Decision {
   Decision { status: status(slips, answer), slips: slips.map(slip => slip.id) }
 }
 
-// Reads each guardian's slips a day at a time. A signed answer clears what they said on earlier
-// days.
+// Reads each guardian's slips in the order of their dates. A signed answer clears what they said
+// before it.
 fn standing(trip: Trip, of: Child, answer: fn(Slip) -> Text) -> List<Slip> {
   var kept = Set<Text>()
   for guardian in of.guardians {
     sent = trip.slips.filter(slip => slip.child == of.id and slip.guardian == guardian)
     var own = List<Slip>()
-    for number in 0..=5 {
-      today = sent.filter(slip => slip.dated.moment == day(number) and answer(slip) != "")
-      if today.any(slip => slip.is_signed) { own.clear() }
-      own.extend(today)
+    for slip in sent.filter(each => answer(each) != "").sorted_by(each => each.dated.moment) {
+      if slip.is_signed { own.retain(earlier => outlasts(earlier, slip)) }
+      own.push(slip)
     }
 
     kept.extend(own.map(slip => slip.id))
   }
 
   trip.slips.filter(slip => kept.has(slip.id))
+}
+
+fn outlasts(earlier: Slip, next: Slip) -> Bool {
+  gap = next.dated.moment - earlier.dated.moment
+  gap == 0s or (is_at_midnight(earlier) and not is_at_midnight(next) and gap < 24h)
+}
+
+fn is_at_midnight(slip: Slip) -> Bool {
+  (stamp, offset) = Timestamp.parse_zoned("{slip.dated}") catch _ {
+    panic("a slip's date is valid")
+  }
+
+  (seconds, nanos) = stamp.to_parts()
+  (seconds + offset * 60) % 86_400 == 0 and nanos == 0
 }
 
 fn status(slips: [Slip], answer: fn(Slip) -> Text) -> Status {

@@ -3,7 +3,8 @@
 
 import random { Rng }
 
-import /planning/samples { activity, day, names, utc }
+import /planning/dates { SlipDate }
+import /planning/samples { activity, day, names, utc, written }
 import /planning/trip { Activity, Answer, Bus, Child, Slip, Stop, Supervision, Trip, Volunteer }
 
 pub fn random_trip(seed: u64) -> Trip {
@@ -89,6 +90,16 @@ fn random_child(edit rng: Rng, id: Str) -> Child {
   Child { id, guardians, is_absent: rng.below(9) == 0 }
 }
 
+// Half of the dates often tie. The others are on the same days, with or without a time, and in
+// zones that put some of them exactly 24 hours apart.
+fn random_date(edit rng: Rng) -> SlipDate {
+  if rng.below(2) == 0 { return utc(day(rng.below(3))) }
+
+  times: List<Text> = ["00:00:00", "00:00:00", "00:00:00", "00:00:01", "19:00:00", "23:59:59"]
+  zones: List<Text> = ["Z", "Z", "-05:00", "+05:00"]
+  written("2027-01-{16 + rng.below(2)}T{times[rng.below(6)]}{zones[rng.below(4)]}")
+}
+
 fn random_slip(edit rng: Rng, id: Str, of: Child, offered: [Text]) -> Slip {
   answers: List<Answer> = [:yes, :yes, :yes, :yes, :blank, :no]
   nobody: List<Text> = ["-", " N/A", "Na", "no", "NONE ", "Nobody", "no one"]
@@ -108,7 +119,7 @@ fn random_slip(edit rng: Rng, id: Str, of: Child, offered: [Text]) -> Slip {
     id,
     child: of.id,
     guardian: of.guardians[rng.below(of.guardians.size)],
-    dated: utc(day(rng.below(3))),
+    dated: random_date(edit rng),
     is_signed: rng.below(6) > 0,
     trip: answers[rng.below(6)],
     activities: Map.of(answered, each => (each, answers[rng.below(6)])),
