@@ -1,7 +1,7 @@
 # Notes
 
 ## Open questions
-None.
+- **Should a slip that has only a date stand for 25 hours on the day that the clocks go back?** It stands for 24, as the ticket says, so a yes in that day's last hour replaces a no that has only the date. A slip carries its offset and not its zone's rules, so that looks just like the ticket's yes at 19:00-05:00, which has to replace a no at 00:00Z.
 
 ## Rules that must always hold
 1. My child is never put in an activity, or taken on the trip, without a guardian's signed yes.
@@ -19,6 +19,7 @@ None.
 13. My child is in at most one team, and rides its chaperone's bus. In a ready plan in teams, every attending child has a team.
 14. At every stop, each child in my team is either in my group or in exactly one of my handovers, which names the group that they're really in.
 15. If my child was promised a place, I'm never told that there was no room while a child with no promise is in that activity.
+16. A no of mine that has only a date is never overridden by a yes with a time on that same day, which is the 24 hours from the no's midnight.
 
 ## Other rules
 **Slips**
@@ -26,9 +27,10 @@ None.
 - A newer slip replaces only the same guardian's answers. One guardian's newer yes never overrides another's no.
 - An unsigned no suspends a signed yes, and the family is contacted. It doesn't count as a refusal.
 - A child attends on a signed yes for the trip itself, which is its own question on the slip. A yes for an activity doesn't imply it.
-- A yes and a no with the same date conflict, even from one guardian, so give a time of day to order slips from the same day.
+- A yes and a no conflict, even from one guardian, if both are signed and neither replaces the other.
+- Two slips that each have only a date are ordered by their midnights, so the same date in two time zones isn't a tie. A slip that has only a date replaces one with a time before its midnight.
 - A guardian's unsigned change to their own signed answer leaves the question "unsigned", which is unresolved.
-- One guardian can name an adult for pickup. Names are compared ignoring case, outer spaces and characters that can't be seen, and the latest signed slip gives the spelling. To withdraw one, a later signed slip names someone else, or has a word for nobody.
+- One guardian can name an adult for pickup. Names are compared ignoring case, outer spaces and characters that can't be seen, and the latest signed slip gives the spelling, counting one that has only a date as midnight. To withdraw one, a later signed slip names someone else, or has a word for nobody.
 - The words for nobody are all one answer, a no, so "N/A" agrees with "None" and conflicts with another guardian's name. If it's unsigned, it suspends the guardian's earlier choice, and the family is asked.
 - A pickup name or an ID is blank if nothing in it can be seen, as with spaces, zero-width characters and direction marks.
 - A tab or a line break inside a name or an ID counts, as a space does. Other control characters are ignored, and so are joiners and direction marks, in any script.

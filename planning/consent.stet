@@ -120,12 +120,11 @@ fn stands(marks: [Mark], one: Mark) -> Bool {
   one.reply != :blank and not marks.any(other => other.replaces(one))
 }
 
-// Slips with the same date don't replace each other, since nobody knows which came last.
 fn Mark.replaces(self, earlier: Mark) -> Bool {
   @reply != :blank
     and @slip.is_signed
     and @slip.guardian == earlier.slip.guardian
-    and @slip.dated.moment > earlier.slip.dated.moment
+    and @slip.dated.is_surely_after(earlier.slip.dated)
 }
 
 // A guardian's unsigned change of mind isn't a conflict, since their signature would settle it.

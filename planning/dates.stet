@@ -25,3 +25,10 @@ pub SlipDate is Shown, FromText {
     SlipDate { moment, has_time: clock.bytes.any(c => c is '1'..='9'), written }
   }
 }
+
+// It's false both ways if nobody knows which came last. That's so for the same date, and for a time
+// on the day of a slip that has only a date.
+pub fn SlipDate.is_surely_after(self, other: SlipDate) -> Bool {
+  gap = @moment - other.moment
+  if @has_time and not other.has_time { gap >= 24h } else { gap > 0s }
+}

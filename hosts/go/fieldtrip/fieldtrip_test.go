@@ -153,8 +153,9 @@ func TestWhatIsMissing(t *testing.T) {
 func TestDatesAreComparedAsInstants(t *testing.T) {
 	trip := harborTrip()
 	trip.AsOf = day(9).Add(123456789 * time.Nanosecond)
+	trip.Slips[0].Dated = day(1).Add(9 * time.Hour)
 	// Its clock reads earlier than the first slip's, but it was signed an hour after.
-	later := day(1).Add(time.Hour).In(time.FixedZone("", -5*60*60))
+	later := trip.Slips[0].Dated.Add(time.Hour).In(time.FixedZone("", -5*60*60))
 	trip.Slips = append(trip.Slips, Slip{ID: "5", Child: "ann", Guardian: "ida", Dated: later, IsSigned: true, Trip: No})
 	expectEqual(t, mustPlan(t, trip).Children[0].Trip.Status, Refused)
 }

@@ -52,6 +52,8 @@ type Slip struct {
 	Child    string `json:"child"`
 	Guardian string `json:"guardian"`
 	// Dated is required. A zero time is refused, since it would make this the oldest slip.
+	// Exactly midnight, in its own Location, means that the slip has only a date. A slip with any
+	// other time then replaces it only if it's dated at least 24 hours later.
 	Dated    time.Time `json:"dated,omitzero"`
 	IsSigned bool      `json:"is_signed,omitempty"`
 	// Trip is whether the child may go on the trip at all.
