@@ -174,6 +174,22 @@ pub fn nobody_is_counted_twice(trip: Trip) -> Plan {
   plan
 }
 
+// My no can't miss an activity because it's written another way. Any two IDs that count as the same
+// are written alike, whether they're in a child's permissions or on a group at any stop.
+pub fn no_activity_has_two_spellings(trip: Trip) -> Plan {
+  claim if succeeds {
+    every one: Text {
+      every other: Text {
+        if has_activity(result, one) and has_activity(result, other) {
+          one == other or name_key(one) != name_key(other)
+        }
+      }
+    }
+  }
+
+  fieldtrip.plan(trip)
+}
+
 // Nobody is sent to an activity that's called off at their stop.
 pub fn nobody_is_sent_to_what_is_called_off(trip: Trip) -> Plan {
   claim if succeeds {
@@ -358,6 +374,12 @@ pub spec fn may_come(trip: Trip, child: Text) -> Bool {
 }
 
 pub spec fn are_different(ids: [Text]) -> Bool { ids.all_distinct(id => name_key(id)) }
+
+pub spec fn has_activity(plan: Plan, id: Text) -> Bool {
+  (any child in plan.children { child.activities.has(id) }) or any lists in plan.stops {
+    any group in lists.groups { group.activity == id }
+  }
+}
 
 pub spec fn is_signed_for(trip: Trip, child: Text, name: Text) -> Bool {
   any slip in trip.slips {

@@ -238,12 +238,23 @@ pub spec fn has_sound_chaperones(trip: Trip) -> Bool {
 
 pub spec fn has_sound_activities(trip: Trip) -> Bool {
   (every stop in trip.stops { are_sound_ids(stop.activities.map(activity => activity.id)) })
+    and spells_activities_alike(trip)
     and (every slip in trip.slips {
       every id, _ in slip.activities { trip.offers(id) }
     })
     and every volunteer in trip.volunteers {
       every id in volunteer.declines { trip.offers(id) }
     }
+}
+
+pub spec fn spells_activities_alike(trip: Trip) -> Bool {
+  every one: Text {
+    every other: Text {
+      if trip.offers(one) and trip.offers(other) and name_key(one) == name_key(other) {
+        one == other
+      }
+    }
+  }
 }
 
 pub spec fn has_sound_promises(trip: Trip) -> Bool {

@@ -105,6 +105,30 @@ test "an activity may be offered at two stops" {
   expect found(trip) == []
 }
 
+test "an activity is a repeat if its stop has it already, or it was first spelled another way" (
+  seed: u64,
+) {
+  var rng = random.new(seed), trip = Trip { ..harbor_trip(), slips: [], stops: [] }
+  spellings: List<List<Text>> = [["boat", "Boat", " boat", "bo\u{200B}at"], ["zoo", "ZOO"]]
+  var first = Map<Int, Text>(), expected = List<Text>()
+  for stop_at in 0..rng.below(5) {
+    var stop = Stop { id: "stop {stop_at}" }, here = Set<Int>()
+    for at in 0..rng.below(4) {
+      which = rng.below(2)
+      id = spellings[which][rng.below(spellings[which].size)]
+      stop.activities.push(activity(id, 6, 1))
+      if not first.has(which) { first[which] = id }
+      if not here.add(which) or id != first[which] {
+        expected.push("stops[{stop_at}].activities[{at}] duplicate_id {id}")
+      }
+    }
+
+    trip.stops.push(stop)
+  }
+
+  expect found(trip) == expected
+}
+
 test "a slip has to come from a guardian of a child on the roster" {
   var trip = harbor_trip()
   trip.slips[0].child = "anne"
