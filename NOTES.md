@@ -20,6 +20,7 @@
 14. At every stop, each child in my team is either in my group or in exactly one of my handovers, which names the group that they're really in.
 15. If my child was promised a place, I'm never told that there was no room while a child with no promise is in that activity.
 16. A no of mine that has only a date is never overridden by a yes with a time on that same day, which is the 24 hours from the no's midnight.
+17. No plan has two activities whose IDs count as the same but are written differently.
 
 ## Other rules
 **Slips**
@@ -35,8 +36,9 @@
 - A pickup name or an ID is blank if nothing in it can be seen, as with spaces, zero-width characters and direction marks.
 - A tab or a line break inside a name or an ID counts, as a space does. Other control characters are ignored, and so are joiners and direction marks, in any script.
 - An unresolved pickup doesn't keep a child from attending.
-- A mistake in the records stops the whole plan, since it could hide a no: an unknown child, activity or chaperone, a signer who isn't the child's guardian, a slip with no date, a future one or one before the slips went out, a child with no guardian, an ID that's blank or repeated, or an ID or pickup name that's not UTF-8.
-- An ID is repeated only within one list: the children, slips, stops, volunteers or buses, one child's guardians, or one stop's activities. Each later one is reported as it was written. So "boat" and "Boat" at two stops are two activities, each with its own answer, and "Ngozi" and "ngozi" under two children are two guardians.
+- A mistake in the records stops the whole plan, since it could hide a no: an unknown child, activity or chaperone, a signer who isn't the child's guardian, a slip with no date, a future one or one before the slips went out, a child with no guardian, an ID that's blank or repeated, an activity that's spelled in two ways, or an ID or pickup name that's not UTF-8.
+- An ID is repeated only within one list: the children, slips, stops, volunteers or buses, one child's guardians, or one stop's activities. Each later one is reported as it was written. So "Ngozi" and "ngozi" under two children are two guardians.
+- Among all of a trip's activities whose IDs count as the same, the first sets the spelling, and each later one that's written differently is a `duplicate_id` too, even if it's called off. No activity is reported as a repeat twice.
 - If the slips go out after the plan is made, a slip that's dated between the two is reported both as in the future and as too early.
 - The small caller refuses a file in which an object has a key twice, since that could hide a no too.
 - The small caller spells out line breaks and other control characters in its report, so that a name can't forge a line.

@@ -64,6 +64,8 @@ Your program has two duties that the small caller shows. If it reads slips from 
 
 **IDs.** Two IDs in one list that differ only in case, outer spaces or characters that can't be seen are refused as a repeat. So "mr. bell " repeats "Mr. Bell", with or without a pasted zero-width space. Other spellings of one person aren't detected, so "Mr Bell" or "Mr.Bell" counts as another adult. A reference to a child, a guardian, a volunteer or an activity has to match its ID exactly, and plans give IDs as they were written.
 
+**Activities.** Several stops may offer one activity, and one answer covers them all, but they have to write its ID exactly alike. The first sets the spelling, so "Boat" is refused as a repeat if an earlier stop has "boat".
+
 **Pickup.** These entries mean that no other adult may pick the child up, ignoring case, outer spaces and characters that can't be seen: `-`, `N/A`, `NA`, `no`, `none`, `nobody` and `no one`. Only a whole entry counts, so "Nona Park" and "N/A." are names, and an adult who's called Na needs a full name. When a signed no stands and nothing contradicts it, pickup is `refused`, no adult is given and nobody is contacted about it. The small caller prints that as "guardians only". An empty box replaces nothing.
 
 ## How slips are read
@@ -89,6 +91,7 @@ A guardian's *last word* on a question is any answer of theirs that they haven't
 **Permissions**
 - No plan is made from a slip, signed or not, that's dated before `SentOut` or after `AsOf`.
 - A child is in an activity only if one of their guardians signed a yes for it, and each guardian who ever said no has signed a later yes. A child is in a group or on a bus only if that's so for the trip itself, and they aren't absent.
+- No plan has two activities whose IDs count as the same but are written differently.
 - Each child has a decision on the trip, on every activity and on pickup, which names just the slips that hold the last words on it. It's unanswered exactly when there are none, and it's conflicting if two guardians' last words disagree.
 - The trip or an activity is granted exactly when the last words are all yes, and one is signed. It's refused exactly when they're all no, and one is signed.
 - Pickup is granted exactly when the last words all name the same adult, and one is signed. It's refused exactly when they're all words for nobody, and one is signed.

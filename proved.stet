@@ -187,7 +187,21 @@ pub fn no_activity_has_two_spellings(trip: Trip) -> Plan {
     }
   }
 
-  fieldtrip.plan(trip)
+  plan = fieldtrip.plan(trip)
+  prove problems.spells_activities_alike(trip)
+  prove every at, lists in plan.stops {
+    every group in lists.groups {
+      if group.activity is some(id) { trip.offers(id) }
+    }
+  } by {
+    prove rules.has_enough_adults_where_ready(trip, trip.stops[at], lists)
+  }
+
+  prove every id: Text {
+    if has_activity(plan, id) { trip.offers(id) }
+  }
+
+  plan
 }
 
 // Nobody is sent to an activity that's called off at their stop.

@@ -48,13 +48,14 @@ pub fn find(trip: Trip) -> List<Problem> {
     + in_slip_contents(trip)
 }
 
-fn in_ids(list: Str, ids: [Text]) -> List<Problem> {
-  claim result.is_empty() == are_sound_ids(ids)
+// `spellings` says how an ID has to be written, by its key, if other lists can have it too.
+fn in_ids(list: Str, ids: [Text], spellings: Map<Text, Text> = Map()) -> List<Problem> {
+  claim result.is_empty() == (are_sound_ids(ids) and are_spelled_as(ids, spellings))
 
   var problems = List<Problem>(), seen = Set<Text>()
   for at, id in ids {
-    invariant every key: Text {
-      seen.has(key) == ids[..at].any(done => name_key(done) == key)
+    invariant every each: Text {
+      seen.has(each) == ids[..at].any(done => name_key(done) == each)
     }
 
     path = "{list}[{at}]"
@@ -64,7 +65,8 @@ fn in_ids(list: Str, ids: [Text]) -> List<Problem> {
     }
 
     // "mr. bell " is surely "Mr. Bell" again, who mustn't count as two adults.
-    if not seen.add(name_key(id)) {
+    key = name_key(id)
+    if not seen.add(key) or (spellings.get(key) is some(first) and first != id) {
       problems.push(Problem { kind: :duplicate_id, path, detail: id })
     }
   }
@@ -108,11 +110,7 @@ fn in_chaperones(trip: Trip) -> List<Problem> {
 fn in_activities(trip: Trip) -> List<Problem> {
   claim result.is_empty() == has_sound_activities(trip)
 
-  var problems = List<Problem>()
-  for at, stop in trip.stops {
-    problems.append(in_ids("stops[{at}].activities", stop.activities.map(activity => activity.id)))
-  }
-
+  var problems = in_activity_ids(trip)
   known = trip.activity_ids()
   for at, slip in trip.slips {
     problems.append(unknown_activities("slips[{at}].activities", slip.activities.keys(), known))
@@ -123,6 +121,40 @@ fn in_activities(trip: Trip) -> List<Problem> {
   }
 
   problems
+}
+
+// Stops have to write an ID alike, since a no to "boat" wouldn't cover "Boat".
+fn in_activity_ids(trip: Trip) -> List<Problem> {
+  claim result.is_empty() == has_sound_activity_ids(trip)
+
+  spellings = first_spellings(trip.activity_ids())
+  proof first_spellings_decide(trip, spellings)
+
+  var problems = List<Problem>()
+  for at, stop in trip.stops {
+    invariant problems.is_empty() == every done in trip.stops[..at] {
+      are_sound_ids(done.activities.map(activity => activity.id))
+        and are_spelled_as(done.activities.map(activity => activity.id), spellings)
+    }
+
+    ids = stop.activities.map(activity => activity.id)
+    problems.append(in_ids("stops[{at}].activities", ids, spellings))
+  }
+
+  problems
+}
+
+fn first_spellings(ids: Set<Text>) -> Map<Text, Text> {
+  claim every id in ids { result.has(name_key(id)) }
+  claim every key, first in result { ids.has(first) and name_key(first) == key }
+
+  var spellings = Map<Text, Text>()
+  for id in ids {
+    key = name_key(id)
+    if not spellings.has(key) { spellings[key] = id }
+  }
+
+  spellings
 }
 
 fn unknown_activities(path: Str, ids: [Text], known: Set<Text>) -> List<Problem> {
@@ -226,6 +258,12 @@ pub spec fn are_sound_ids(ids: [Text]) -> Bool {
     and every id in ids { is_visible(id) and not id.contains("\u{FFFD}") }
 }
 
+spec fn are_spelled_as(ids: [Text], spellings: Map<Text, Text>) -> Bool {
+  every id in ids {
+    if spellings.get(name_key(id)) is some(first) { first == id }
+  }
+}
+
 pub spec fn has_sound_guardians(trip: Trip) -> Bool {
   every child in trip.children { child.guardians.size > 0 and are_sound_ids(child.guardians) }
 }
@@ -237,14 +275,18 @@ pub spec fn has_sound_chaperones(trip: Trip) -> Bool {
 }
 
 pub spec fn has_sound_activities(trip: Trip) -> Bool {
-  (every stop in trip.stops { are_sound_ids(stop.activities.map(activity => activity.id)) })
-    and spells_activities_alike(trip)
+  has_sound_activity_ids(trip)
     and (every slip in trip.slips {
       every id, _ in slip.activities { trip.offers(id) }
     })
     and every volunteer in trip.volunteers {
       every id in volunteer.declines { trip.offers(id) }
     }
+}
+
+pub spec fn has_sound_activity_ids(trip: Trip) -> Bool {
+  (every stop in trip.stops { are_sound_ids(stop.activities.map(activity => activity.id)) })
+    and spells_activities_alike(trip)
 }
 
 pub spec fn spells_activities_alike(trip: Trip) -> Bool {
@@ -273,4 +315,15 @@ pub spec fn is_from_guardian(trip: Trip, slip: Slip) -> Bool {
 
 pub spec fn has_sound_contents(trip: Trip, slip: Slip) -> Bool {
   trip.sent_out <= slip.dated.moment <= trip.as_of and not slip.pickup.contains("\u{FFFD}")
+}
+
+proof fn first_spellings_decide(trip: Trip, spellings: Map<Text, Text>) {
+  require every id: Text {
+    if trip.offers(id) { spellings.has(name_key(id)) }
+  }
+
+  require every key, first in spellings { trip.offers(first) and name_key(first) == key }
+  claim spells_activities_alike(trip) == every stop in trip.stops {
+    are_spelled_as(stop.activities.map(activity => activity.id), spellings)
+  }
 }

@@ -63,7 +63,8 @@ pub data Stop {
   promised: List<Text> = [],
 }
 
-// An activity may be offered at several stops, and one answer then covers them all.
+// An activity may be offered at several stops, which have to write its ID exactly alike. One answer
+// then covers them all.
 pub data Activity {
   id: Text,
   supervision: Supervision,

@@ -75,8 +75,8 @@ type Stop struct {
 	Promised []string `json:"promised,omitempty"`
 }
 
-// Activity is something that needs permission. It may be offered at several stops, and one answer
-// then covers them all.
+// Activity is something that needs permission. It may be offered at several stops, which have to
+// write its ID exactly alike. One answer then covers them all.
 type Activity struct {
 	ID          string      `json:"id"`
 	Supervision Supervision `json:"supervision"`

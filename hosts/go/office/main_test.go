@@ -164,16 +164,11 @@ func TestAShortBusIsNotPrintedAsReady(t *testing.T) {
 	}
 }
 
-func TestActivityIDsAtTwoStopsMayDifferOnlyInCase(t *testing.T) {
-	if _, err := runChanged(t, "gallery tour", "Boat Ride"); err != nil {
-		t.Error(err)
-	}
-}
-
 func TestNothingIsPrintedForBadRecords(t *testing.T) {
 	for _, c := range []struct{ old, new, want string }{
 		{`"child": "Fay Lund"`, `"child": "Faye Lund"`, `slips[7].child: unknown child "Faye Lund"`},
 		{`tide pools`, `Boat Ride`, `stops[1].activities[1]: duplicate id "Boat Ride"`},
+		{`gallery tour`, `Boat Ride`, `stops[1].activities[0]: duplicate id "boat ride"`},
 		{`"trip": "no"`, `"trp": "no"`, `unknown field "trp"`},
 		{`"tide pools": "no"`, `"tide pools": "no", "boat ride": "yes"`, `"boat ride" is given twice`},
 		{`"trip": "no"`, `"trip": "no", "Trip": "yes"`, `"Trip" is given twice`},
