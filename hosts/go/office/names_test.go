@@ -32,3 +32,49 @@ func TestOneNoCoversAnActivityAtEveryStop(t *testing.T) {
 	expectReady(t, plan, "")
 	expectEqual(t, plan.Stops[1].Groups, plan.Stops[0].Groups)
 }
+
+func withVolunteers(first, second string) fieldtrip.Trip {
+	trip := bellAndItosTrip()
+	trip.Volunteers = []fieldtrip.Volunteer{{ID: first}, {ID: second}}
+	return trip
+}
+
+// withTwoChildren has these in place of Ada. Slip s1 is for the first, and a no to the trip is for
+// the second.
+func withTwoChildren(first, second string) fieldtrip.Trip {
+	trip := bellAndItosTrip(laterSlip("s2", "Ngozi", nil, ""))
+	guardians := trip.Children[0].Guardians
+	trip.Children = []fieldtrip.Child{{ID: first, Guardians: guardians}, {ID: second, Guardians: guardians}}
+	trip.Slips[0].Child = first
+	trip.Slips[1].Child, trip.Slips[1].Trip = second, fieldtrip.No
+	return trip
+}
+
+func withPickups(ngozis, obis string) fieldtrip.Trip {
+	trip := bellAndItosTrip(laterSlip("s2", "Obi", nil, obis))
+	trip.Slips[0].Pickup = ngozis
+	return trip
+}
+
+// expectOnePerson checks that the two names are one volunteer, one child and one adult for pickup.
+func expectOnePerson(t *testing.T, first, second string) {
+	t.Helper()
+	expectProblems(t, withVolunteers(first, second), `volunteers[1]: duplicate id "`+second+`"`)
+	expectProblems(t, withTwoChildren(first, second), `children[1]: duplicate id "`+second+`"`)
+	plan := mustPlan(t, withPickups(first, second))
+	expectPickup(t, plan, fieldtrip.Granted, second, "s1", "s2")
+	expectReady(t, plan, "boat")
+}
+
+func TestATurkishNameInCapitalsIsTheSamePerson(t *testing.T) {
+	expectOnePerson(t, "Ms. Yılmaz", "MS. YILMAZ")
+	expectOnePerson(t, "Ali Çelik", "ALİ ÇELİK")
+	expectOnePerson(t, "Ayşe Yılmaz", "AYŞE YILMAZ")
+}
+
+func TestOtherAccentsStillCount(t *testing.T) {
+	plan := mustPlan(t, withVolunteers("Élodie", "ELODIE"))
+	expectReady(t, plan, "boat")
+	expectEqual(t, plan.Stops[0].Groups[0].Adults, []string{"Élodie", "ELODIE"})
+	expectPickup(t, mustPlan(t, withPickups("Hùng", "Hưng")), fieldtrip.Conflicting, "", "s1", "s2")
+}
