@@ -1,3 +1,6 @@
+import random
+import unicode
+
 import ./samples { invisibles }
 
 test "spaces, controls and invisible marks show nothing" {
@@ -35,4 +38,51 @@ test "inside a name, spaces count and other unseen characters don't" {
 test "an unseen character doesn't part a letter from its accent, or stand for a space" {
   expect name_key("Ine\u{200B}\u{300}s") == name_key("Inès")
   expect means_nobody("no\u{200B} one") and not means_nobody("no\u{200B}one")
+}
+
+// Each row has the ways to write one letter.
+const alphabet: List<List<Text>> = [
+  ["i", "I", "ı", "İ", "i\u{307}", "I\u{307}", "ı\u{307}", "İ\u{307}"],
+  ["í", "Í", "ı\u{301}", "İ\u{301}"],
+  ["í\u{307}", "Í\u{307}"],
+  ["î", "Î", "ı\u{302}", "İ\u{302}"],
+  ["ï", "Ï"],
+  ["ị", "Ị", "ı\u{323}", "İ\u{323}"],
+  ["į", "Į", "İ\u{328}"],
+  ["e", "E"],
+  ["é", "É", "e\u{301}"],
+  ["ė", "Ė"],
+  ["s", "S"],
+  ["ş", "Ş"],
+  ["и", "И"],
+  ["й", "Й"],
+]
+
+// Writes these letters of the alphabet, each in any of its ways.
+fn typed(letters: [Int], edit rng: random.Rng) -> Text {
+  letters.map(at => alphabet[at][rng.below(alphabet[at].size)]).join("")
+}
+
+test "two names are the same exactly when their letters are, however they're written" (seed: u64) {
+  var rng = random.new(seed)
+  letters = List.filled_by(1 + rng.below(6), _ => rng.below(alphabet.size))
+  key = name_key(typed(letters, edit rng))
+  changed_at = rng.below(letters.size)
+  for letter in 0..alphabet.size {
+    var others = copy letters
+    others[changed_at] = letter
+    expect (name_key(typed(others, edit rng)) == key) == (others == letters)
+  }
+}
+
+test "every letter is the same in each of its cases, and however its accents are typed" {
+  for code in 0..0x2_0000 {
+    c = Char.of(u32(code)) else continue
+    if not unicode.is_upper(c) and not unicode.is_lower(c) { continue }
+
+    letter = "{c}"
+    for other in [unicode.upper(letter), unicode.lower(letter), unicode.nfd(letter)] {
+      expect name_key(other) == name_key(letter)
+    }
+  }
 }
