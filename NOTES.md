@@ -33,6 +33,7 @@
 - A guardian's unsigned change to their own signed answer leaves the question "unsigned", which is unresolved.
 - One guardian can name an adult for pickup. Names are compared ignoring case, outer spaces and characters that can't be seen, and the latest signed slip gives the spelling, counting one that has only a date as midnight. To withdraw one, a later signed slip names someone else, or has a word for nobody.
 - The words for nobody are all one answer, a no, so "N/A" agrees with "None" and conflicts with another guardian's name. If it's unsigned, it suspends the guardian's earlier choice, and the family is asked.
+- I, i, ı and İ are one letter under an accent too, so "í" and "İ" with an acute are the same. The accent still counts.
 - A pickup name or an ID is blank if nothing in it can be seen, as with spaces, zero-width characters and direction marks.
 - A tab or a line break inside a name or an ID counts, as a space does. Other control characters are ignored, and so are joiners and direction marks, in any script.
 - An unresolved pickup doesn't keep a child from attending.

@@ -17,8 +17,27 @@ pub fn name_key(name: Str) -> Text {
     if c.is_space() or can_be_seen(c) { kept.push_char(c) }
   }
 
-  unicode.name_key(kept)
+  folded = unicode.name_key(kept)
+  if folded.is_ascii() { folded } else { merge_letters(folded) }
 }
+
+// Unicode's case folding leaves some names apart from their own capitals. Turkish pairs i with İ
+// and ı with I, so all four are one letter here. İ has been folded to an i with a dot above it.
+fn merge_letters(folded: Str) -> Text {
+  var merged = "", is_on_i = false
+  for c in unicode.nfd(folded).chars {
+    if is_on_i and c == '\u{307}' { continue }
+
+    letter = if c == 'ı' { 'i' } else { c }
+    merged.push_char(letter)
+    is_on_i = letter == 'i' or (is_on_i and sorts_before_dot(c))
+  }
+
+  merged
+}
+
+// NFD puts some marks, such as those below a letter, between it and its dot.
+fn sorts_before_dot(c: Char) -> Bool { unicode.nfd("\u{307}{c}") == "{c}\u{307}" }
 
 const words_for_nobody: List<Text> = ["-", "n/a", "na", "no", "none", "nobody", "no one"]
 
