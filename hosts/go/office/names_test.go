@@ -72,6 +72,13 @@ func TestATurkishNameInCapitalsIsTheSamePerson(t *testing.T) {
 	expectOnePerson(t, "Ayşe Yılmaz", "AYŞE YILMAZ")
 }
 
+func TestAGreekNameInCapitalsIsTheSamePerson(t *testing.T) {
+	expectOnePerson(t, "Μαρία", "ΜΑΡΙΑ")
+	expectOnePerson(t, "Μάιρα", "ΜΑΪΡΑ")
+	expectOnePerson(t, "Ελένη", "ΕΛΕΝΗ")
+	expectOnePerson(t, "Νίκος", "ΝΙΚΟΣ")
+}
+
 func TestOtherAccentsStillCount(t *testing.T) {
 	plan := mustPlan(t, withVolunteers("Élodie", "ELODIE"))
 	expectReady(t, plan, "boat")
