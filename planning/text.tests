@@ -56,6 +56,10 @@ const alphabet: List<List<Text>> = [
   ["ş", "Ş"],
   ["и", "И"],
   ["й", "Й"],
+  ["α", "Α", "ά", "Ά", "ἆ", "ᾱ", "α\u{301}"],
+  ["ι", "Ι", "ί", "ϊ", "Ϊ", "ΐ"],
+  ["ρ", "Ρ", "ῥ", "Ῥ"],
+  ["σ", "ς", "Σ"],
 ]
 
 // Writes these letters of the alphabet, each in any of its ways.
@@ -85,4 +89,22 @@ test "every letter is the same in each of its cases, and however its accents are
       expect name_key(other) == name_key(letter)
     }
   }
+}
+
+test "a mark makes no difference on a Greek letter, and counts on any other" {
+  for code in 0..0x2_0000 {
+    c = Char.of(u32(code)) else continue
+    if not unicode.is_upper(c) and not unicode.is_lower(c) { continue }
+
+    // The micro sign is a μ in another case, and U+0345 is an ι.
+    is_greek = (unicode.is_letter(c) and unicode.script(c) == :greek) or c is 'µ' | '\u{345}'
+    for marks in ["\u{301}", "\u{308}\u{301}", "\u{313}\u{342}", "\u{323}", "\u{20DD}", "\u{903}"] {
+      expect (name_key("{c}{marks}") == name_key("{c}")) == is_greek
+    }
+  }
+}
+
+test "an iota that's written under a letter is the iota of its capitals" {
+  expect name_key("Ἡρῴδης") == name_key(each("ΗΡΩΙΔΗΣ", "Ἡρώιδης"))
+  expect name_key("Μαίρα") != name_key("Μάρα")
 }
