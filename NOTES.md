@@ -2,6 +2,7 @@
 
 ## Open questions
 - **Should a slip that has only a date stand for 25 hours on the day that the clocks go back?** It stands for 24, as the ticket says, so a yes in that day's last hour replaces a no that has only the date. A slip carries its offset and not its zone's rules, so that looks just like the ticket's yes at 19:00-05:00, which has to replace a no at 00:00Z.
+- **Should the iota under a Greek letter be ignored, as other marks are?** It counts as the letter ι, so "ᾳ" is the same as "ΑΙ" and not as "Α". The ticket keeps names the same that already were, and those two were. Ignoring it as well would make "αι" the same as "α", and "Μαίρα" the same person as "Μάρα".
 
 ## Rules that must always hold
 1. My child is never put in an activity, or taken on the trip, without a guardian's signed yes.
@@ -14,7 +15,7 @@
 8. No activity has more children than its capacity, so nobody is sent to one that's called off.
 9. My child doesn't sit out while an activity that they may do has room, and no willing volunteer is spare beside a group that's short.
 10. No plan is made from a slip that's dated before the slips went out.
-11. No child, adult or bus is counted twice because an ID was typed again in another case, or with outer spaces or characters that can't be seen.
+11. No child, adult or bus is counted twice because an ID was typed again in another case, Turkish and Greek capitals included, or with outer spaces or characters that can't be seen.
 12. While my last word on pickup is that nobody else may, my child is released to no other adult.
 13. My child is in at most one team, and rides its chaperone's bus. In a ready plan in teams, every attending child has a team.
 14. At every stop, each child in my team is either in my group or in exactly one of my handovers, which names the group that they're really in.
@@ -34,6 +35,7 @@
 - One guardian can name an adult for pickup. Names are compared ignoring case, outer spaces and characters that can't be seen, and the latest signed slip gives the spelling, counting one that has only a date as midnight. To withdraw one, a later signed slip names someone else, or has a word for nobody.
 - The words for nobody are all one answer, a no, so "N/A" agrees with "None" and conflicts with another guardian's name. If it's unsigned, it suspends the guardian's earlier choice, and the family is asked.
 - I, i, ı and İ are one letter under an accent too, so "í" and "İ" with an acute are the same. The accent still counts.
+- A Greek accent that's typed as a sign of its own, beside its letter, counts as any sign does.
 - A pickup name or an ID is blank if nothing in it can be seen, as with spaces, zero-width characters and direction marks.
 - A tab or a line break inside a name or an ID counts, as a space does. Other control characters are ignored, and so are joiners and direction marks, in any script.
 - An unresolved pickup doesn't keep a child from attending.

@@ -22,18 +22,24 @@ pub fn name_key(name: Str) -> Text {
 }
 
 // Unicode's case folding leaves some names apart from their own capitals. Turkish pairs i with İ
-// and ı with I, so all four are one letter here. İ has been folded to an i with a dot above it.
+// and ı with I, so all four are one letter here, and Greek drops its marks in capitals. Folding has
+// made İ an i with a dot above it, and an iota under a letter an ι of its own.
 fn merge_letters(folded: Str) -> Text {
-  var merged = "", is_on_i = false
+  var merged = "", is_on_i = false, is_on_greek = false
   for c in unicode.nfd(folded).chars {
-    if is_on_i and c == '\u{307}' { continue }
+    if (is_on_i and c == '\u{307}') or (is_on_greek and is_mark(c)) { continue }
 
     letter = if c == 'ı' { 'i' } else { c }
     merged.push_char(letter)
     is_on_i = letter == 'i' or (is_on_i and sorts_before_dot(c))
+    is_on_greek = unicode.is_letter(c) and unicode.script(c) == :greek
   }
 
   merged
+}
+
+fn is_mark(c: Char) -> Bool {
+  unicode.category(c) is :nonspacing_mark | :spacing_mark | :enclosing_mark
 }
 
 // NFD puts some marks, such as those below a letter, between it and its dot.

@@ -96,10 +96,11 @@ test "a mark makes no difference on a Greek letter, and counts on any other" {
     c = Char.of(u32(code)) else continue
     if not unicode.is_upper(c) and not unicode.is_lower(c) { continue }
 
-    // The micro sign is a μ in another case, and U+0345 is an ι.
+    // U+0345 has a case, but it's a mark itself, so it needs a letter. The micro sign is a μ.
+    letter = if c == '\u{345}' { "α{c}" } else { "{c}" }
     is_greek = (unicode.is_letter(c) and unicode.script(c) == :greek) or c is 'µ' | '\u{345}'
     for marks in ["\u{301}", "\u{308}\u{301}", "\u{313}\u{342}", "\u{323}", "\u{20DD}", "\u{903}"] {
-      expect (name_key("{c}{marks}") == name_key("{c}")) == is_greek
+      expect (name_key(letter + marks) == name_key(letter)) == is_greek
     }
   }
 }
