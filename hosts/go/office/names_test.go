@@ -85,3 +85,12 @@ func TestOtherAccentsStillCount(t *testing.T) {
 	expectEqual(t, plan.Stops[0].Groups[0].Adults, []string{"Élodie", "ELODIE"})
 	expectPickup(t, mustPlan(t, withPickups("Hùng", "Hưng")), fieldtrip.Conflicting, "", "s1", "s2")
 }
+
+func TestABlankCharacterIsTreatedAsAZeroWidthSpace(t *testing.T) {
+	for blank, shown := range map[string]string{"\u200b": `\u200b`, "\u2800": `\u2800`, "\ufffc": `\ufffc`} {
+		plan := mustPlan(t, bellAndItosTrip(laterSlip("s2", "Ngozi", nil, blank)))
+		expectPickup(t, plan, fieldtrip.Granted, "Aunt Jo", "s1")
+		expectProblems(t, withVolunteers("Bell", "Bell"+blank), `volunteers[1]: duplicate id "Bell`+shown+`"`)
+		expectProblems(t, withVolunteers("Bell", blank), `volunteers[1]: blank id "`+shown+`"`)
+	}
+}
