@@ -56,7 +56,8 @@ pub fn harbor_trip() -> Trip {
 
 pub fn names(prefix: Str, count: Size) -> List<Text> { List.filled_by(count, at => "{prefix}{at}") }
 
-// Characters that print as nothing: spaces, controls, zero-width and direction marks, and fillers.
+// Characters that print as nothing: spaces, controls, zero-width and direction marks, fillers, the
+// empty Braille cell, and what a pasted picture leaves.
 pub const invisibles: List<Text> = [
   " ",
   "\t",
@@ -72,8 +73,10 @@ pub const invisibles: List<Text> = [
   "\u{2028}",
   "\u{202A}",
   "\u{2060}",
+  "\u{2800}",
   "\u{3000}",
   "\u{3164}",
   "\u{FE0F}",
   "\u{FEFF}",
+  "\u{FFFC}",
 ]

@@ -1,9 +1,11 @@
 // Plans random trips, and checks the plans against the rules.
 
+import random
+
 import ./model
 import ./trips { random_trip }
 import /fieldtrip { Plan, plan }
-import /planning/samples { day, names, utc }
+import /planning/samples { day, invisibles, names, utc }
 import /planning/trip { Slip, Trip, Volunteer }
 
 test "permissions agree with a plain model" (seed: u64) {
@@ -218,4 +220,18 @@ test "the order of the slips changes nobody's place" (seed: u64) {
   expect before.stops == after.stops and before.seating == after.seating
   expect before.children.map(each => each.pickup.adult)
     == after.children.map(each => each.pickup.adult)
+}
+
+test "a character that can't be seen changes no pickup, wherever it's put" (seed: u64) {
+  var trip = random_trip(seed), rng = random.new(~seed)
+  before = plan(trip).children.map(each => each.pickup.decision)
+  for edit slip in trip.slips {
+    unseen = invisibles[rng.below(invisibles.size)]
+
+    // A space does count inside a name.
+    is_space = unseen.chars.all(c => c.is_space())
+    slip.pickup.insert(if is_space { 0 } else { rng.below(slip.pickup.size + 1) }, unseen)
+  }
+
+  expect plan(trip).children.map(each => each.pickup.decision) == before
 }
