@@ -36,7 +36,7 @@
 - The words for nobody are all one answer, a no, so "N/A" agrees with "None" and conflicts with another guardian's name. If it's unsigned, it suspends the guardian's earlier choice, and the family is asked.
 - I, i, ı and İ are one letter under an accent too, so "í" and "İ" with an acute are the same. The accent still counts.
 - A Greek accent that's typed as a sign of its own, beside its letter, counts as any sign does.
-- A pickup name or an ID is blank if nothing in it can be seen, as with spaces, zero-width characters and direction marks.
+- A pickup name or an ID is blank if nothing in it can be seen, as with spaces, zero-width characters and direction marks. U+2800 and U+FFFC are treated everywhere as a zero-width space is, so a printed mistake spells them out.
 - A tab or a line break inside a name or an ID counts, as a space does. Other control characters are ignored, and so are joiners and direction marks, in any script.
 - An unresolved pickup doesn't keep a child from attending.
 - A mistake in the records stops the whole plan, since it could hide a no: an unknown child, activity or chaperone, a signer who isn't the child's guardian, a slip with no date, a future one or one before the slips went out, a child with no guardian, an ID that's blank or repeated, an activity that's spelled in two ways, or an ID or pickup name that's not UTF-8.

@@ -62,7 +62,7 @@ Your program has two duties that the small caller shows. If it reads slips from 
 
 **Slips from the same day.** A slip that's dated exactly midnight, in the time zone that it's written in, has only a date. A slip with any other time doesn't replace it unless it's dated at least 24 hours later. Until then both stand, as two slips with the same date do, and the family is asked if they disagree. That goes for the trip, each activity and pickup. So if you know the order of two slips from one day, enter a time on both. Don't convert a date to another time zone before you pass it in, since it would no longer be midnight.
 
-**IDs.** Two IDs in one list that differ only in case, outer spaces or characters that can't be seen are refused as a repeat. So "mr. bell " repeats "Mr. Bell", with or without a pasted zero-width space. Other spellings of one person aren't detected, so "Mr Bell" or "Mr.Bell" counts as another adult. A reference to a child, a guardian, a volunteer or an activity has to match its ID exactly, and plans give IDs as they were written.
+**IDs.** Two IDs in one list that differ only in case, outer spaces or characters that can't be seen are refused as a repeat. So "mr. bell " repeats "Mr. Bell", with or without a pasted zero-width space, empty Braille cell (U+2800) or placeholder for a picture (U+FFFC). Other spellings of one person aren't detected, so "Mr Bell" or "Mr.Bell" counts as another adult. A reference to a child, a guardian, a volunteer or an activity has to match its ID exactly, and plans give IDs as they were written.
 
 **Case and accents.** Wherever case is ignored, I, i, ı and İ are one letter, so "YILMAZ" repeats "Yılmaz". Accents and other marks on Greek letters are ignored too, so "ΜΑΡΙΑ" repeats "Μαρία". Other accents still count, so "Élodie" and "ELODIE" are two people.
 
@@ -118,7 +118,7 @@ A guardian's *last word* on a question is any answer of theirs that they haven't
 - The adults to find are those that the worst stop's groups lack, or that the buses lack if that's more. The seats to find are those that everyone, with those adults, needs beyond all of the trip's buses.
 - A plan is ready exactly when nothing is missing, which is when every group and bus is ready, everyone has a seat, and no family is listed. Each child who isn't absent is then on a bus, or has a signed no for the trip.
 
-**What the proofs leave out.** They stop at the Stet function `plan`, and don't show that it always returns. Nor do they cover which names and IDs count as the same, which are blank, or which mean nobody. Those are only tested, and have known bugs, which REVIEWS.md lists. Case, outer spaces and characters that can't be seen are meant to be ignored, but the blank character U+2800 counts as a name.
+**What the proofs leave out.** They stop at the Stet function `plan`, and don't show that it always returns. Nor do they cover which names and IDs count as the same, which are blank, or which mean nobody. Those are only tested, Turkish and Greek capitals included.
 
 ## What's checked on every call
 Places are shared out by a graph library whose answer isn't proved, so it's checked each time. It's proved that a plan which passes the check keeps these rules:

@@ -6,6 +6,8 @@ pub fn is_visible(text: Str) -> Bool { text.chars.any(c => can_be_seen(c)) }
 
 // Pasted text can carry zero-width spaces and direction marks, which aren't spaces to `trim`.
 fn can_be_seen(c: Char) -> Bool {
+  // To Unicode these are symbols: the empty Braille cell, and what a pasted picture leaves.
+  if c is '\u{2800}' | '\u{FFFC}' { return false }
   not (c.is_space() or c.is_unsafe_to_print() or unicode.is_default_ignorable(c))
 }
 

@@ -2,6 +2,7 @@ package fieldtrip
 
 import (
 	"fmt"
+	"strconv"
 	"strings"
 )
 
@@ -37,8 +38,12 @@ func (p Problem) String() string {
 	if p.Kind == Malformed {
 		return fmt.Sprintf("%s: %s", p.Path, p.Detail)
 	}
-	return fmt.Sprintf("%s: %s %q", p.Path, strings.ReplaceAll(string(p.Kind), "_", " "), p.Detail)
+	detail := blanks.Replace(strconv.Quote(p.Detail))
+	return fmt.Sprintf("%s: %s %s", p.Path, strings.ReplaceAll(string(p.Kind), "_", " "), detail)
 }
+
+// Quote spells out a zero-width space, but takes these two for characters that can be seen.
+var blanks = strings.NewReplacer("\u2800", `\u2800`, "\ufffc", `\ufffc`)
 
 // InvalidTripError lists the mistakes that keep a trip from being planned. A Malformed one is
 // reported alone, and the others are reported all at once.
