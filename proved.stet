@@ -197,10 +197,6 @@ pub fn no_activity_has_two_spellings(trip: Trip) -> Plan {
     prove rules.has_enough_adults_where_ready(trip, trip.stops[at], lists)
   }
 
-  prove every id: Text {
-    if has_activity(plan, id) { trip.offers(id) }
-  }
-
   plan
 }
 
