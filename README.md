@@ -60,7 +60,7 @@ Your program has two duties that the small caller shows. If it reads slips from 
 ## Entering the records
 **Dates.** A trip has to say when its slips went out, in `SentOut` (`sent_out` in JSON). Give the start of that day, in the time zone that you use for the slips' dates, so that a slip which is signed on the same day counts. A slip that's dated before `SentOut` or after `AsOf` is a mistake, and stops the plan. A wrong date between the two can't be detected. `SentOut` may be later than `AsOf`, so you can plan before any slip goes out.
 
-**Slips from the same day.** A slip that's dated exactly midnight, in the time zone that it's written in, has only a date. A slip with any other time doesn't replace it unless it's dated at least 24 hours later. Until then both stand, as two slips with the same date do, and the family is asked if they disagree. That goes for the trip, each activity and pickup. So if you know the order of two slips from one day, enter a time on both. Don't convert a date to another time zone before you pass it in, since it would no longer be midnight.
+**Slips from the same day.** A slip that's dated exactly midnight, in the time zone that it's written in, has only a date. A slip with any other time doesn't replace it unless it's dated at least 24 hours later. Until then both stand, as two slips with the same date do, so if they disagree, the question is unresolved. That goes for the trip, each activity and pickup. If you know the order of two slips from one day, enter a time on both. Don't convert a date to another time zone before you pass it in, since it would no longer be midnight.
 
 **IDs.** Two IDs in one list that differ only in case, outer spaces or characters that can't be seen are refused as a repeat. So "mr. bell " repeats "Mr. Bell", with or without a pasted zero-width space, empty Braille cell (U+2800) or placeholder for a picture (U+FFFC). Other spellings of one person aren't detected, so "Mr Bell" or "Mr.Bell" counts as another adult. A reference to a child, a guardian, a volunteer or an activity has to match its ID exactly, and plans give IDs as they were written.
 
@@ -88,7 +88,7 @@ A handover names the group that a child is in whenever it isn't their chaperone'
 ## What's proved
 Once a trip has been read from JSON, it's refused exactly when its records have one of the mistakes that NOTES.md lists under Slips. The rules below hold for every plan that the Stet library returns. In teams, a few of them rest on the checks in the next section.
 
-A guardian's *last word* on a question is any answer of theirs that they haven't replaced on a later signed slip. "Later" goes by the dates as they were entered, and a slip with a time is later than one that has only a date only once 24 hours have passed. So a no that has only a date is never overridden by a yes with a time in those hours.
+A guardian's *last word* on a question is any answer of theirs that they haven't replaced on a later signed slip. "Later" goes by the dates as they were entered. If a slip has only a date, one with a time in the next 24 hours doesn't count as later, so a yes in those hours never overrides a no that has only the date.
 
 **Permissions**
 - No plan is made from a slip, signed or not, that's dated before `SentOut` or after `AsOf`.

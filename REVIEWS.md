@@ -1,4 +1,5 @@
 # Reviews
+Each review describes the library as it was then. Bugs 1 to 3 have since been mended, and so have point 7 and the no from the same day in point 1. The owner has settled the two open questions in point 4 as the program has them.
 
 ## 2027-01-07, after promised places
 Two bugs, both in how names are compared. None was found in promises, teams, groups or buses.
