@@ -1,10 +1,5 @@
 # Notes
 
-## Open questions
-- **Should a slip that has only a date stand for 25 hours on the day that the clocks go back?** It stands for 24, as the ticket says, so a yes in that day's last hour replaces a no that has only the date. A slip carries its offset and not its zone's rules, so that looks just like the ticket's yes at 19:00-05:00, which has to replace a no at 00:00Z.
-- **Should the iota under a Greek letter be ignored, as other marks are?** It counts as the letter ι, so "ᾳ" is the same as "ΑΙ" and not as "Α". The ticket keeps names the same that already were, and those two were. Ignoring it as well would make "αι" the same as "α", and "Μαίρα" the same person as "Μάρα".
-- **Should other characters that some fonts leave blank be ignored, as U+2800 is?** The ticket names two, so the rest still count as visible. Examples are the annotation marks U+FFF9 to U+FFFB, the null notehead U+1D159 and the blank hieroglyph U+13441.
-
 ## Rules that must always hold
 1. My child is never put in an activity, or taken on the trip, without a guardian's signed yes.
 2. If guardians' latest answers conflict, the question is unresolved, and that's not a yes.

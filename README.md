@@ -85,6 +85,11 @@ A child's wish is the volunteer in their `Chaperone`, or else the first voluntee
 
 A handover names the group that a child is in whenever it isn't their chaperone's. The small caller prints a card for each team, with its handovers and pickup changes, and then lists the children who didn't get their wish. Neither keeps a plan from being ready.
 
+## Limits
+- A slip that has only a date stands for 24 hours, even on the 25-hour day when the clocks go back. So a yes in that day's last hour replaces a no that has only the date.
+- An iota under a Greek letter counts as the letter ι, so "ᾳ" is the same as "ΑΙ" and not as "Α".
+- No more characters are added to those that can't be seen. Others that some fonts leave blank, such as U+FFF9 to U+FFFB, U+1D159 and U+13441, count as visible.
+
 ## What's proved
 Once a trip has been read from JSON, it's refused exactly when its records have one of the mistakes that NOTES.md lists under Slips. The rules below hold for every plan that the Stet library returns. In teams, a few of them rest on the checks in the next section.
 
