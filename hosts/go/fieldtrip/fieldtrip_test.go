@@ -1,10 +1,12 @@
-package fieldtrip
+package fieldtrip_test
 
 import (
 	"errors"
-	"reflect"
 	"testing"
 	"time"
+
+	. "school.example/fieldtrips/fieldtrip"
+	. "school.example/fieldtrips/internal/triptest"
 )
 
 func day(number int) time.Time { return time.Date(2027, time.March, number, 0, 0, 0, 0, time.UTC) }
@@ -36,26 +38,10 @@ func harborTrip() Trip {
 	}
 }
 
-func mustPlan(t *testing.T, trip Trip) *Plan {
-	t.Helper()
-	plan, err := MakePlan(trip)
-	if err != nil {
-		t.Fatal(err)
-	}
-	return plan
-}
-
-func expectEqual[T any](t *testing.T, got, want T) {
-	t.Helper()
-	if !reflect.DeepEqual(got, want) {
-		t.Errorf("got  %+v\nwant %+v", got, want)
-	}
-}
-
 func TestPermissions(t *testing.T) {
-	children := mustPlan(t, harborTrip()).Children
-	expectEqual(t, children[0].Pickup, Pickup{Decision{Granted, []string{"1"}}, "Tía Inés"})
-	expectEqual(t, children[1], Permissions{
+	children := MustPlan(t, harborTrip()).Children
+	ExpectEqual(t, children[0].Pickup, Pickup{Decision{Granted, []string{"1"}}, "Tía Inés"})
+	ExpectEqual(t, children[1], Permissions{
 		Child:       "bo",
 		IsAttending: true,
 		Trip:        Decision{Granted, []string{"2"}},
@@ -65,11 +51,11 @@ func TestPermissions(t *testing.T) {
 		},
 		Pickup: Pickup{Decision: Decision{Unanswered, []string{}}},
 	})
-	expectEqual(t, children[2].Trip.Status, Unsigned)
+	ExpectEqual(t, children[2].Trip.Status, Unsigned)
 }
 
 func TestGroups(t *testing.T) {
-	expectEqual(t, mustPlan(t, harborTrip()).Stops, []StopPlan{{
+	ExpectEqual(t, MustPlan(t, harborTrip()).Stops, []StopPlan{{
 		Stop: "harbor",
 		Groups: []Group{
 			{Activity: "boat", Children: []string{"ann"}, Adults: []string{"vic"}, AdultsMissing: 1},
@@ -90,7 +76,7 @@ func TestReasonsForAnAlternative(t *testing.T) {
 	} {
 		trip := harborTrip()
 		change(&trip)
-		expectEqual(t, mustPlan(t, trip).Stops[0].Alternatives[0], Alternative{"ann", want, "beach"})
+		ExpectEqual(t, MustPlan(t, trip).Stops[0].Alternatives[0], Alternative{"ann", want, "beach"})
 	}
 }
 
@@ -98,16 +84,16 @@ func TestDisputedPickup(t *testing.T) {
 	trip := harborTrip()
 	trip.Slips[1].Pickup = "Rosa"
 	trip.Slips[2].Pickup = "Aunt Jo"
-	plan := mustPlan(t, trip)
+	plan := MustPlan(t, trip)
 	disputed := Decision{Conflicting, []string{"2", "3"}}
-	expectEqual(t, plan.Children[1].Pickup, Pickup{Decision: disputed})
-	expectEqual(t, plan.Missing.Families[0].Needs[1], Need{"bo", TopicPickup, "", disputed})
+	ExpectEqual(t, plan.Children[1].Pickup, Pickup{Decision: disputed})
+	ExpectEqual(t, plan.Missing.Families[0].Needs[1], Need{"bo", TopicPickup, "", disputed})
 }
 
 func TestAdultsWithoutSeats(t *testing.T) {
 	trip := harborTrip()
 	trip.Buses = nil
-	expectEqual(t, mustPlan(t, trip).Seating, Seating{
+	ExpectEqual(t, MustPlan(t, trip).Seating, Seating{
 		Buses:                []BusList{},
 		ChildrenWithoutSeats: []string{"ann", "bo"},
 		AdultsWithoutSeats:   []string{"uma", "vic"},
@@ -118,23 +104,23 @@ func TestCapacityOfZeroIsNotUnlimited(t *testing.T) {
 	trip := harborTrip()
 	trip.Stops[0].Activities[0].Capacity = new(int)
 	trip.Slips[0].Activities["beach"] = No
-	stop := mustPlan(t, trip).Stops[0]
-	expectEqual(t, stop.Alternatives[0], Alternative{Child: "ann", Reason: ReasonNoRoom})
-	expectEqual(t, stop.Groups[1], Group{Children: []string{"ann"}, Adults: []string{"vic"}, IsReady: true})
+	stop := MustPlan(t, trip).Stops[0]
+	ExpectEqual(t, stop.Alternatives[0], Alternative{Child: "ann", Reason: ReasonNoRoom})
+	ExpectEqual(t, stop.Groups[1], Group{Children: []string{"ann"}, Adults: []string{"vic"}, IsReady: true})
 }
 
 func TestWhatIsMissing(t *testing.T) {
 	trip := harborTrip()
 	trip.Buses[0] = Bus{ID: "van", Seats: 4, Adults: 3}
-	plan := mustPlan(t, trip)
-	expectEqual(t, plan.IsReady, false)
-	expectEqual(t, plan.Seating, Seating{
+	plan := MustPlan(t, trip)
+	ExpectEqual(t, plan.IsReady, false)
+	ExpectEqual(t, plan.Seating, Seating{
 		Buses:                []BusList{{Bus: "van", Children: []string{"ann"}, Adults: []string{"uma", "vic"}, AdultsMissing: 1}},
 		ChildrenWithoutSeats: []string{"bo"},
 		AdultsWithoutSeats:   []string{},
 	})
 	unsigned := Decision{Unsigned, []string{"4"}}
-	expectEqual(t, plan.Missing, Missing{
+	ExpectEqual(t, plan.Missing, Missing{
 		Families: []Family{
 			{[]string{"jan", "kim"}, []Need{{"bo", TopicActivity, "boat", Decision{Conflicting, []string{"2", "3"}}}}},
 			{[]string{"lee"}, []Need{
@@ -157,7 +143,7 @@ func TestDatesAreComparedAsInstants(t *testing.T) {
 	// Its clock reads earlier than the first slip's, but it was signed an hour after.
 	later := trip.Slips[0].Dated.Add(time.Hour).In(time.FixedZone("", -5*60*60))
 	trip.Slips = append(trip.Slips, Slip{ID: "5", Child: "ann", Guardian: "ida", Dated: later, IsSigned: true, Trip: No})
-	expectEqual(t, mustPlan(t, trip).Children[0].Trip.Status, Refused)
+	ExpectEqual(t, MustPlan(t, trip).Children[0].Trip.Status, Refused)
 }
 
 func TestMistakes(t *testing.T) {
@@ -199,8 +185,8 @@ func TestSeveralMistakesAreReportedAtOnce(t *testing.T) {
 	trip.Slips[0].Child = "Ann"
 	trip.Slips[1].Dated = day(10)
 	plan, err := MakePlan(trip)
-	expectEqual(t, plan, nil)
-	expectEqual[error](t, err, &InvalidTripError{[]Problem{
+	ExpectEqual(t, plan, nil)
+	ExpectEqual[error](t, err, &InvalidTripError{[]Problem{
 		{UnknownChild, "slips[0].child", "Ann"},
 		{DatedInFuture, "slips[1].dated", "2027-03-10T00:00:00.000Z"},
 	}})
@@ -210,11 +196,11 @@ func TestCallsAtTheSameTime(t *testing.T) {
 	for _, name := range []string{"Ada", "Ben", "Cal", "Dee", "Eli", "Fay"} {
 		trip := harborTrip()
 		trip.Slips[0].Pickup = name
-		want := mustPlan(t, trip)
+		want := MustPlan(t, trip)
 		t.Run(name, func(t *testing.T) {
 			t.Parallel()
 			for range 200 {
-				expectEqual(t, mustPlan(t, trip), want)
+				ExpectEqual(t, MustPlan(t, trip), want)
 			}
 		})
 	}

@@ -1,10 +1,13 @@
-package fieldtrip
+package fieldtrip_test
 
 import (
 	"fmt"
 	"math"
 	"math/rand/v2"
 	"testing"
+
+	. "school.example/fieldtrips/fieldtrip"
+	. "school.example/fieldtrips/internal/triptest"
 )
 
 // largeTrip has two slips for each child, with random answers, and five stops whose activities
@@ -51,15 +54,15 @@ func largeTrip(children, activitiesPerStop int) Trip {
 
 func TestAWholeDistrict(t *testing.T) {
 	const children = 10_000
-	plan := mustPlan(t, largeTrip(children, 4))
-	expectEqual(t, plan.Missing.Adults+plan.Missing.Seats, 0)
-	expectEqual(t, len(plan.Seating.Buses), 241) // 12,500 riders, at 52 each.
+	plan := MustPlan(t, largeTrip(children, 4))
+	ExpectEqual(t, plan.Missing.Adults+plan.Missing.Seats, 0)
+	ExpectEqual(t, len(plan.Seating.Buses), 241) // 12,500 riders, at 52 each.
 	for _, stop := range plan.Stops {
 		placed := 0
 		for _, group := range stop.Groups {
 			placed += len(group.Children)
 		}
-		expectEqual(t, placed, children)
+		ExpectEqual(t, placed, children)
 	}
 }
 
@@ -70,15 +73,15 @@ func TestAWholeDistrictInTeams(t *testing.T) {
 	for c := 0; c < children; c += 5 {
 		trip.Children[c].Chaperone = trip.Volunteers[c/10].ID
 	}
-	plan := mustPlan(t, trip)
-	expectEqual(t, plan.Missing.Adults+plan.Missing.Seats, 0)
-	expectEqual(t, len(plan.Seating.Buses), 241)
-	expectEqual(t, plan.Unmatched, []string{})
+	plan := MustPlan(t, trip)
+	ExpectEqual(t, plan.Missing.Adults+plan.Missing.Seats, 0)
+	ExpectEqual(t, len(plan.Seating.Buses), 241)
+	ExpectEqual(t, plan.Unmatched, []string{})
 	inTeams := 0
 	for _, team := range plan.Teams {
 		inTeams += len(team.Children)
 	}
-	expectEqual(t, inTeams, children)
+	ExpectEqual(t, inTeams, children)
 }
 
 func TestAWholeDistrictWithPromises(t *testing.T) {
@@ -90,7 +93,7 @@ func TestAWholeDistrictWithPromises(t *testing.T) {
 			trip.Stops[s].Promised = append(trip.Stops[s].Promised, child.ID)
 		}
 	}
-	for s, stop := range mustPlan(t, trip).Stops {
+	for s, stop := range MustPlan(t, trip).Stops {
 		promised := map[string]bool{}
 		for _, id := range trip.Stops[s].Promised {
 			promised[id] = true
@@ -112,8 +115,8 @@ func TestAWholeDistrictWithPromises(t *testing.T) {
 				broken++
 			}
 		}
-		expectEqual(t, placed, *main.Capacity)
-		expectEqual(t, min(unpromised, broken), 0)
+		ExpectEqual(t, placed, *main.Capacity)
+		ExpectEqual(t, min(unpromised, broken), 0)
 	}
 }
 
@@ -124,9 +127,9 @@ func TestTheLargestNumbers(t *testing.T) {
 	trip.Stops[0].Activities[0] = Activity{ID: "boat", Supervision: Supervision{most, most}, Capacity: &capacity}
 	trip.Buses = []Bus{{ID: "one", Seats: most, Adults: most - 1}, {ID: "two", Seats: most, Adults: most - 1}}
 	for _, trip.InTeams = range []bool{false, true} {
-		plan := mustPlan(t, trip)
-		expectEqual(t, plan.Missing.Adults, 2*(most-1)-len(trip.Volunteers))
-		expectEqual(t, plan.Missing.Seats, 0)
+		plan := MustPlan(t, trip)
+		ExpectEqual(t, plan.Missing.Adults, 2*(most-1)-len(trip.Volunteers))
+		ExpectEqual(t, plan.Missing.Seats, 0)
 	}
 }
 

@@ -7,6 +7,9 @@ import (
 	"slices"
 	"strings"
 	"testing"
+
+	"school.example/fieldtrips/fieldtrip"
+	. "school.example/fieldtrips/internal/triptest"
 )
 
 func read(t *testing.T, path string) string {
@@ -29,6 +32,13 @@ func runChanged(t *testing.T, changes ...string) (string, error) {
 	var out strings.Builder
 	err := run([]string{path}, &out)
 	return out.String(), err
+}
+
+func expectInReport(t *testing.T, trip fieldtrip.Trip, want string) {
+	t.Helper()
+	if got := report(trip, MustPlan(t, trip)); !strings.Contains(got, want) {
+		t.Errorf("want %q in the report:\n%s", want, got)
+	}
 }
 
 func TestSampleReport(t *testing.T) {
@@ -62,6 +72,14 @@ func TestAGroupWithSomeOfItsAdultsIsNotPrintedAsReady(t *testing.T) {
 	got, err := runChanged(t, `"max_children": 6, "adults": 2`, `"max_children": 6, "adults": 3`)
 	want := "\n  Group 1, boat ride: NOT READY, needs 1 more adult\n    Adults: Mr. Bell, Hana Park\n"
 	if err != nil || !strings.Contains(got, want) {
+		t.Errorf("error: %v, report:\n%s", err, got)
+	}
+}
+
+func TestAFileCanPromiseAPlace(t *testing.T) {
+	got, err := runChanged(t, `{"id": "Harbor",`, `{"id": "Harbor", "promised": ["Gus Moreau"],`)
+	want := "boat ride: ready\n    Adults: Mr. Bell, Hana Park\n    Children: Ada Okafor, Gus Moreau\n"
+	if err != nil || !strings.Contains(got, want) || !strings.Contains(got, "Instead: Dev Shah, sitting out (no room)\n") {
 		t.Errorf("error: %v, report:\n%s", err, got)
 	}
 }
