@@ -1,45 +1,18 @@
-// One small trip whose boat is full, and what promises do to it.
+// What promises do to the trip of six, whose boat is full.
 
+import ./six { answer, groups, teams, trip_of_six }
 import /fieldtrip { InvalidTrip, Plan, plan }
 import /planning/consent { Decision }
 import /planning/families { Family, Need }
 import /planning/missing { Missing }
 import /planning/problems { Problem }
-import /planning/samples { activity, day, slip }
-import /planning/trip { Answer, Bus, Child, Slip, Stop, Supervision, Trip, Volunteer }
+import /planning/samples { slip }
+import /planning/trip { Slip, Stop, Trip }
 
-const roster: List<Text> = ["Ada", "Ben", "Cleo", "Dev", "Eli", "Fay"]
-
-// Everyone may do everything, but the boat takes only three.
 fn promising(promised: [Text]) -> Trip {
-  Trip {
-    as_of: day(9),
-    sent_out: day(0),
-    children: roster.map(id => Child { id, guardians: ["{id}'s mom"] }),
-    slips: roster.map(id => slip(id, [("boat", :yes), ("pools", :yes)])),
-    stops: [
-      Stop {
-        id: "harbor",
-        activities: [activity("boat", 6, 1, 3), activity("pools", 6, 1)],
-        promised,
-      },
-    ],
-    sitting_out: Supervision { max_children: 6, adults: 1 },
-    volunteers: [Volunteer { id: "Bell" }, Volunteer { id: "Ito" }, Volunteer { id: "Park" }],
-    buses: [Bus { id: "coach", seats: 20, adults: 1 }],
-  }
-}
-
-fn Trip.answer(edit self, activity_id: Str, given: Answer, ids: [Text]) {
-  for edit sent in @slips {
-    if ids.has(sent.child) { sent.activities[activity_id] = given }
-  }
-}
-
-fn groups(result: Plan, stop: Size = 0) -> List<Text> {
-  result.stops[stop].groups.map(group => {
-    "{group.activity else "out"} ({group.adults.join(" ")}: {group.children.join(" ")})"
-  })
+  var trip = trip_of_six()
+  trip.stops[0].promised = promised
+  trip
 }
 
 fn reasons(result: Plan) -> List<Text> {
@@ -62,7 +35,7 @@ test "a child who's listed twice has one promise" {
 
 test "a promise is kept even if another child then sits out" {
   var trip = promising(["Fay"])
-  trip.answer("pools", :no, ["Ada", "Ben", "Cleo"])
+  answer(edit trip, "pools", :no, ["Ada", "Ben", "Cleo"])
   result = plan(trip)
   expect groups(result) == ["boat (Bell: Ada Ben Fay)", "pools (Ito: Dev Eli)", "out (Park: Cleo)"]
   expect reasons(result) == ["Cleo no_room", "Dev no_room", "Eli no_room"] and result.is_ready
@@ -70,8 +43,8 @@ test "a promise is kept even if another child then sits out" {
 
 test "the family of a child who loses their place is asked about the alternative" {
   var trip = promising(["Fay"])
-  trip.answer("pools", :no, ["Ada", "Ben"])
-  trip.answer("pools", :blank, ["Cleo"])
+  answer(edit trip, "pools", :no, ["Ada", "Ben"])
+  answer(edit trip, "pools", :blank, ["Cleo"])
   result = plan(trip)
   expect groups(result) == ["boat (Bell: Ada Ben Fay)", "pools (Ito: Dev Eli)", "out (Park: Cleo)"]
 
@@ -108,8 +81,8 @@ test "promises leave the teams as they were, and a chaperone follows theirs" {
 
   trip.stops[0].promised = []
   for made in [result, plan(trip)] {
-    expect made.teams.map(team => "{team.chaperone}: {team.children.join(" ")}")
-      == ["Bell: Ada Ben", "Ito: Cleo Dev", "Park: Eli Fay"]
+    expect teams(made)
+      == ["Bell on coach: Ada Ben", "Ito on coach: Cleo Dev", "Park on coach: Eli Fay"]
   }
 }
 
@@ -121,7 +94,7 @@ test "a promise to a child who isn't on the roster stops the plan" {
 
 test "a promise is no signed yes, and holds no place without one" {
   var trip = promising(["Fay"])
-  trip.answer("boat", each(:no, :blank), ["Fay"])
+  answer(edit trip, "boat", each(:no, :blank), ["Fay"])
   expect groups(plan(trip)) == ["boat (Bell: Ada Ben Cleo)", "pools (Ito: Dev Eli Fay)"]
 }
 
@@ -141,7 +114,7 @@ test "with more promises than places, the usual rules choose among the promised"
   expect groups(result) == ["boat (Bell: Cleo Dev Eli)", "pools (Ito: Ada Ben Fay)"]
   expect reasons(result) == ["Ada no_room", "Ben no_room", "Fay no_room"] and result.is_ready
 
-  trip.answer("pools", :no, ["Ada", "Fay"])
+  answer(edit trip, "pools", :no, ["Ada", "Fay"])
   expect groups(plan(trip))
     == ["boat (Bell: Cleo Dev Fay)", "pools (Ito: Ben Eli)", "out (Park: Ada)"]
 }

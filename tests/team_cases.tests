@@ -1,37 +1,27 @@
-// One small trip in teams, and what each change to it does.
+// The trip of six in teams, and what each change to it does.
 
+import ./six { answer, groups, roster, teams, trip_of_six }
 import /fieldtrip { Plan, plan }
-import /planning/samples { activity, day, slip }
-import /planning/trip { Bus, Child, Slip, Stop, Supervision, Trip, Volunteer }
+import /planning/samples { activity }
+import /planning/trip { Bus, Stop, Trip, Volunteer }
 
-const roster: List<Text> = ["Ada", "Ben", "Cleo", "Dev", "Eli", "Fay"]
-
-// Everyone may do everything, and Cleo's guardian is a volunteer.
+// It has a museum before the harbor, where the boat takes everyone but needs two adults. Cleo's
+// guardian is a volunteer.
 fn team_trip() -> Trip {
-  var children = roster.map(id => Child { id, guardians: ["{id}'s mom"] })
-  children[2].guardians = ["Park"]
-  var slips = children.map(child => {
-    Slip {
-      ..slip(child.id, [("gallery", :yes), ("boat", :yes), ("pools", :yes)]),
-      guardian: child.guardians[0],
-    }
-  })
-
-  slips[0].pickup = "Aunt Jo"
-  Trip {
-    as_of: day(9),
-    sent_out: day(0),
+  var trip = Trip {
+    ..trip_of_six(),
     in_teams: true,
-    children,
-    slips,
     stops: [
       Stop { id: "museum", activities: [activity("gallery", 4, 1)] },
       Stop { id: "harbor", activities: [activity("boat", 6, 2), activity("pools", 4, 1)] },
     ],
-    sitting_out: Supervision { max_children: 6, adults: 1 },
-    volunteers: [Volunteer { id: "Bell" }, Volunteer { id: "Ito" }, Volunteer { id: "Park" }],
-    buses: [Bus { id: "coach", seats: 20, adults: 1 }],
   }
+
+  answer(edit trip, "gallery", :yes, roster)
+  trip.slips[0].pickup = "Aunt Jo"
+  trip.children[2].guardians = ["Park"]
+  trip.slips[2].guardian = "Park"
+  trip
 }
 
 fn Trip.ask_for(edit self, chaperone: Str, ids: [Text]) {
@@ -40,23 +30,7 @@ fn Trip.ask_for(edit self, chaperone: Str, ids: [Text]) {
   }
 }
 
-fn Trip.refuse(edit self, activity_id: Str, ids: [Text]) {
-  for edit sent in @slips {
-    if ids.has(sent.child) { sent.activities[activity_id] = :no }
-  }
-}
-
-fn groups(result: Plan, stop: Size) -> List<Text> {
-  result.stops[stop].groups.map(group => {
-    "{group.activity else "out"} ({group.adults.join(" ")}: {group.children.join(" ")})"
-  })
-}
-
 fn spares(result: Plan) -> List<Text> { result.stops.map(lists => lists.spare_adults.join(" ")) }
-
-fn teams(result: Plan) -> List<Text> {
-  result.teams.map(team => "{team.chaperone} on {team.bus}: {team.children.join(" ")}")
-}
 
 fn handovers(result: Plan) -> List<Text> {
   result.teams.flat_map(team => {
@@ -85,7 +59,7 @@ test "a trip that isn't in teams has none, and nobody is unmatched" {
 
 test "a parent goes with their child to an alternative" {
   var trip = team_trip()
-  trip.refuse("boat", ["Ada", "Cleo"])
+  answer(edit trip, "boat", :no, ["Ada", "Cleo"])
   result = plan(trip)
   expect teams(result) == teams(plan(team_trip()))
   expect groups(result, 1) == ["boat (Bell Ito: Ben Dev Eli Fay)", "pools (Park: Ada Cleo)"]
@@ -94,13 +68,13 @@ test "a parent goes with their child to an alternative" {
 
 test "one wish outweighs two other children" {
   var trip = team_trip()
-  trip.refuse("boat", ["Ada", "Ben", "Cleo"])
+  answer(edit trip, "boat", :no, ["Ada", "Ben", "Cleo"])
   expect groups(plan(trip), 1) == ["boat (Bell Ito: Dev Eli Fay)", "pools (Park: Ada Ben Cleo)"]
 }
 
 test "a parent leaves their child if the boat would otherwise be short" {
   var trip = team_trip()
-  trip.refuse("boat", ["Ada", "Cleo"])
+  answer(edit trip, "boat", :no, ["Ada", "Cleo"])
   trip.volunteers[1].declines = ["boat"]
   result = plan(trip)
   expect groups(result, 1) == ["boat (Bell Park: Ben Dev Eli Fay)", "pools (Ito: Ada Cleo)"]
@@ -112,8 +86,8 @@ test "a parent leaves their child if the boat would otherwise be short" {
 test "a parent isn't taken off the boat to sit out with their child" {
   var trip = team_trip()
   trip.volunteers = [Volunteer { id: "Bell" }, Volunteer { id: "Park" }]
-  trip.refuse("boat", ["Cleo"])
-  trip.refuse("pools", ["Cleo"])
+  answer(edit trip, "boat", :no, ["Cleo"])
+  answer(edit trip, "pools", :no, ["Cleo"])
   result = plan(trip)
   expect teams(result) == ["Bell on coach: Ada Ben Dev", "Park on coach: Cleo Eli Fay"]
   expect groups(result, 1) == ["boat (Bell Park: Ada Ben Dev Eli Fay)", "out (: Cleo)"]
