@@ -1,15 +1,11 @@
 // Plans random trips with promises, and checks them against a plain model and trips without any.
 
 import ./model
-import ./trips { random_trip_in_teams }
+import ./trips { busy_trip }
 import /fieldtrip { plan }
 import /planning/samples { day, utc }
 import /planning/stops { StopPlan }
 import /planning/trip { Child, Slip, Stop, Trip }
-
-fn random_trip(seed: u64) -> Trip {
-  Trip { ..random_trip_in_teams(seed), in_teams: seed % 2 == 0 }
-}
 
 fn activity_of(lists: StopPlan, child: Child) -> Text? {
   lists.groups.first_where(group => group.children.has(child.id))?.activity
@@ -19,8 +15,8 @@ fn kept_promises(trip: Trip, stop: Stop, lists: StopPlan) -> List<Child> {
   model.promised(trip, stop).filter(child => activity_of(lists, child) == stop.activities[0].id)
 }
 
-test "as many promises are kept as there are places" (seed: u64) {
-  trip = random_trip(seed)
+test "as many promises are kept as there are places" (seed: u64, in_teams: Bool) {
+  trip = busy_trip(seed, in_teams)
   for at, lists in plan(trip).stops {
     stop = trip.stops[at]
     wanted = model.promised(trip, stop).size
@@ -31,8 +27,9 @@ test "as many promises are kept as there are places" (seed: u64) {
 
 test "the others are placed as if the promised children and their places weren't there" (
   seed: u64,
+  in_teams: Bool,
 ) {
-  trip = random_trip(seed)
+  trip = busy_trip(seed, in_teams)
   for at, lists in plan(trip).stops {
     kept = kept_promises(trip, trip.stops[at], lists)
     var rest = copy trip
@@ -49,8 +46,11 @@ test "the others are placed as if the promised children and their places weren't
   }
 }
 
-test "if promises are broken, no other choice of them sits fewer children out" (seed: u64) {
-  trip = random_trip(seed)
+test "if promises are broken, no other choice of them sits fewer children out" (
+  seed: u64,
+  in_teams: Bool,
+) {
+  trip = busy_trip(seed, in_teams)
   for at, lists in plan(trip).stops {
     stop = trip.stops[at]
     if kept_promises(trip, stop, lists) == model.promised(trip, stop) { continue }
@@ -74,8 +74,9 @@ test "if promises are broken, no other choice of them sits fewer children out" (
 
 test "among promised children who may do the same running activities, the roster decides" (
   seed: u64,
+  in_teams: Bool,
 ) {
-  trip = random_trip(seed)
+  trip = busy_trip(seed, in_teams)
   for at, lists in plan(trip).stops {
     stop = trip.stops[at]
     running = stop.activities.filter(activity => activity.capacity != 0)
@@ -93,8 +94,11 @@ test "among promised children who may do the same running activities, the roster
   }
 }
 
-test "a list's order and repeats change nothing, and nor does a promise with no yes" (seed: u64) {
-  trip = random_trip(seed)
+test "a list's order and repeats change nothing, and nor does a promise with no yes" (
+  seed: u64,
+  in_teams: Bool,
+) {
+  trip = busy_trip(seed, in_teams)
   stops = trip.stops.map(stop => {
     Stop { ..stop, promised: model.promised(trip, stop).map(child => child.id) }
   })
@@ -102,8 +106,8 @@ test "a list's order and repeats change nothing, and nor does a promise with no 
   expect plan(trip) == plan(Trip { ..trip, stops })
 }
 
-test "with promises, the families to contact agree with a plain model" (seed: u64) {
-  trip = random_trip(seed)
+test "with promises, the families to contact agree with a plain model" (seed: u64, in_teams: Bool) {
+  trip = busy_trip(seed, in_teams)
   result = plan(trip)
   expect result.missing.families == model.families(trip, result.stops)
 }

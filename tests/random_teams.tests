@@ -1,7 +1,7 @@
 // Plans random trips in teams, and checks them against a plain model and the plan without teams.
 
 import ./team_model as model
-import ./trips { random_trip_in_teams }
+import ./trips { busy_trip }
 import /fieldtrip { Plan, plan }
 import /planning/teams { Handover, Team }
 import /planning/trip { Child, Trip }
@@ -9,7 +9,7 @@ import /planning/trip { Child, Trip }
 fn without_teams(trip: Trip) -> Plan { plan(Trip { ..trip, in_teams: false }) }
 
 test "without teams, a chaperone changes nothing" (seed: u64) {
-  trip = random_trip_in_teams(seed)
+  trip = busy_trip(seed, in_teams: true)
   usual = without_teams(trip)
   children = trip.children.map(child => Child { ..child, chaperone: "" })
   expect usual == without_teams(Trip { ..trip, children })
@@ -29,12 +29,12 @@ fn fixed_part(take result: Plan) -> Plan {
 }
 
 test "teams don't change the activities, the buses, who has a seat or what's missing" (seed: u64) {
-  trip = random_trip_in_teams(seed)
+  trip = busy_trip(seed, in_teams: true)
   expect fixed_part(plan(trip)) == fixed_part(without_teams(trip))
 }
 
 test "the teams, the riders and the unmatched agree with a plain model" (seed: u64) {
-  trip = random_trip_in_teams(seed)
+  trip = busy_trip(seed, in_teams: true)
   result = plan(trip)
   riders = model.riders(trip, without_teams(trip).seating)
   expect result.teams.map(team => Team { ..team, handovers: [] })
@@ -61,7 +61,7 @@ test "the teams, the riders and the unmatched agree with a plain model" (seed: u
 test "each activity keeps its adults, and no other posting keeps teams together better" (
   seed: u64,
 ) {
-  trip = random_trip_in_teams(seed)
+  trip = busy_trip(seed, in_teams: true)
   usual = without_teams(trip)
   riders = model.riders(trip, usual.seating)
   for at, lists in plan(trip).stops {
@@ -74,7 +74,7 @@ test "each activity keeps its adults, and no other posting keeps teams together 
 }
 
 test "the groups agree with a plain model" (seed: u64) {
-  trip = random_trip_in_teams(seed)
+  trip = busy_trip(seed, in_teams: true)
   usual = without_teams(trip)
   riders = model.riders(trip, usual.seating)
   for at, lists in plan(trip).stops {
@@ -83,7 +83,7 @@ test "the groups agree with a plain model" (seed: u64) {
 }
 
 test "each child who's in another group is handed over, by stop and then by roster" (seed: u64) {
-  trip = random_trip_in_teams(seed)
+  trip = busy_trip(seed, in_teams: true)
   result = plan(trip)
   for team in result.teams {
     var expected = List<Handover>()

@@ -7,6 +7,7 @@ import /planning/dates { SlipDate }
 import /planning/samples { activity, day, names, utc, written }
 import /planning/trip { Activity, Answer, Bus, Child, Slip, Stop, Supervision, Trip, Volunteer }
 
+// It isn't in teams, and has no wishes or promises.
 pub fn random_trip(seed: u64) -> Trip {
   var rng = random.new(seed)
   stops = names("stop ", rng.below(4)).map(id => random_stop(edit rng, id))
@@ -35,10 +36,21 @@ pub fn random_trip(seed: u64) -> Trip {
   }
 }
 
-// More of its children attend, so that teams outgrow groups and buses, and many have a wish. Some
-// stops have promises, which may be repeated, or be more than can be kept.
-pub fn random_trip_in_teams(seed: u64) -> Trip {
-  var trip = Trip { ..random_trip(seed), in_teams: true }, rng = random.new(~seed)
+// A random trip with more children who attend, so that teams outgrow groups and buses. It has
+// wishes and promises too, whether or not it's in teams.
+pub fn busy_trip(seed: u64, in_teams: Bool) -> Trip {
+  var trip = Trip { ..random_trip(seed), in_teams }, rng = random.new(~seed)
+  add_pupils(edit trip, edit rng)
+  rng.shuffle(edit trip.children)
+  rng.shuffle(edit trip.volunteers)
+  for edit bus in trip.buses { bus.seats += rng.below(6) }
+  add_wishes(edit trip, edit rng)
+  add_promises(edit trip, edit rng)
+  trip
+}
+
+// Each has one slip, with a signed yes for the trip.
+fn add_pupils(edit trip: Trip, edit rng: Rng) {
   offered = trip.activity_ids().keys()
   for id in names("pupil ", rng.below(10)) {
     pupil = random_child(edit rng, id)
@@ -50,23 +62,24 @@ pub fn random_trip_in_teams(seed: u64) -> Trip {
 
     trip.children.push(pupil)
   }
+}
 
-  rng.shuffle(edit trip.children)
-  rng.shuffle(edit trip.volunteers)
-  for edit bus in trip.buses { bus.seats += rng.below(6) }
+// Some children have a chaperone, and some have guardians who volunteer.
+fn add_wishes(edit trip: Trip, edit rng: Rng) {
   for edit child in trip.children {
     if rng.below(4) == 0 { child.chaperone = rng.choice(trip.volunteers)?.id else "" }
     child.guardians += names("adult ", 9).filter(_ => rng.below(12) == 0)
   }
+}
 
+// A stop's promises may be repeated, or be more than can be kept.
+fn add_promises(edit trip: Trip, edit rng: Rng) {
   for edit stop in trip.stops {
     if rng.below(3) == 0 { continue }
     for _ in 0..rng.below(12) {
       if rng.choice(trip.children) is some(child) { stop.promised.push(child.id) }
     }
   }
-
-  trip
 }
 
 // Stops draw on the same few activities, so one is often offered twice, in a different position.
