@@ -208,3 +208,18 @@ test "a promise has to name a child exactly, even at a stop with no activities" 
     "stops[2].promised[1] unknown_child uma",
   ]
 }
+
+test "the mistakes in one activity's ID, or one slip's date and pickup, come before the next's" {
+  var trip = harbor_trip()
+  trip.stops[1].activities += [activity("Museum", 8, 1), activity(" ", 8, 1), activity("", 8, 1)]
+  trip.slips[0].pickup = "Ren\u{FFFD}"
+  trip.slips[1].dated = utc(day(10))
+  expect found(trip) == [
+    "stops[1].activities[2] duplicate_id Museum",
+    "stops[1].activities[3] blank_id  ",
+    "stops[1].activities[4] blank_id ",
+    "stops[1].activities[4] duplicate_id ",
+    "slips[0].pickup damaged_text Ren\u{FFFD}",
+    "slips[1].dated dated_in_future {day(10)}",
+  ]
+}

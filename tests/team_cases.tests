@@ -51,6 +51,20 @@ test "a parent has their own child, and the teams are even" {
   expect result.unmatched == [] and result.is_ready
 }
 
+test "each team is its own group if one adult is enough, even at a stop with no activities" {
+  var trip = Trip { ..trip_of_six(), in_teams: true }
+  trip.stops[0].activities[0].capacity = none
+  trip.stops.push(Stop { id: "lunch" })
+  result = plan(trip)
+  expect teams(result)
+    == ["Bell on coach: Ada Ben", "Ito on coach: Cleo Dev", "Park on coach: Eli Fay"]
+  expect groups(result, 0)
+    == ["boat (Bell: Ada Ben)", "boat (Ito: Cleo Dev)", "boat (Park: Eli Fay)"]
+  expect groups(result, 1) == ["out (Bell: Ada Ben)", "out (Ito: Cleo Dev)", "out (Park: Eli Fay)"]
+  expect handovers(result) == [] and spares(result) == ["", ""]
+  expect result.stops.all(lists => lists.alternatives.is_empty()) and result.is_ready
+}
+
 test "a trip that isn't in teams has none, and nobody is unmatched" {
   result = plan(Trip { ..team_trip(), in_teams: false })
   expect result.teams == [] and result.unmatched == []

@@ -94,6 +94,32 @@ func TestANoWithOnlyADateStandsFor24Hours(t *testing.T) {
 	}
 }
 
+func TestANoWithOnlyADateOutlastsTheYesesAroundIt(t *testing.T) {
+	no := LaterSlip("s2", "Ngozi", Boat(No), "")
+	yes := dated(t, "2027-01-04T09:00:00Z", LaterSlip("s3", "Ngozi", Boat(Yes), ""))
+	noAgain := dated(t, "2027-01-04T15:00:00Z", LaterSlip("s4", "Ngozi", Boat(No), ""))
+	plan := MustPlan(t, AdasTrip(no, yes, noAgain))
+	expectBoat(t, plan, Refused, "s2", "s4")
+	ExpectReady(t, plan, "")
+	ExpectEqual(t, plan.Stops[0].Groups[0].Adults, []string{"Bell"})
+
+	expectBoat(t, planBoat(t, No, "2027-01-04T00:00:00Z", Yes, "2027-01-03T23:59:59Z"), Refused, "s2")
+}
+
+func TestADateStandsFor24HoursEvenWhenTheClocksGoBack(t *testing.T) {
+	planWithYesAt := func(written string) *Plan {
+		trip := AdasTrip(
+			dated(t, "2026-11-01T00:00:00-04:00", LaterSlip("s2", "Ngozi", Boat(No), "")),
+			dated(t, written, LaterSlip("s3", "Ngozi", Boat(Yes), "")),
+		)
+		trip.SentOut = Midnight(2026, time.October, 1)
+		trip.Slips[0].Dated = trip.SentOut
+		return MustPlan(t, trip)
+	}
+	expectBoat(t, planWithYesAt("2026-11-01T22:59:59-05:00"), Conflicting, "s2", "s3")
+	expectBoat(t, planWithYesAt("2026-11-01T23:00:00-05:00"), Granted, "s3")
+}
+
 func TestANoToTheTripWithOnlyADateConflictsWithThatMorningsYes(t *testing.T) {
 	yes := dated(t, "2027-01-04T09:00:00Z", LaterSlip("s2", "Ngozi", nil, ""))
 	no := LaterSlip("s3", "Ngozi", nil, "")
@@ -111,5 +137,12 @@ func TestAPickupWithOnlyADateStandsBesideThatMornings(t *testing.T) {
 
 	plan = MustPlan(t, AdasTrip(rex, LaterSlip("s3", "Ngozi", nil, "Rex")))
 	ExpectPickup(t, plan, Granted, "Rex", "s2", "s3")
+	ExpectReady(t, plan, "boat")
+}
+
+func TestAPickupWithOnlyADateCountsAsMidnightForItsSpelling(t *testing.T) {
+	capitals := dated(t, "2027-01-04T09:00:00Z", LaterSlip("s2", "Ngozi", nil, "REX"))
+	plan := MustPlan(t, AdasTrip(capitals, LaterSlip("s3", "Ngozi", nil, "Rex")))
+	ExpectPickup(t, plan, Granted, "REX", "s2", "s3")
 	ExpectReady(t, plan, "boat")
 }

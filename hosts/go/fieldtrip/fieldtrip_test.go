@@ -192,6 +192,22 @@ func TestSeveralMistakesAreReportedAtOnce(t *testing.T) {
 	}})
 }
 
+func TestTheOrderOfTheMistakes(t *testing.T) {
+	trip := AdasTrip(LaterSlip("s2", "Rex", map[string]Answer{"baot": No}, ""))
+	trip.Slips[1].Dated = Midnight(2027, time.January, 8)
+	trip.Volunteers[1].ID = "BELL"
+	trip.Children[0].Chaperone = "Ito"
+	trip.Stops[0].Promised = []string{"Ben"}
+	ExpectProblems(t, trip,
+		`volunteers[1]: duplicate id "BELL"`,
+		`children[0].chaperone: unknown volunteer "Ito"`,
+		`slips[1].activities: unknown activity "baot"`,
+		`stops[0].promised[0]: unknown child "Ben"`,
+		`slips[1].guardian: not a guardian "Rex"`,
+		`slips[1].dated: dated in future "2027-01-08T00:00:00.000Z"`,
+	)
+}
+
 func TestCallsAtTheSameTime(t *testing.T) {
 	for _, name := range []string{"Ada", "Ben", "Cal", "Dee", "Eli", "Fay"} {
 		trip := harborTrip()

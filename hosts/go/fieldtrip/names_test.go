@@ -27,6 +27,19 @@ func TestTwoStopsHaveToWriteAnActivityAlike(t *testing.T) {
 	ExpectProblems(t, withLake(AdasTrip(), "boat", "Boat"), `stops[1].activities[1]: duplicate id "Boat"`)
 }
 
+func TestAnActivityThatIsCalledOffHasToBeWrittenAlikeToo(t *testing.T) {
+	trip := AdasTrip()
+	calledOff := Activity{ID: "Boat", Supervision: trip.Stops[0].Activities[0].Supervision, Capacity: new(int)}
+	trip.Stops = append(trip.Stops, Stop{ID: "lake", Activities: []Activity{calledOff}})
+	ExpectProblems(t, trip, `stops[1].activities[0]: duplicate id "Boat"`)
+
+	trip.Stops[1].Activities[0].ID = "boat"
+	plan := MustPlan(t, trip)
+	ExpectReady(t, plan, "boat")
+	ExpectEqual(t, plan.Stops[0].Groups[0].Adults, []string{"Bell", "Ito"})
+	ExpectEqual(t, plan.Stops[1].Groups, []Group{{Children: []string{"Ada"}, Adults: []string{"Bell"}, IsReady: true}})
+}
+
 func TestOneNoCoversAnActivityAtEveryStop(t *testing.T) {
 	no := LaterSlip("s2", "Ngozi", Boat(No), "")
 	plan := MustPlan(t, withLake(AdasTrip(no), "boat"))
