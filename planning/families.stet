@@ -211,7 +211,7 @@ pub spec fn would_be_better(id: Text, child: Permissions, stop: Stop, own: Text?
 
 // A child who isn't attending yet is taken to have any activity that's granted.
 pub spec fn has(child: Permissions, activity: Activity, own: Text?) -> Bool {
-  if child.is_attending { own == activity.id } else { stops.is_granted(child, activity.id) }
+  if child.is_attending { own == activity.id } else { roster.is_granted(child, activity.id) }
 }
 
 // The activity of the group that has this child.

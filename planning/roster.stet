@@ -75,6 +75,10 @@ pub spec fn is_true_to(permissions: Permissions, child: Child, slips: [Slip]) ->
     and (if permissions.pickup.adult is some(name) { consent.may_pick_up(slips, name) })
 }
 
+pub spec fn is_granted(child: Permissions, activity: Text) -> Bool {
+  child.activities.get(activity) is some(decision) and decision.status == :granted
+}
+
 // Every activity of the trip has a decision, and nothing else does.
 pub spec fn covers_the_activities(permissions: Permissions, trip: Trip) -> Bool {
   every id: Text { permissions.activities.has(id) == trip.offers(id) }

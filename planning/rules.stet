@@ -6,6 +6,7 @@ import ./consent
 import ./groups
 import ./missing { Missing }
 import ./roster { Permissions }
+import ./stop_rules
 import ./stops { Draft, StopPlan }
 import ./trip { Stop, Trip }
 
@@ -21,12 +22,12 @@ pub spec fn hold_at_stop(trip: Trip, stop: Stop, lists: StopPlan) -> Bool {
   lists.stop == stop.id
     and has_only_permitted_children(trip, lists)
     and has_each_child_once(trip, lists)
-    and stops.keeps_to_capacity(lists, stop)
+    and stop_rules.keeps_to_capacity(lists, stop)
     and wastes_no_place(trip, stop, lists)
     and keeps_promises(trip, stop, lists)
-    and stops.gives_no_room_fairly(lists, stop)
-    and stops.wastes_no_adult(lists, trip)
-    and stops.alternatives_match_groups(lists, stop)
+    and stop_rules.gives_no_room_fairly(lists, stop)
+    and stop_rules.wastes_no_adult(lists, trip)
+    and stop_rules.alternatives_match_groups(lists, stop)
     and has_enough_adults_where_ready(trip, stop, lists)
 }
 
@@ -56,9 +57,9 @@ pub spec fn wastes_no_place(trip: Trip, stop: Stop, lists: StopPlan) -> Bool {
   every group in lists.groups {
     every child in group.children {
       every at, activity in stop.activities {
-        if stops.comes_after(group, stop, at)
+        if stop_rules.passes_over(group, stop, at)
             and consent.is_permitted(roster.slips_for(trip, child), :activity(activity.id)) {
-          stops.is_full(activity, lists.groups)
+          stop_rules.is_full(activity, lists.groups)
         }
       }
     }
@@ -68,18 +69,18 @@ pub spec fn wastes_no_place(trip: Trip, stop: Stop, lists: StopPlan) -> Bool {
 // Each promised child who attends, and may do the main activity, is in it, unless it has only
 // promised children. By `wastes_no_place`, it's then full.
 pub spec fn keeps_promises(trip: Trip, stop: Stop, lists: StopPlan) -> Bool {
-  stops.has_only_promised(lists.groups, stop) or every id in stop.promised {
+  stop_rules.has_only_promised(lists.groups, stop) or every id in stop.promised {
     if attends(trip, id)
         and stop.activities.first() is some(main)
         and consent.is_permitted(roster.slips_for(trip, id), :activity(main.id)) {
-      stops.is_in_main(id, lists.groups, stop)
+      stop_rules.is_in_main(id, lists.groups, stop)
     }
   }
 }
 
 // Only volunteers count as adults, and each of them only once.
 pub spec fn has_enough_adults_where_ready(trip: Trip, stop: Stop, lists: StopPlan) -> Bool {
-  (every group in lists.groups { stops.is_supervised(group, trip, stop) }) and every id: Text {
+  (every group in lists.groups { stop_rules.is_supervised(group, trip, stop) }) and every id: Text {
     groups.times_as_adult(lists.groups, id)
       <= if trip.volunteers.any(adult => adult.id == id) { 1 } else { 0 }
   }
@@ -133,16 +134,17 @@ pub proof fn sound_stop_keeps_them(
   require follows_slips(trip, children), trip.children.all_distinct(child => child.id)
   require trip.volunteers.all_distinct(volunteer => volunteer.id)
   require every activity in stop.activities { trip.offers(activity.id) }
-  require stops.is_sound(lists, trip, stop, children.filter(child => child.is_attending))
-  require stops.keeps_to_capacity(lists, stop), stops.wastes_no_adult(lists, trip)
-  require stops.wastes_no_place(lists, stop, children.filter(child => child.is_attending))
-  require stops.keeps_promises(lists, stop, children.filter(child => child.is_attending))
-  require stops.alternatives_match_groups(lists, stop), stops.gives_no_room_fairly(lists, stop)
+  require stop_rules.is_sound(lists, trip, stop, children.filter(child => child.is_attending))
+  require stop_rules.keeps_to_capacity(lists, stop), stop_rules.wastes_no_adult(lists, trip)
+  require stop_rules.wastes_no_place(lists, stop, children.filter(child => child.is_attending))
+  require stop_rules.keeps_promises(lists, stop, children.filter(child => child.is_attending))
+  require stop_rules.alternatives_match_groups(lists, stop),
+    stop_rules.gives_no_room_fairly(lists, stop)
   claim hold_at_stop(trip, stop, lists)
 
   prove every child in children {
     every activity: Text {
-      if stops.is_granted(child, activity) {
+      if roster.is_granted(child, activity) {
         consent.is_permitted(roster.slips_for(trip, child.child), :activity(activity))
       }
     }
@@ -151,7 +153,7 @@ pub proof fn sound_stop_keeps_them(
   prove every child in children {
     every activity in stop.activities {
       if consent.is_permitted(roster.slips_for(trip, child.child), :activity(activity.id)) {
-        stops.is_granted(child, activity.id)
+        roster.is_granted(child, activity.id)
       }
     }
   }

@@ -8,9 +8,10 @@ import ./consent { Status }
 import ./groups { Group }
 import ./matching
 import ./posting { Choice }
-import ./roster { Permissions }
+import ./roster { Permissions, is_granted }
+import ./stop_rules
 import ./teams { Member }
-import ./trip { Activity, Stop, Supervision, Trip, Volunteer }
+import ./trip { Stop, Supervision, Trip, Volunteer }
 
 pub data StopPlan {
   stop: Text,
@@ -68,12 +69,13 @@ pub fn plan(
 ) -> StopPlan {
   proved require stop.activities.all_distinct(activity => activity.id)
   proved require is_draft_for(drafted, trip, stop, children)
-  claim is_sound(result, trip, stop, children)
-  claim keeps_to_capacity(result, stop)
-  claim wastes_no_place(result, stop, children)
-  claim keeps_promises(result, stop, children) and gives_no_room_fairly(result, stop)
-  claim wastes_no_adult(result, trip)
-  claim alternatives_match_groups(result, stop)
+  claim stop_rules.is_sound(result, trip, stop, children)
+  claim stop_rules.keeps_to_capacity(result, stop)
+  claim stop_rules.wastes_no_place(result, stop, children)
+  claim stop_rules.keeps_promises(result, stop, children)
+    and stop_rules.gives_no_room_fairly(result, stop)
+  claim stop_rules.wastes_no_adult(result, trip)
+  claim stop_rules.alternatives_match_groups(result, stop)
   claim groups.adults_short(result.groups) == drafted.shortages.sum()
 
   placed = drafted.placed
@@ -84,7 +86,7 @@ pub fn plan(
   var formed = List<Group>()
   for place in 0..stop.activities.size + 1 {
     invariant groups.adults_short(formed) == drafted.shortages[..place].sum()
-    invariant every group in formed { is_supervised(group, trip, stop) }
+    invariant every group in formed { stop_rules.is_supervised(group, trip, stop) }
     invariant every group in formed { is_as_placed(group, stop, placed) }
     invariant every each in placed { each.place >= place or is_grouped(each, formed, stop) }
     invariant every id: Text {
@@ -135,7 +137,7 @@ fn alternatives(stop: Stop, children: [Permissions], placed: [Placement]) -> Lis
   claim every other in result {
     if other.reason == :no_room {
       any at, child in children {
-        child.child == other.child and placed[at].place > 0 and may_do_main(child, stop)
+        child.child == other.child and placed[at].place > 0 and stop_rules.may_do_main(child, stop)
       }
     }
   }
@@ -333,155 +335,4 @@ pub spec fn is_draft_for(drafted: Draft, trip: Trip, stop: Stop, children: [Perm
     and are_willing(drafted.posted, trip, stop)
     and is_staffed_well(drafted.posted, trip, stop, drafted.placed)
     and are_shortages(drafted.shortages, trip, stop, drafted.placed, drafted.posted)
-}
-
-pub spec fn is_sound(result: StopPlan, trip: Trip, stop: Stop, children: [Permissions]) -> Bool {
-  result.stop == stop.id
-    and (every group in result.groups { has_permission(group, children) })
-    and (every group in result.groups { is_supervised(group, trip, stop) })
-    and (every id: Text {
-      groups.times_as_child(result.groups, id) == children.count(child => child.child == id)
-    })
-    and (every id: Text {
-      groups.times_as_adult(result.groups, id) <= trip.volunteers.count(adult => adult.id == id)
-    })
-}
-
-// No activity has more children than it takes. So one that's called off has none.
-pub spec fn keeps_to_capacity(lists: StopPlan, stop: Stop) -> Bool {
-  every activity in stop.activities {
-    if activity.capacity is some(capacity) {
-      groups.headcount(lists.groups, activity.id) <= capacity
-    }
-  }
-}
-
-// A child sits out, or has a later activity, only if each earlier one that they may do is full.
-pub spec fn wastes_no_place(lists: StopPlan, stop: Stop, children: [Permissions]) -> Bool {
-  every group in lists.groups {
-    every id in group.children {
-      any child in children {
-        child.child == id and misses_only_full(child, group, lists.groups, stop)
-      }
-    }
-  }
-}
-
-pub spec fn misses_only_full(child: Permissions, own: Group, all: [Group], stop: Stop) -> Bool {
-  every at, activity in stop.activities {
-    if is_granted(child, activity.id) and comes_after(own, stop, at) { is_full(activity, all) }
-  }
-}
-
-// The group has neither the activity at this position, nor an earlier one.
-pub spec fn comes_after(group: Group, stop: Stop, position: Int) -> Bool {
-  every at, activity in stop.activities { at > position or group.activity != activity.id }
-}
-
-pub spec fn is_full(activity: Activity, all: [Group]) -> Bool {
-  activity.capacity is some(capacity) and groups.headcount(all, activity.id) == capacity
-}
-
-// Each promised child who may do the main activity is in it, unless it has only promised children.
-pub spec fn keeps_promises(lists: StopPlan, stop: Stop, children: [Permissions]) -> Bool {
-  has_only_promised(lists.groups, stop) or every child in children {
-    if stop.promised.has(child.child) and may_do_main(child, stop) {
-      is_in_main(child.child, lists.groups, stop)
-    }
-  }
-}
-
-// Nor is a promised child told that there's no room, unless it has only promised children.
-pub spec fn gives_no_room_fairly(lists: StopPlan, stop: Stop) -> Bool {
-  has_only_promised(lists.groups, stop) or every other in lists.alternatives {
-    if stop.promised.has(other.child) { other.reason != :no_room }
-  }
-}
-
-pub spec fn has_only_promised(all: [Group], stop: Stop) -> Bool {
-  every group in all {
-    if has_main(group, stop) {
-      every id in group.children { stop.promised.has(id) }
-    }
-  }
-}
-
-pub spec fn is_in_main(id: Text, all: [Group], stop: Stop) -> Bool {
-  any group in all { has_main(group, stop) and group.children.has(id) }
-}
-
-pub spec fn has_main(group: Group, stop: Stop) -> Bool {
-  stop.activities.first() is some(main) and group.activity == main.id
-}
-
-pub spec fn may_do_main(child: Permissions, stop: Stop) -> Bool {
-  stop.activities.first() is some(main) and is_granted(child, main.id)
-}
-
-// Each volunteer is in one group or is spare, and one who's spare declined the activity of every
-// group that's short.
-pub spec fn wastes_no_adult(lists: StopPlan, trip: Trip) -> Bool {
-  (every id: Text {
-    groups.times_as_adult(lists.groups, id) + lists.spare_adults.count_of(id)
-      == trip.volunteers.count(adult => adult.id == id)
-  })
-    and every group in lists.groups {
-      group.is_ready or every id in lists.spare_adults {
-        any volunteer in trip.volunteers { volunteer.id == id and has_declined(volunteer, group) }
-      }
-    }
-}
-
-// The alternatives are the children whose group doesn't have the main activity, each with the
-// activity that it does have. A stop with no activities has none.
-pub spec fn alternatives_match_groups(lists: StopPlan, stop: Stop) -> Bool {
-  (every other in lists.alternatives {
-    any group in lists.groups {
-      misses_main(group, stop)
-        and group.activity == other.activity
-        and group.children.has(other.child)
-    }
-  })
-    and every group in lists.groups {
-      if misses_main(group, stop) {
-        every id in group.children {
-          any other in lists.alternatives { other.child == id }
-        }
-      }
-    }
-}
-
-pub spec fn misses_main(group: Group, stop: Stop) -> Bool {
-  stop.activities.first() is some(main) and group.activity != main.id
-}
-
-pub spec fn has_declined(volunteer: Volunteer, group: Group) -> Bool {
-  group.activity is some(id) and volunteer.declines.has(id)
-}
-
-pub spec fn is_granted(child: Permissions, activity: Text) -> Bool {
-  child.activities.get(activity) is some(decision) and decision.status == :granted
-}
-
-pub spec fn has_permission(group: Group, children: [Permissions]) -> Bool {
-  if group.activity is some(activity) {
-    every id in group.children {
-      any child in children { child.child == id and is_granted(child, activity) }
-    }
-  }
-}
-
-// The group is held to the rule of its own activity, and its adults are willing volunteers.
-pub spec fn is_supervised(group: Group, trip: Trip, stop: Stop) -> Bool {
-  match group.activity {
-    none => groups.follows(group, trip.sitting_out)
-    some(id) => (any activity in stop.activities {
-      activity.id == id and groups.follows(group, activity.supervision)
-    })
-      and every adult in group.adults {
-        any volunteer in trip.volunteers {
-          volunteer.id == adult and not volunteer.declines.has(id)
-        }
-      }
-  }
 }

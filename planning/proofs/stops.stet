@@ -79,7 +79,7 @@ proof fn groups_waste_no_place(
   claim every group in formed {
     every id in group.children {
       any child in children {
-        child.child == id and misses_only_full(child, group, formed, stop)
+        child.child == id and stop_rules.misses_only_full(child, group, formed, stop)
       }
     }
   }
@@ -88,7 +88,9 @@ proof fn groups_waste_no_place(
 spec fn puts_promised_first(placed: [Placement], stop: Stop, children: [Permissions]) -> Bool {
   placed.size == children.size
     and (are_all_promised(placed, stop) or every at, each in placed {
-      if stop.promised.has(each.id) and may_do_main(children[at], stop) { each.place == 0 }
+      if stop.promised.has(each.id) and stop_rules.may_do_main(children[at], stop) {
+        each.place == 0
+      }
     })
 }
 
@@ -112,9 +114,9 @@ proof fn groups_keep_promises(
     each.place > stop.activities.size or is_grouped(each, formed, stop)
   }
 
-  claim has_only_promised(formed, stop) or every at, child in children {
-    if stop.promised.has(child.child) and may_do_main(child, stop) {
-      placed[at].place == 0 and is_in_main(child.child, formed, stop)
+  claim stop_rules.has_only_promised(formed, stop) or every at, child in children {
+    if stop.promised.has(child.child) and stop_rules.may_do_main(child, stop) {
+      placed[at].place == 0 and stop_rules.is_in_main(child.child, formed, stop)
     }
   }
 }
@@ -171,6 +173,6 @@ spec fn is_staffed_well(posted: [Placement], trip: Trip, stop: Stop, placed: [Pl
 
 spec fn spares_decline(group: Group, trip: Trip, stop: Stop, posted: [Placement]) -> Bool {
   posted.size == trip.volunteers.size and every at, each in posted {
-    if each.place == spare_place(stop) { has_declined(trip.volunteers[at], group) }
+    if each.place == spare_place(stop) { stop_rules.has_declined(trip.volunteers[at], group) }
   }
 }
