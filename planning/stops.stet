@@ -1,17 +1,16 @@
 // Decides what each child and adult does at one stop.
-//
-// A place is a position in the stop's list of activities, or one past the last for sitting out.
 
 part proofs/stops
 
 import ./consent { Status }
 import ./groups { Group }
 import ./matching
+import ./places { Place }
 import ./posting { Choice }
 import ./roster { Permissions, is_granted }
 import ./stop_rules
 import ./teams { Member }
-import ./trip { Stop, Supervision, Trip, Volunteer }
+import ./trip { Stop, Trip, Volunteer }
 
 pub data StopPlan {
   stop: Text,
@@ -34,8 +33,8 @@ pub fn StopPlan.is_ready(self) -> Bool { @groups.all(group => group.is_ready) }
 // Everyone's place at a stop, before any teams or groups are formed. That's enough to know how many
 // adults are missing, which decides the buses, and so the teams.
 pub type Draft {
-  placed: List<Placement>,
-  posted: List<Placement>,
+  placements: List<Placement>,
+  posts: List<Post>,
   // How many adults each place lacks.
   pub readonly shortages: List<Size>,
 }
@@ -44,18 +43,18 @@ pub type Draft {
 pub fn draft(trip: Trip, stop: Stop, children: [Permissions]) -> Draft {
   claim is_draft_for(result, trip, stop, children)
 
-  placed = place_children(stop, children)
-  posted = post_adults(trip, stop, placed)
-  Draft { placed, posted, shortages: shortages(trip, stop, placed, posted) }
+  placements = place_children(stop, children)
+  posts = post_adults(trip, stop, placements)
+  Draft { placements, posts, shortages: shortages(trip, stop, placements, posts) }
 }
 
-fn shortages(trip: Trip, stop: Stop, placed: [Placement], posted: [Placement]) -> List<Size> {
-  claim are_shortages(result, trip, stop, placed, posted)
+fn shortages(trip: Trip, stop: Stop, placements: [Placement], posts: [Post]) -> List<Size> {
+  claim are_shortages(result, trip, stop, placements, posts)
 
-  List.filled_by(stop.activities.size + 1, place => {
-    headcount = placed.count(child => child.place == place)
-    needed = groups.adults_needed(headcount, supervision_at(trip, stop, place))
-    max(needed - posted.count(adult => adult.place == place), 0)
+  List.filled_by(places.count(stop), place => {
+    headcount = placements.count(each => each.place == place)
+    needed = groups.adults_needed(headcount, places.supervision_at(trip, stop, place))
+    max(needed - posts.count(each => each.place == place), 0)
   })
 }
 
@@ -78,37 +77,38 @@ pub fn plan(
   claim stop_rules.alternatives_match_groups(result, stop)
   claim groups.adults_short(result.groups) == drafted.shortages.sum()
 
-  placed = drafted.placed
-  posted = if trip.in_teams { follow_teams(trip, stop, drafted, members) } else { drafted.posted }
-  prove are_willing(posted, trip, stop) and spares_avoid(drafted.shortages, trip, stop, posted)
-  prove are_shortages(drafted.shortages, trip, stop, placed, posted)
+  placements = drafted.placements
+  posts = if trip.in_teams { follow_teams(trip, stop, drafted, members) } else { drafted.posts }
+  prove are_willing(posts, trip, stop) and spares_avoid(drafted.shortages, trip, stop, posts)
+  prove are_shortages(drafted.shortages, trip, stop, placements, posts)
 
   var formed = List<Group>()
-  for place in 0..stop.activities.size + 1 {
+  for place in 0..places.count(stop) {
     invariant groups.adults_short(formed) == drafted.shortages[..place].sum()
     invariant every group in formed { stop_rules.is_supervised(group, trip, stop) }
-    invariant every group in formed { is_as_placed(group, stop, placed) }
-    invariant every each in placed { each.place >= place or is_grouped(each, formed, stop) }
+    invariant every group in formed { is_as_placed(group, stop, placements) }
+    invariant every each in placements { each.place >= place or is_grouped(each, formed, stop) }
     invariant every id: Text {
       groups.times_as_child(formed, id)
-        == placed.count(each => each.id == id and each.place < place)
+        == placements.count(each => each.child == id and each.place < place)
     }
 
     invariant every id: Text {
       groups.times_as_adult(formed, id)
-        == posted.count(each => each.id == id and each.place < place)
+        == posts.count(each => each.adult == id and each.place is some(own) and own < place)
     }
 
-    invariant every group in formed { group.is_ready or spares_decline(group, trip, stop, posted) }
+    invariant every group in formed { group.is_ready or spares_decline(group, trip, posts) }
 
     invariant every at, offered in stop.activities {
-      groups.headcount(formed, offered.id) == if at < place { count_at(placed, at) } else { 0 }
+      groups.headcount(formed, offered.id)
+        == if at < place { child_count(placements, at) } else { 0 }
     }
 
-    activity = stop.activities.get(place)?.id
-    supervision = supervision_at(trip, stop, place)
-    here = ids_at(placed, place)
-    adults = ids_at(posted, place)
+    activity = places.activity_at(stop, place)
+    supervision = places.supervision_at(trip, stop, place)
+    here = children_at(placements, place)
+    adults = adults_at(posts, place)
     formed.append(
       if trip.in_teams {
         groups.split_by_team(activity, supervision, here, adults, members)
@@ -118,26 +118,28 @@ pub fn plan(
     )
   }
 
-  proof groups_waste_no_place(formed, stop, children, placed)
-  proof groups_keep_promises(formed, stop, children, placed)
+  proof groups_waste_no_place(formed, stop, children, placements)
+  proof groups_keep_promises(formed, stop, children, placements)
   StopPlan {
     stop: stop.id,
     groups: formed,
-    alternatives: alternatives(stop, children, placed),
-    spare_adults: ids_at(posted, spare_place(stop)),
+    alternatives: alternatives(stop, children, placements),
+    spare_adults: adults_at(posts, none),
   }
 }
 
-fn alternatives(stop: Stop, children: [Permissions], placed: [Placement]) -> List<Alternative> {
-  require placed.size == children.size
-  claim if every at, each in placed { each.id == children[at].child } {
-    are_as_placed(result, stop, placed)
+fn alternatives(stop: Stop, children: [Permissions], placements: [Placement]) -> List<Alternative> {
+  require placements.size == children.size
+  claim if every at, each in placements { each.child == children[at].child } {
+    are_as_placed(result, stop, placements)
   }
 
   claim every other in result {
     if other.reason == :no_room {
       any at, child in children {
-        child.child == other.child and placed[at].place > 0 and stop_rules.may_do_main(child, stop)
+        child.child == other.child
+          and placements[at].place != places.main
+          and stop_rules.may_do_main(child, stop)
       }
     }
   }
@@ -145,11 +147,11 @@ fn alternatives(stop: Stop, children: [Permissions], placed: [Placement]) -> Lis
   main = stop.activities.first() else return []
   var found = List<Alternative>()
   for at, child in children {
-    if placed[at].place == 0 { continue }
+    if placements[at].place == places.main { continue }
     found.push(Alternative {
       child: child.child,
       reason: reason_for(child.decision(main.id).status),
-      activity: stop.activities.get(placed[at].place)?.id,
+      activity: places.activity_at(stop, placements[at].place),
     })
   }
 
@@ -164,26 +166,37 @@ table reason_for(status: Status) -> Reason {
   :conflicting => :conflicting
 }
 
-type Placement { id: Text, place: Size }
+// Where one child is.
+type Placement { child: Text, place: Place }
 
-fn ids_at(placements: [Placement], place: Size) -> List<Text> {
+// Where one volunteer is, or none if they're spare.
+type Post { adult: Text, place: Place? }
+
+fn children_at(placements: [Placement], place: Place) -> List<Text> {
   claim every id: Text {
-    result.count_of(id) == placements.count(each => each.id == id and each.place == place)
+    result.count_of(id) == placements.count(each => each.child == id and each.place == place)
   }
 
-  claim result.size == count_at(placements, place)
+  claim result.size == child_count(placements, place)
   claim every id in result {
-    any each in placements { each.id == id and each.place == place }
+    any each in placements { each.child == id and each.place == place }
   }
 
-  placements.filter(each => each.place == place).map(each => each.id)
+  placements.filter(each => each.place == place).map(each => each.child)
 }
 
-// Where the adults go who have no group. No child is ever there.
-fn spare_place(stop: Stop) -> Size { stop.activities.size + 1 }
+// Given none, it returns the spare adults.
+fn adults_at(posts: [Post], place: Place?) -> List<Text> {
+  claim every id: Text {
+    result.count_of(id) == posts.count(each => each.adult == id and each.place == place)
+  }
 
-fn supervision_at(trip: Trip, stop: Stop, place: Size) -> Supervision {
-  stop.activities.get(place)?.supervision else trip.sitting_out
+  claim result.size == posts.count(each => each.place == place)
+  claim every id in result {
+    any each in posts { each.adult == id and each.place == place }
+  }
+
+  posts.filter(each => each.place == place).map(each => each.adult)
 }
 
 fn place_children(stop: Stop, children: [Permissions]) -> List<Placement> {
@@ -192,147 +205,141 @@ fn place_children(stop: Stop, children: [Permissions]) -> List<Placement> {
     and puts_promised_first(result, stop, children)
 
   choices = children.map(child => {
-    first_places(stop.activities.size)
+    places.activities(stop)
       .filter(place => child.decision(stop.activities[place].id).status == :granted)
   })
 
   room: List<Size> = stop.activities.map(activity => activity.capacity else children.size)
   promised = Set.of(stop.promised)
   is_promised = children.map(child => promised.has(child.child))
-  places = matching.assign_promised_first(choices, room, is_promised)
-  placed = List.filled_by(children.size, at => {
-    Placement { id: children[at].child, place: places[at] else stop.activities.size }
+  assigned = matching.assign_promised_first(choices, room, is_promised)
+  placements = List.filled_by(children.size, at => {
+    Placement { child: children[at].child, place: assigned[at] else places.sitting_out(stop) }
   })
 
   prove every place in 0..stop.activities.size {
-    count_at(placed, place) == matching.headcount(places, place)
+    child_count(placements, place) == matching.headcount(assigned, place)
   }
 
   // An activity with no limit has room for everyone, so it isn't full while this child is
   // elsewhere.
-  prove every at, each in placed {
+  prove every at, each in placements {
     every place in 0..each.place {
       if is_granted(children[at], stop.activities[place].id) {
-        choices[at].has(place) and count_at(placed, place) < placed.size
+        choices[at].has(place) and child_count(placements, place) < placements.size
       }
     }
   }
 
-  placed
+  placements
 }
 
-fn post_adults(trip: Trip, stop: Stop, children: [Placement]) -> List<Placement> {
+fn post_adults(trip: Trip, stop: Stop, placements: [Placement]) -> List<Post> {
   claim are_willing(result, trip, stop)
-  claim is_staffed_well(result, trip, stop, children)
+  claim is_staffed_well(result, trip, stop, placements)
 
-  place_count = stop.activities.size + 1
   choices = trip.volunteers.map(volunteer => {
-    first_places(place_count).filter(place => is_willing(volunteer, stop, place))
+    places.all(stop).filter(place => is_willing(volunteer, stop, place))
   })
 
-  room: List<Size> = List.filled_by(place_count, place => {
-    headcount = children.count(child => child.place == place)
-    min(groups.adults_needed(headcount, supervision_at(trip, stop, place)), trip.volunteers.size)
+  room: List<Size> = List.filled_by(places.count(stop), place => {
+    headcount = placements.count(each => each.place == place)
+    min(
+      groups.adults_needed(headcount, places.supervision_at(trip, stop, place)),
+      trip.volunteers.size,
+    )
   })
 
-  places = matching.assign(choices, room)
-  posted = List.filled_by(trip.volunteers.size, at => {
-    Placement { id: trip.volunteers[at].id, place: places[at] else spare_place(stop) }
+  assigned = matching.assign(choices, room)
+  posts = List.filled_by(trip.volunteers.size, at => {
+    Post { adult: trip.volunteers[at].id, place: assigned[at] }
   })
 
-  prove every place in 0..place_count {
-    count_at(posted, place) == matching.headcount(places, place)
+  prove every place in 0..places.count(stop) {
+    adult_count(posts, place) == matching.headcount(assigned, place)
   }
 
   // A place that needs more than all the volunteers isn't full while one of them is spare.
-  prove every at, each in posted {
-    every place in 0..place_count {
-      if each.place == spare_place(stop) and is_willing(trip.volunteers[at], stop, place) {
-        choices[at].has(place) and count_at(posted, place) < posted.size
+  prove every at, each in posts {
+    every place in 0..places.count(stop) {
+      if each.place is none and is_willing(trip.volunteers[at], stop, place) {
+        choices[at].has(place) and adult_count(posts, place) < posts.size
       }
     }
   }
 
-  posted
+  posts
 }
 
 // Posts the adults again, to be with their teams. Each place keeps at least as many as it had.
-fn follow_teams(
-  trip: Trip,
-  stop: Stop,
-  drafted: Draft,
-  members: Map<Text, Member>,
-) -> List<Placement> {
+fn follow_teams(trip: Trip, stop: Stop, drafted: Draft, members: Map<Text, Member>) -> List<Post> {
   claim are_willing(result, trip, stop)
-  claim are_shortages(drafted.shortages, trip, stop, drafted.placed, result)
+  claim are_shortages(drafted.shortages, trip, stop, drafted.placements, result)
   claim spares_avoid(drafted.shortages, trip, stop, result)
 
-  all_places = first_places(stop.activities.size + 1)
-  least: List<Size> = all_places.map(place => drafted.posted.count(adult => adult.place == place))
-  places = posting.assign(team_choices(trip, stop, drafted.placed, members), least)
-  posted = List.filled_by(trip.volunteers.size, at => {
-    Placement { id: trip.volunteers[at].id, place: places[at] else spare_place(stop) }
+  all_places = places.all(stop)
+  least: List<Size> = all_places.map(place => drafted.posts.count(each => each.place == place))
+  assigned = posting.assign(team_choices(trip, stop, drafted.placements, members), least)
+  posts = List.filled_by(trip.volunteers.size, at => {
+    Post { adult: trip.volunteers[at].id, place: assigned[at] }
   })
 
   // The draft posts as many adults as can be, so a place that's short can't have gained one, and no
   // spare adult can be willing to go there. Nothing is proved of either flow, so that's checked.
   short_places = all_places.filter(place => drafted.shortages[place] > 0)
   is_anyone_wasted = any at, volunteer in trip.volunteers {
-    places[at] is none and short_places.any(place => is_willing(volunteer, stop, place))
+    assigned[at] is none and short_places.any(place => is_willing(volunteer, stop, place))
   }
 
-  if is_anyone_wasted or shortages(trip, stop, drafted.placed, posted) != drafted.shortages {
+  if is_anyone_wasted or shortages(trip, stop, drafted.placements, posts) != drafted.shortages {
     panic("the teams changed a shortage, or wasted an adult")
   }
 
-  posted
+  posts
 }
 
 // Returns the places that each volunteer would go to, and who from their team is at each.
 fn team_choices(
   trip: Trip,
   stop: Stop,
-  placed: [Placement],
+  placements: [Placement],
   members: Map<Text, Member>,
 ) -> List<List<Choice>> {
   claim result.size == trip.volunteers.size and every at, own in result {
     every choice in own {
-      choice.place <= stop.activities.size and is_willing(trip.volunteers[at], stop, choice.place)
+      choice.place < places.count(stop) and is_willing(trip.volunteers[at], stop, choice.place)
     }
   }
 
-  var children = Map<(Text, Size), Int>(), wishes = Map<(Text, Size), Int>()
-  for child in placed {
-    member = members.get(child.id) else continue
-    children.increment((member.chaperone, child.place))
-    if member.is_wish { wishes.increment((member.chaperone, child.place)) }
+  var children = Map<(Text, Place), Int>(), wishes = Map<(Text, Place), Int>()
+  for each in placements {
+    member = members.get(each.child) else continue
+    children.increment((member.chaperone, each.place))
+    if member.is_wish { wishes.increment((member.chaperone, each.place)) }
   }
 
   trip.volunteers.map(volunteer => {
-    willing =
-      first_places(stop.activities.size + 1).filter(place => is_willing(volunteer, stop, place))
+    willing = places.all(stop).filter(place => is_willing(volunteer, stop, place))
     willing.map(place => {
-      key: (Text, Size) = (volunteer.id, place)
+      key: (Text, Place) = (volunteer.id, place)
       Choice { place, children: children.get(key) else 0, wishes: wishes.get(key) else 0 }
     })
   })
 }
 
-fn is_willing(volunteer: Volunteer, stop: Stop, place: Size) -> Bool {
+fn is_willing(volunteer: Volunteer, stop: Stop, place: Place) -> Bool {
   activity = stop.activities.get(place) else return true
   not volunteer.declines.has(activity.id)
 }
 
-fn first_places(count: Size) -> List<Size> { List.filled_by(count, place => place) }
-
 // The rest states the rules for the claims.
 
 pub spec fn is_draft_for(drafted: Draft, trip: Trip, stop: Stop, children: [Permissions]) -> Bool {
-  are_permitted(drafted.placed, stop, children)
-    and are_within_capacity(drafted.placed, stop)
-    and passes_over_only_full(drafted.placed, stop, children)
-    and puts_promised_first(drafted.placed, stop, children)
-    and are_willing(drafted.posted, trip, stop)
-    and is_staffed_well(drafted.posted, trip, stop, drafted.placed)
-    and are_shortages(drafted.shortages, trip, stop, drafted.placed, drafted.posted)
+  are_permitted(drafted.placements, stop, children)
+    and are_within_capacity(drafted.placements, stop)
+    and passes_over_only_full(drafted.placements, stop, children)
+    and puts_promised_first(drafted.placements, stop, children)
+    and are_willing(drafted.posts, trip, stop)
+    and is_staffed_well(drafted.posts, trip, stop, drafted.placements)
+    and are_shortages(drafted.shortages, trip, stop, drafted.placements, drafted.posts)
 }
