@@ -2,12 +2,13 @@
 
 part proofs/stops
 
-import ./consent { Status }
+import ./alternatives { Alternative }
 import ./groups { Group }
 import ./matching
 import ./places { Place }
 import ./posting { Choice }
-import ./roster { Permissions, is_granted }
+import ./placing { Placement }
+import ./roster { Permissions }
 import ./stop_rules
 import ./teams { Member }
 import ./trip { Stop, Trip, Volunteer }
@@ -21,12 +22,6 @@ pub data StopPlan {
   // The volunteers who aren't in any group here.
   spare_adults: List<Text>,
 }
-
-// `activity` is what the child does instead, or none if they sit out.
-pub data Alternative { child: Text, reason: Reason, activity: Text? }
-
-// Why a child isn't in the main activity. If they have permission, there was no room.
-pub type Reason = no_room | refused | unanswered | unsigned | conflicting
 
 pub fn StopPlan.is_ready(self) -> Bool { @groups.all(group => group.is_ready) }
 
@@ -43,7 +38,7 @@ pub type Draft {
 pub fn draft(trip: Trip, stop: Stop, children: [Permissions]) -> Draft {
   claim is_draft_for(result, trip, stop, children)
 
-  placements = place_children(stop, children)
+  placements = placing.place_children(stop, children)
   posts = post_adults(trip, stop, placements)
   Draft { placements, posts, shortages: shortages(trip, stop, placements, posts) }
 }
@@ -102,12 +97,12 @@ pub fn plan(
 
     invariant every at, offered in stop.activities {
       groups.headcount(formed, offered.id)
-        == if at < place { child_count(placements, at) } else { 0 }
+        == if at < place { placing.child_count(placements, at) } else { 0 }
     }
 
     activity = places.activity_at(stop, place)
     supervision = places.supervision_at(trip, stop, place)
-    here = children_at(placements, place)
+    here = placing.children_at(placements, place)
     adults = adults_at(posts, place)
     formed.append(
       if trip.in_teams {
@@ -123,67 +118,13 @@ pub fn plan(
   StopPlan {
     stop: stop.id,
     groups: formed,
-    alternatives: alternatives(stop, children, placements),
+    alternatives: alternatives.list(stop, children, placements),
     spare_adults: adults_at(posts, none),
   }
 }
 
-fn alternatives(stop: Stop, children: [Permissions], placements: [Placement]) -> List<Alternative> {
-  require placements.size == children.size
-  claim if every at, each in placements { each.child == children[at].child } {
-    are_as_placed(result, stop, placements)
-  }
-
-  claim every other in result {
-    if other.reason == :no_room {
-      any at, child in children {
-        child.child == other.child
-          and placements[at].place != places.main
-          and stop_rules.may_do_main(child, stop)
-      }
-    }
-  }
-
-  main = stop.activities.first() else return []
-  var found = List<Alternative>()
-  for at, child in children {
-    if placements[at].place == places.main { continue }
-    found.push(Alternative {
-      child: child.child,
-      reason: reason_for(child.decision(main.id).status),
-      activity: places.activity_at(stop, placements[at].place),
-    })
-  }
-
-  found
-}
-
-table reason_for(status: Status) -> Reason {
-  :granted     => :no_room
-  :refused     => :refused
-  :unanswered  => :unanswered
-  :unsigned    => :unsigned
-  :conflicting => :conflicting
-}
-
-// Where one child is.
-type Placement { child: Text, place: Place }
-
 // Where one volunteer is, or none if they're spare.
 type Post { adult: Text, place: Place? }
-
-fn children_at(placements: [Placement], place: Place) -> List<Text> {
-  claim every id: Text {
-    result.count_of(id) == placements.count(each => each.child == id and each.place == place)
-  }
-
-  claim result.size == child_count(placements, place)
-  claim every id in result {
-    any each in placements { each.child == id and each.place == place }
-  }
-
-  placements.filter(each => each.place == place).map(each => each.child)
-}
 
 // Given none, it returns the spare adults.
 fn adults_at(posts: [Post], place: Place?) -> List<Text> {
@@ -197,41 +138,6 @@ fn adults_at(posts: [Post], place: Place?) -> List<Text> {
   }
 
   posts.filter(each => each.place == place).map(each => each.adult)
-}
-
-fn place_children(stop: Stop, children: [Permissions]) -> List<Placement> {
-  claim are_permitted(result, stop, children) and are_within_capacity(result, stop)
-  claim passes_over_only_full(result, stop, children)
-    and puts_promised_first(result, stop, children)
-
-  choices = children.map(child => {
-    places.activities(stop)
-      .filter(place => child.decision(stop.activities[place].id).status == :granted)
-  })
-
-  room: List<Size> = stop.activities.map(activity => activity.capacity else children.size)
-  promised = Set.of(stop.promised)
-  is_promised = children.map(child => promised.has(child.child))
-  assigned = matching.assign_promised_first(choices, room, is_promised)
-  placements = List.filled_by(children.size, at => {
-    Placement { child: children[at].child, place: assigned[at] else places.sitting_out(stop) }
-  })
-
-  prove every place in 0..stop.activities.size {
-    child_count(placements, place) == matching.headcount(assigned, place)
-  }
-
-  // An activity with no limit has room for everyone, so it isn't full while this child is
-  // elsewhere.
-  prove every at, each in placements {
-    every place in 0..each.place {
-      if is_granted(children[at], stop.activities[place].id) {
-        choices[at].has(place) and child_count(placements, place) < placements.size
-      }
-    }
-  }
-
-  placements
 }
 
 fn post_adults(trip: Trip, stop: Stop, placements: [Placement]) -> List<Post> {
@@ -335,10 +241,10 @@ fn is_willing(volunteer: Volunteer, stop: Stop, place: Place) -> Bool {
 // The rest states the rules for the claims.
 
 pub spec fn is_draft_for(drafted: Draft, trip: Trip, stop: Stop, children: [Permissions]) -> Bool {
-  are_permitted(drafted.placements, stop, children)
-    and are_within_capacity(drafted.placements, stop)
-    and passes_over_only_full(drafted.placements, stop, children)
-    and puts_promised_first(drafted.placements, stop, children)
+  placing.are_permitted(drafted.placements, stop, children)
+    and placing.are_within_capacity(drafted.placements, stop)
+    and placing.passes_over_only_full(drafted.placements, stop, children)
+    and placing.puts_promised_first(drafted.placements, stop, children)
     and are_willing(drafted.posts, trip, stop)
     and is_staffed_well(drafted.posts, trip, stop, drafted.placements)
     and are_shortages(drafted.shortages, trip, stop, drafted.placements, drafted.posts)

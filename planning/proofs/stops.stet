@@ -2,10 +2,6 @@
 
 part of stops
 
-spec fn child_count(placements: [Placement], place: Int) -> Int {
-  placements.count(each => each.place == place)
-}
-
 spec fn adult_count(posts: [Post], place: Int) -> Int {
   posts.count(each => each.place is some(own) and own == place)
 }
@@ -26,62 +22,17 @@ spec fn is_grouped(placement: Placement, formed: [Group], stop: Stop) -> Bool {
   }
 }
 
-spec fn are_as_placed(found: [Alternative], stop: Stop, placements: [Placement]) -> Bool {
-  (every other in found {
-    stop.activities.size > 0 and any each in placements {
-      each.child == other.child
-        and each.place != places.main
-        and other.activity == stop.activities.get(each.place)?.id
-    }
-  })
-    and every each in placements {
-      if stop.activities.size > 0 and each.place != places.main {
-        any other in found { other.child == each.child }
-      }
-    }
-}
-
-spec fn are_permitted(placements: [Placement], stop: Stop, children: [Permissions]) -> Bool {
-  placements.size == children.size and every at, each in placements {
-    each.child == children[at].child
-      and each.place < places.count(stop)
-      and if each.place < stop.activities.size {
-        is_granted(children[at], stop.activities[each.place].id)
-      }
-  }
-}
-
-spec fn are_within_capacity(placements: [Placement], stop: Stop) -> Bool {
-  every place, activity in stop.activities {
-    if activity.capacity is some(capacity) { child_count(placements, place) <= capacity }
-  }
-}
-
-spec fn passes_over_only_full(
-  placements: [Placement],
-  stop: Stop,
-  children: [Permissions],
-) -> Bool {
-  placements.size == children.size and every at, each in placements {
-    every place, activity in stop.activities {
-      if place < each.place and is_granted(children[at], activity.id) {
-        activity.capacity is some(capacity) and child_count(placements, place) == capacity
-      }
-    }
-  }
-}
-
 proof fn groups_waste_no_place(
   formed: [Group],
   stop: Stop,
   children: [Permissions],
   placements: [Placement],
 ) {
-  require passes_over_only_full(placements, stop, children)
+  require placing.passes_over_only_full(placements, stop, children)
   require every at, each in placements { each.child == children[at].child }
   require every group in formed { is_as_placed(group, stop, placements) }
   require every at, offered in stop.activities {
-    groups.headcount(formed, offered.id) == child_count(placements, at)
+    groups.headcount(formed, offered.id) == placing.child_count(placements, at)
   }
 
   claim every group in formed {
@@ -93,21 +44,6 @@ proof fn groups_waste_no_place(
   }
 }
 
-spec fn puts_promised_first(placements: [Placement], stop: Stop, children: [Permissions]) -> Bool {
-  placements.size == children.size
-    and (are_all_promised(placements, stop) or every at, each in placements {
-      if stop.promised.has(each.child) and stop_rules.may_do_main(children[at], stop) {
-        each.place == places.main
-      }
-    })
-}
-
-spec fn are_all_promised(placements: [Placement], stop: Stop) -> Bool {
-  every each in placements {
-    if each.place == places.main { stop.promised.has(each.child) }
-  }
-}
-
 proof fn groups_keep_promises(
   formed: [Group],
   stop: Stop,
@@ -115,7 +51,7 @@ proof fn groups_keep_promises(
   placements: [Placement],
 ) {
   require stop.activities.all_distinct(activity => activity.id)
-  require puts_promised_first(placements, stop, children)
+  require placing.puts_promised_first(placements, stop, children)
   require every at, each in placements { each.child == children[at].child }
   require every group in formed { is_as_placed(group, stop, placements) }
   require every each in placements {
@@ -130,7 +66,10 @@ proof fn groups_keep_promises(
 }
 
 spec fn staff_at(trip: Trip, stop: Stop, placements: [Placement], place: Place) -> Int {
-  groups.full_staff(child_count(placements, place), places.supervision_at(trip, stop, place))
+  groups.full_staff(
+    placing.child_count(placements, place),
+    places.supervision_at(trip, stop, place),
+  )
 }
 
 spec fn are_willing(posts: [Post], trip: Trip, stop: Stop) -> Bool {
