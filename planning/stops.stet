@@ -1,17 +1,16 @@
-// Decides what each child and adult does at one stop.
+// Makes one stop's lists. `draft` puts everyone at a place, and `plan` forms the groups there.
 
 part proofs/stops
 
 import ./alternatives { Alternative }
 import ./groups { Group }
-import ./matching
-import ./places { Place }
-import ./posting { Choice }
+import ./places
 import ./placing { Placement }
 import ./roster { Permissions }
+import ./staffing { Post }
 import ./stop_rules
 import ./teams { Member }
-import ./trip { Stop, Trip, Volunteer }
+import ./trip { Stop, Trip }
 
 pub data StopPlan {
   stop: Text,
@@ -39,18 +38,8 @@ pub fn draft(trip: Trip, stop: Stop, children: [Permissions]) -> Draft {
   claim is_draft_for(result, trip, stop, children)
 
   placements = placing.place_children(stop, children)
-  posts = post_adults(trip, stop, placements)
-  Draft { placements, posts, shortages: shortages(trip, stop, placements, posts) }
-}
-
-fn shortages(trip: Trip, stop: Stop, placements: [Placement], posts: [Post]) -> List<Size> {
-  claim are_shortages(result, trip, stop, placements, posts)
-
-  List.filled_by(places.count(stop), place => {
-    headcount = placements.count(each => each.place == place)
-    needed = groups.adults_needed(headcount, places.supervision_at(trip, stop, place))
-    max(needed - posts.count(each => each.place == place), 0)
-  })
+  posts = staffing.post_adults(trip, stop, placements)
+  Draft { placements, posts, shortages: staffing.shortages(trip, stop, placements, posts) }
 }
 
 // Forms the groups, from the draft for the same children. `members` has those who are in a team.
@@ -73,9 +62,15 @@ pub fn plan(
   claim groups.adults_short(result.groups) == drafted.shortages.sum()
 
   placements = drafted.placements
-  posts = if trip.in_teams { follow_teams(trip, stop, drafted, members) } else { drafted.posts }
-  prove are_willing(posts, trip, stop) and spares_avoid(drafted.shortages, trip, stop, posts)
-  prove are_shortages(drafted.shortages, trip, stop, placements, posts)
+  posts = if trip.in_teams {
+    staffing.follow_teams(trip, stop, placements, drafted.posts, drafted.shortages, members)
+  } else {
+    drafted.posts
+  }
+
+  prove staffing.are_willing(posts, trip, stop)
+    and staffing.spares_avoid(drafted.shortages, trip, stop, posts)
+  prove staffing.are_shortages(drafted.shortages, trip, stop, placements, posts)
 
   var formed = List<Group>()
   for place in 0..places.count(stop) {
@@ -103,7 +98,7 @@ pub fn plan(
     activity = places.activity_at(stop, place)
     supervision = places.supervision_at(trip, stop, place)
     here = placing.children_at(placements, place)
-    adults = adults_at(posts, place)
+    adults = staffing.adults_at(posts, place)
     formed.append(
       if trip.in_teams {
         groups.split_by_team(activity, supervision, here, adults, members)
@@ -119,123 +114,8 @@ pub fn plan(
     stop: stop.id,
     groups: formed,
     alternatives: alternatives.list(stop, children, placements),
-    spare_adults: adults_at(posts, none),
+    spare_adults: staffing.adults_at(posts, none),
   }
-}
-
-// Where one volunteer is, or none if they're spare.
-type Post { adult: Text, place: Place? }
-
-// Given none, it returns the spare adults.
-fn adults_at(posts: [Post], place: Place?) -> List<Text> {
-  claim every id: Text {
-    result.count_of(id) == posts.count(each => each.adult == id and each.place == place)
-  }
-
-  claim result.size == posts.count(each => each.place == place)
-  claim every id in result {
-    any each in posts { each.adult == id and each.place == place }
-  }
-
-  posts.filter(each => each.place == place).map(each => each.adult)
-}
-
-fn post_adults(trip: Trip, stop: Stop, placements: [Placement]) -> List<Post> {
-  claim are_willing(result, trip, stop)
-  claim is_staffed_well(result, trip, stop, placements)
-
-  choices = trip.volunteers.map(volunteer => {
-    places.all(stop).filter(place => is_willing(volunteer, stop, place))
-  })
-
-  room: List<Size> = List.filled_by(places.count(stop), place => {
-    headcount = placements.count(each => each.place == place)
-    min(
-      groups.adults_needed(headcount, places.supervision_at(trip, stop, place)),
-      trip.volunteers.size,
-    )
-  })
-
-  assigned = matching.assign(choices, room)
-  posts = List.filled_by(trip.volunteers.size, at => {
-    Post { adult: trip.volunteers[at].id, place: assigned[at] }
-  })
-
-  prove every place in 0..places.count(stop) {
-    adult_count(posts, place) == matching.headcount(assigned, place)
-  }
-
-  // A place that needs more than all the volunteers isn't full while one of them is spare.
-  prove every at, each in posts {
-    every place in 0..places.count(stop) {
-      if each.place is none and is_willing(trip.volunteers[at], stop, place) {
-        choices[at].has(place) and adult_count(posts, place) < posts.size
-      }
-    }
-  }
-
-  posts
-}
-
-// Posts the adults again, to be with their teams. Each place keeps at least as many as it had.
-fn follow_teams(trip: Trip, stop: Stop, drafted: Draft, members: Map<Text, Member>) -> List<Post> {
-  claim are_willing(result, trip, stop)
-  claim are_shortages(drafted.shortages, trip, stop, drafted.placements, result)
-  claim spares_avoid(drafted.shortages, trip, stop, result)
-
-  all_places = places.all(stop)
-  least: List<Size> = all_places.map(place => drafted.posts.count(each => each.place == place))
-  assigned = posting.assign(team_choices(trip, stop, drafted.placements, members), least)
-  posts = List.filled_by(trip.volunteers.size, at => {
-    Post { adult: trip.volunteers[at].id, place: assigned[at] }
-  })
-
-  // The draft posts as many adults as can be, so a place that's short can't have gained one, and no
-  // spare adult can be willing to go there. Nothing is proved of either flow, so that's checked.
-  short_places = all_places.filter(place => drafted.shortages[place] > 0)
-  is_anyone_wasted = any at, volunteer in trip.volunteers {
-    assigned[at] is none and short_places.any(place => is_willing(volunteer, stop, place))
-  }
-
-  if is_anyone_wasted or shortages(trip, stop, drafted.placements, posts) != drafted.shortages {
-    panic("the teams changed a shortage, or wasted an adult")
-  }
-
-  posts
-}
-
-// Returns the places that each volunteer would go to, and who from their team is at each.
-fn team_choices(
-  trip: Trip,
-  stop: Stop,
-  placements: [Placement],
-  members: Map<Text, Member>,
-) -> List<List<Choice>> {
-  claim result.size == trip.volunteers.size and every at, own in result {
-    every choice in own {
-      choice.place < places.count(stop) and is_willing(trip.volunteers[at], stop, choice.place)
-    }
-  }
-
-  var children = Map<(Text, Place), Int>(), wishes = Map<(Text, Place), Int>()
-  for each in placements {
-    member = members.get(each.child) else continue
-    children.increment((member.chaperone, each.place))
-    if member.is_wish { wishes.increment((member.chaperone, each.place)) }
-  }
-
-  trip.volunteers.map(volunteer => {
-    willing = places.all(stop).filter(place => is_willing(volunteer, stop, place))
-    willing.map(place => {
-      key: (Text, Place) = (volunteer.id, place)
-      Choice { place, children: children.get(key) else 0, wishes: wishes.get(key) else 0 }
-    })
-  })
-}
-
-fn is_willing(volunteer: Volunteer, stop: Stop, place: Place) -> Bool {
-  activity = stop.activities.get(place) else return true
-  not volunteer.declines.has(activity.id)
 }
 
 // The rest states the rules for the claims.
@@ -245,7 +125,7 @@ pub spec fn is_draft_for(drafted: Draft, trip: Trip, stop: Stop, children: [Perm
     and placing.are_within_capacity(drafted.placements, stop)
     and placing.passes_over_only_full(drafted.placements, stop, children)
     and placing.puts_promised_first(drafted.placements, stop, children)
-    and are_willing(drafted.posts, trip, stop)
-    and is_staffed_well(drafted.posts, trip, stop, drafted.placements)
-    and are_shortages(drafted.shortages, trip, stop, drafted.placements, drafted.posts)
+    and staffing.are_willing(drafted.posts, trip, stop)
+    and staffing.is_staffed_well(drafted.posts, trip, stop, drafted.placements)
+    and staffing.are_shortages(drafted.shortages, trip, stop, drafted.placements, drafted.posts)
 }

@@ -2,10 +2,6 @@
 
 part of stops
 
-spec fn adult_count(posts: [Post], place: Int) -> Int {
-  posts.count(each => each.place is some(own) and own == place)
-}
-
 spec fn is_at(group: Group, stop: Stop, place: Int) -> Bool {
   0 <= place < places.count(stop) and group.activity == stop.activities.get(place)?.id
 }
@@ -62,59 +58,6 @@ proof fn groups_keep_promises(
     if stop.promised.has(child.child) and stop_rules.may_do_main(child, stop) {
       placements[at].place == places.main and stop_rules.is_in_main(child.child, formed, stop)
     }
-  }
-}
-
-spec fn staff_at(trip: Trip, stop: Stop, placements: [Placement], place: Place) -> Int {
-  groups.full_staff(
-    placing.child_count(placements, place),
-    places.supervision_at(trip, stop, place),
-  )
-}
-
-spec fn are_willing(posts: [Post], trip: Trip, stop: Stop) -> Bool {
-  posts.size == trip.volunteers.size and every at, each in posts {
-    each.adult == trip.volunteers[at].id
-      and if each.place is some(place) {
-        place == places.sitting_out(stop)
-          or (place < stop.activities.size
-            and not trip.volunteers[at].declines.has(stop.activities[place].id))
-      }
-  }
-}
-
-spec fn are_shortages(
-  lacking: [Size],
-  trip: Trip,
-  stop: Stop,
-  placements: [Placement],
-  posts: [Post],
-) -> Bool {
-  lacking.size == places.count(stop) and every place, count in lacking {
-    count == max(staff_at(trip, stop, placements, place) - adult_count(posts, place), 0)
-  }
-}
-
-// No spare adult would go to a place that lacks one.
-spec fn spares_avoid(lacking: [Size], trip: Trip, stop: Stop, posts: [Post]) -> Bool {
-  posts.size == trip.volunteers.size
-    and lacking.size == places.count(stop)
-    and every place, count in lacking {
-      every at, each in posts {
-        if each.place is none and count > 0 { not is_willing(trip.volunteers[at], stop, place) }
-      }
-    }
-}
-
-// No place has too many adults, and one that a spare adult would take has all that it needs.
-spec fn is_staffed_well(posts: [Post], trip: Trip, stop: Stop, placements: [Placement]) -> Bool {
-  posts.size == trip.volunteers.size and every place in 0..places.count(stop) {
-    adult_count(posts, place) <= staff_at(trip, stop, placements, place)
-      and every at, each in posts {
-        if each.place is none and is_willing(trip.volunteers[at], stop, place) {
-          adult_count(posts, place) == staff_at(trip, stop, placements, place)
-        }
-      }
   }
 }
 
