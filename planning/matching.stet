@@ -1,6 +1,7 @@
 // Shares out places that have limited room among people who can each take only some of them.
+// That's how children are placed, and how adults are posted before teams come into it.
 
-import ./flow { Edge }
+import ./routing { Link, Route }
 
 // Returns a place for each person, or none. `choices` has the places that each person can take, in
 // rising order, and `room` has how many people each place takes.
@@ -17,25 +18,19 @@ pub fn assign(choices: [List<Size>], room: [Size]) -> List<Size?> {
   claim fits(result, room) and wastes_no_room(result, choices, room)
 
   // A place that takes nobody mustn't set two people apart.
-  open_choices = choices.map(own => own.filter(place => room[place] > 0))
-  var quotas = share_out(open_choices, room), places = List<Size?>()
-  for person, own in open_choices {
-    invariant places.size == person
-    invariant every earlier, place in places {
-      if place is some(given) { choices[earlier].has(given) }
-    }
+  routes: List<List<Route>> = choices.map(own => {
+    own.filter_map(place => if room[place] > 0 { Route { to: :place(place) } } else { none })
+  })
 
-    edit quota = quotas.get(own) else panic("each list of choices has a quota")
-    found = own.find_where(place => quota[place] > 0)
-    if found is some(at) {
-      quota[own[at]] -= 1
-      places.push(own[at])
-    } else {
-      places.push(none)
-    }
-  }
+  // Each place lets through as many as it has room for, and an earlier one is cheaper.
+  links = List.filled_by(room.size, place => {
+    capacity = u32(min(room[place], choices.size))
+    Link { from: :place(place), to: :sink, capacity, cost: place }
+  })
 
-  // Nothing is proved of the flow that the quotas come from, so its answer is checked.
+  places = routing.assign(routes, links, room.size)
+
+  // Nothing is proved of how good the flow is, so its answer is checked.
   if not uses_room_well(places, choices, room) { panic("places were overfilled or wasted") }
   places
 }
@@ -96,37 +91,6 @@ fn uses_room_well(places: [Size?], choices: [List<Size>], room: [Size]) -> Bool 
   left.all(count => count >= 0) and every person, own in choices {
     own.all(place => left.get(place) == 0 or (places[person] is some(given) and given <= place))
   }
-}
-
-// For each distinct list of choices, returns how many of its people go to each place. People with
-// the same choices are one node of the network, so its size doesn't grow with the roster.
-fn share_out(choices: [List<Size>], room: [Size]) -> Map<List<Size>, List<Int>> {
-  var headcounts = Map<List<Size>, Int>()
-  for own in choices { headcounts.increment(own) }
-  kinds = headcounts.keys()
-
-  // The nodes are the places, then the lists of choices, then the source and the sink.
-  source = room.size + kinds.size
-  sink = source + 1
-  var edges = List<Edge>()
-  for place, size in room {
-    edges.push(Edge { from: place, to: sink, capacity: u32(min(size, choices.size)), cost: place })
-  }
-
-  for at, own in kinds {
-    node = room.size + at
-    capacity = u32(headcounts[own])
-    edges.push(Edge { from: source, to: node, capacity })
-    for place in own { edges.push(Edge { from: node, to: place, capacity }) }
-  }
-
-  flows = flow.cheapest(edges, sink + 1, source, sink, choices.size)
-  var quotas = Map.of(kinds, own => (own, List.filled(room.size, 0)))
-  for at, edge in edges {
-    if edge.to < room.size { quotas[kinds[edge.from - room.size]][edge.to] = flows[at] }
-  }
-
-  quotas
 }
 
 pub spec fn headcount(places: [Size?], place: Int) -> Int {

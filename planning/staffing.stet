@@ -4,7 +4,7 @@ import ./groups
 import ./matching
 import ./places { Place }
 import ./placing { Placement }
-import ./posting { Choice }
+import ./team_matching { Choice }
 import ./teams { Member }
 import ./trip { Stop, Trip, Volunteer }
 
@@ -61,7 +61,7 @@ pub fn follow_teams(
 
   all_places = places.all(stop)
   least: List<Size> = all_places.map(place => usual.count(each => each.place == place))
-  assigned = posting.assign(team_choices(trip, stop, placements, members), least)
+  assigned = team_matching.assign(team_choices(trip, stop, placements, members), least)
   posts = List.filled_by(trip.volunteers.size, at => {
     Post { adult: trip.volunteers[at].id, place: assigned[at] }
   })
