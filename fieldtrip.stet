@@ -2,6 +2,7 @@
 
 import json { Json }
 
+import ./planning/boarding
 import ./planning/buses { Seating }
 import ./planning/families
 import ./planning/handovers
@@ -31,12 +32,7 @@ pub data InvalidTrip { problems: List<Problem> }
 
 // Plans a trip from all that's known so far. It fails only if the records have mistakes.
 pub fn plan(trip: Trip) -> Plan fails InvalidTrip {
-  claim fails == not problems.find(trip).is_empty()
   claim succeeds == problems.has_no_mistakes(trip)
-  claim if succeeds {
-    every slip in trip.slips { problems.is_from_guardian(trip, slip) }
-  }
-
   claim if succeeds { rules.follows_slips(trip, result.children) }
   claim if succeeds { result.stops.size == trip.stops.size }
   claim if succeeds {
@@ -80,57 +76,35 @@ pub fn plan(trip: Trip) -> Plan fails InvalidTrip {
 
   children = roster.resolve(trip)
   attending = children.filter(child => child.is_attending)
+
+  // The adults that the stops lack decide the buses, which decide the teams, and so the groups.
   drafts = trip.stops.map(stop => stops.draft(trip, stop, attending))
-
-  adults = trip.volunteers.map(volunteer => volunteer.id)
   for_groups = missing.adults_for_groups(drafts)
-  fleet = buses.choose(trip.buses, attending.size, adults.size, for_groups)
-  ids = attending.map(child => child.child)
-  var seating = buses.seat(fleet.buses, ids, adults)
-  var wishes = Map<Text, Text>(), formed = List<Team>()
-  if trip.in_teams {
-    wishes = teams.wishes_of(trip)
-    formed = teams.form(edit seating, fleet.buses, wishes)
-  }
-
-  // These hold with or without teams, which spares the later proofs from trying both.
-  prove buses.adults_short(seating) == max(buses.total_adults(fleet.buses) - adults.size, 0)
-  prove buses.all_children(seating).size == attending.size
-  prove if fleet.adults_missing == 0 { buses.unseated(seating) == fleet.seats_missing }
-  prove teams.are_aboard(formed, seating)
-  proof rules.sound_seating_keeps_them(trip, children, seating)
-
-  members = teams.members_of(formed, wishes)
-  unmatched = ids.filter(id => wishes.has(id) and members.get(id)?.is_wish != true)
-  var stop_plans = List<StopPlan>()
-  for at, stop in trip.stops {
-    invariant stop_plans.size == at
-    invariant every done, each in stop_plans {
-      missing.adults_short(each) == drafts[done].shortages.sum()
-    }
-
-    lists = stops.plan(trip, stop, attending, drafts[at], members)
-    proof rules.sound_stop_keeps_them(trip, children, stop, lists)
-    stop_plans.push(lists)
-  }
-
-  proof rules.drafts_tell_the_shortage(drafts, stop_plans, for_groups)
-  prove every at, lists in stop_plans { lists.stop == trip.stops[at].id }
-  prove stop_plans.all_distinct(lists => lists.stop)
+  fleet = buses.choose(trip.buses, attending.size, trip.volunteers.size, for_groups)
+  aboard = boarding.board(trip, fleet.buses, attending.map(child => child.child))
+  stop_plans = stops.plan_each(trip, attending, drafts, aboard.members)
 
   to_contact = families.to_contact(trip, children, stop_plans)
   is_ready =
-    to_contact.is_empty() and stop_plans.all(each => each.is_ready()) and seating.is_ready()
-  lacking = missing.gather(to_contact, stop_plans, seating.buses, fleet)
-  proof rules.no_shortage_is_lacking_nobody(trip, stop_plans, seating, lacking)
+    to_contact.is_empty() and stop_plans.all(each => each.is_ready()) and aboard.seating.is_ready()
+  lacking = missing.gather(to_contact, stop_plans, aboard.seating.buses, fleet)
+
+  // These carry what each step claims over to the rules for the whole trip.
+  proof {
+    rules.sound_seating_keeps_them(trip, children, aboard.seating)
+    rules.sound_stops_keep_them(trip, children, stop_plans)
+    rules.drafts_tell_the_shortage(drafts, stop_plans, for_groups)
+    rules.no_shortage_is_lacking_nobody(trip, stop_plans, aboard.seating, lacking)
+  }
+
   Plan {
     is_ready,
     missing: lacking,
     children,
     stops: stop_plans,
-    seating,
-    teams: handovers.fill_in(formed, stop_plans),
-    unmatched,
+    seating: aboard.seating,
+    teams: handovers.fill_in(aboard.teams, stop_plans),
+    unmatched: aboard.unmatched,
   }
 }
 

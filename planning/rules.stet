@@ -125,21 +125,28 @@ pub spec fn list_each_shortage(
 }
 
 // What `stops.plan` claims in terms of the resolved permissions also holds in terms of the slips.
-pub proof fn sound_stop_keeps_them(
-  trip: Trip,
-  children: [Permissions],
-  stop: Stop,
-  lists: StopPlan,
-) {
+pub proof fn sound_stops_keep_them(trip: Trip, children: [Permissions], stop_plans: [StopPlan]) {
+  require follows_slips(trip, children), trip.children.all_distinct(child => child.id)
+  require trip.volunteers.all_distinct(volunteer => volunteer.id)
+  require trip.stops.all_distinct(stop => stop.id), stop_plans.size == trip.stops.size
+  require every at, lists in stop_plans {
+    stop_rules.all_hold(lists, trip, trip.stops[at], children.filter(child => child.is_attending))
+  }
+
+  claim every at, lists in stop_plans { hold_at_stop(trip, trip.stops[at], lists) } by {
+    sound_stop_keeps_them(trip, children, trip.stops[at], lists)
+  }
+
+  claim stop_plans.all_distinct(lists => lists.stop)
+
+  prove every at, lists in stop_plans { lists.stop == trip.stops[at].id }
+}
+
+proof fn sound_stop_keeps_them(trip: Trip, children: [Permissions], stop: Stop, lists: StopPlan) {
   require follows_slips(trip, children), trip.children.all_distinct(child => child.id)
   require trip.volunteers.all_distinct(volunteer => volunteer.id)
   require every activity in stop.activities { trip.offers(activity.id) }
-  require stop_rules.is_sound(lists, trip, stop, children.filter(child => child.is_attending))
-  require stop_rules.keeps_to_capacity(lists, stop), stop_rules.wastes_no_adult(lists, trip)
-  require stop_rules.wastes_no_place(lists, stop, children.filter(child => child.is_attending))
-  require stop_rules.keeps_promises(lists, stop, children.filter(child => child.is_attending))
-  require stop_rules.alternatives_match_groups(lists, stop),
-    stop_rules.gives_no_room_fairly(lists, stop)
+  require stop_rules.all_hold(lists, trip, stop, children.filter(child => child.is_attending))
   claim hold_at_stop(trip, stop, lists)
 
   prove every child in children {

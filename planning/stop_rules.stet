@@ -6,6 +6,17 @@ import ./roster { Permissions, is_granted }
 import ./stops { StopPlan }
 import ./trip { Activity, Stop, Trip, Volunteer }
 
+// `children` are the ones who attend.
+pub spec fn all_hold(lists: StopPlan, trip: Trip, stop: Stop, children: [Permissions]) -> Bool {
+  is_sound(lists, trip, stop, children)
+    and keeps_to_capacity(lists, stop)
+    and wastes_no_place(lists, stop, children)
+    and keeps_promises(lists, stop, children)
+    and gives_no_room_fairly(lists, stop)
+    and wastes_no_adult(lists, trip)
+    and alternatives_match_groups(lists, stop)
+}
+
 pub spec fn is_sound(result: StopPlan, trip: Trip, stop: Stop, children: [Permissions]) -> Bool {
   result.stop == stop.id
     and (every group in result.groups { has_permission(group, children) })

@@ -42,6 +42,24 @@ pub fn draft(trip: Trip, stop: Stop, children: [Permissions]) -> Draft {
   Draft { placements, posts, shortages: staffing.shortages(trip, stop, placements, posts) }
 }
 
+// Plans each of the trip's stops from its draft.
+pub fn plan_each(
+  trip: Trip,
+  children: [Permissions],
+  drafts: [Draft],
+  members: Map<Text, Member>,
+) -> List<StopPlan> {
+  proved require every stop in trip.stops { stop.activities.all_distinct(activity => activity.id) }
+  proved require drafts.size == trip.stops.size
+    and every at, stop in trip.stops { is_draft_for(drafts[at], trip, stop, children) }
+  claim result.size == trip.stops.size and every at, lists in result {
+    stop_rules.all_hold(lists, trip, trip.stops[at], children)
+      and groups.adults_short(lists.groups) == drafts[at].shortages.sum()
+  }
+
+  List.filled_by(drafts.size, at => plan(trip, trip.stops[at], children, drafts[at], members))
+}
+
 // Forms the groups, from the draft for the same children. `members` has those who are in a team.
 pub fn plan(
   trip: Trip,
@@ -52,13 +70,7 @@ pub fn plan(
 ) -> StopPlan {
   proved require stop.activities.all_distinct(activity => activity.id)
   proved require is_draft_for(drafted, trip, stop, children)
-  claim stop_rules.is_sound(result, trip, stop, children)
-  claim stop_rules.keeps_to_capacity(result, stop)
-  claim stop_rules.wastes_no_place(result, stop, children)
-  claim stop_rules.keeps_promises(result, stop, children)
-    and stop_rules.gives_no_room_fairly(result, stop)
-  claim stop_rules.wastes_no_adult(result, trip)
-  claim stop_rules.alternatives_match_groups(result, stop)
+  claim stop_rules.all_hold(result, trip, stop, children)
   claim groups.adults_short(result.groups) == drafted.shortages.sum()
 
   placements = drafted.placements
