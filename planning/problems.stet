@@ -42,33 +42,40 @@ pub fn find(trip: Trip) -> List<Problem> {
     + in_ids("buses", trip.buses.map(bus => bus.id))
     + in_guardians(trip)
     + in_chaperones(trip)
-    + in_activities(trip)
+    + in_activity_ids(trip)
+    + in_answers(trip)
+    + in_declines(trip)
     + in_promises(trip)
     + in_slip_senders(trip)
-    + in_slip_contents(trip)
+    + in_dates_and_pickups(trip)
 }
 
-// `spellings` says how an ID has to be written, by its key, if other lists can have it too.
-fn in_ids(list: Str, ids: [Text], spellings: Map<Text, Text> = Map()) -> List<Problem> {
-  claim result.is_empty() == (are_sound_ids(ids) and are_spelled_as(ids, spellings))
+fn in_ids(list: Str, ids: [Text]) -> List<Problem> {
+  claim result.is_empty() == are_sound_ids(ids)
 
   var problems = List<Problem>(), seen = Set<Text>()
   for at, id in ids {
-    invariant every each: Text {
-      seen.has(each) == ids[..at].any(done => name_key(done) == each)
-    }
-
-    path = "{list}[{at}]"
-    if not is_visible(id) { problems.push(Problem { kind: :blank_id, path, detail: id }) }
-    if is_damaged(id) {
-      problems.push(Problem { kind: :damaged_text, path, detail: id })
-    }
+    invariant are_keys_of(seen, ids[..at])
 
     // "mr. bell " is surely "Mr. Bell" again, who mustn't count as two adults.
-    key = name_key(id)
-    if not seen.add(key) or (spellings.get(key) is some(first) and first != id) {
-      problems.push(Problem { kind: :duplicate_id, path, detail: id })
-    }
+    is_repeat = not seen.add(name_key(id))
+    problems.append(in_id("{list}[{at}]", id, is_repeat))
+  }
+
+  problems
+}
+
+fn in_id(path: Str, id: Str, is_repeat: Bool) -> List<Problem> {
+  claim result.is_empty() == (is_readable(id) and not is_repeat)
+
+  var problems = List<Problem>()
+  if not is_visible(id) { problems.push(Problem { kind: :blank_id, path, detail: id }) }
+  if is_damaged(id) {
+    problems.push(Problem { kind: :damaged_text, path, detail: id })
+  }
+
+  if is_repeat {
+    problems.push(Problem { kind: :duplicate_id, path, detail: id })
   }
 
   problems
@@ -107,22 +114,6 @@ fn in_chaperones(trip: Trip) -> List<Problem> {
   problems
 }
 
-fn in_activities(trip: Trip) -> List<Problem> {
-  claim result.is_empty() == has_sound_activities(trip)
-
-  var problems = in_activity_ids(trip)
-  known = trip.activity_ids()
-  for at, slip in trip.slips {
-    problems.append(unknown_activities("slips[{at}].activities", slip.activities.keys(), known))
-  }
-
-  for at, volunteer in trip.volunteers {
-    problems.append(unknown_activities("volunteers[{at}].declines", volunteer.declines, known))
-  }
-
-  problems
-}
-
 // Stops have to write an ID alike, since a no to "boat" wouldn't cover "Boat".
 fn in_activity_ids(trip: Trip) -> List<Problem> {
   claim result.is_empty() == has_sound_activity_ids(trip)
@@ -138,12 +129,29 @@ fn in_activity_ids(trip: Trip) -> List<Problem> {
     }
 
     ids = stop.activities.map(activity => activity.id)
-    problems.append(in_ids("stops[{at}].activities", ids, spellings))
+    problems.append(in_ids_at_stop("stops[{at}].activities", ids, spellings))
   }
 
   problems
 }
 
+// An ID that the trip first spelled another way is a repeat too.
+fn in_ids_at_stop(list: Str, ids: [Text], spellings: Map<Text, Text>) -> List<Problem> {
+  claim result.is_empty() == (are_sound_ids(ids) and are_spelled_as(ids, spellings))
+
+  var problems = List<Problem>(), seen = Set<Text>()
+  for at, id in ids {
+    invariant are_keys_of(seen, ids[..at])
+
+    key = name_key(id)
+    is_repeat = not seen.add(key) or (spellings.get(key) is some(first) and first != id)
+    problems.append(in_id("{list}[{at}]", id, is_repeat))
+  }
+
+  problems
+}
+
+// Returns the first ID that has each key, by that key.
 fn first_spellings(ids: Set<Text>) -> Map<Text, Text> {
   claim every id in ids { result.has(name_key(id)) }
   claim every key, first in result { ids.has(first) and name_key(first) == key }
@@ -155,6 +163,30 @@ fn first_spellings(ids: Set<Text>) -> Map<Text, Text> {
   }
 
   spellings
+}
+
+fn in_answers(trip: Trip) -> List<Problem> {
+  claim result.is_empty() == has_sound_answers(trip)
+
+  known = trip.activity_ids()
+  var problems = List<Problem>()
+  for at, slip in trip.slips {
+    problems.append(unknown_activities("slips[{at}].activities", slip.activities.keys(), known))
+  }
+
+  problems
+}
+
+fn in_declines(trip: Trip) -> List<Problem> {
+  claim result.is_empty() == has_sound_declines(trip)
+
+  known = trip.activity_ids()
+  var problems = List<Problem>()
+  for at, volunteer in trip.volunteers {
+    problems.append(unknown_activities("volunteers[{at}].declines", volunteer.declines, known))
+  }
+
+  problems
 }
 
 fn unknown_activities(path: Str, ids: [Text], known: Set<Text>) -> List<Problem> {
@@ -209,8 +241,10 @@ fn in_slip_senders(trip: Trip) -> List<Problem> {
   problems
 }
 
-fn in_slip_contents(trip: Trip) -> List<Problem> {
-  claim result.is_empty() == every slip in trip.slips { has_sound_contents(trip, slip) }
+// These go together so that each slip's are reported before the next one's.
+fn in_dates_and_pickups(trip: Trip) -> List<Problem> {
+  claim result.is_empty()
+    == every slip in trip.slips { has_possible_date(trip, slip) and has_sound_pickup(slip) }
 
   var problems = List<Problem>()
   for at, slip in trip.slips {
@@ -246,17 +280,20 @@ pub spec fn has_no_mistakes(trip: Trip) -> Bool {
     and are_sound_ids(trip.buses.map(bus => bus.id))
     and has_sound_guardians(trip)
     and has_sound_chaperones(trip)
-    and has_sound_activities(trip)
+    and has_sound_activity_ids(trip)
+    and has_sound_answers(trip)
+    and has_sound_declines(trip)
     and has_sound_promises(trip)
     and every slip in trip.slips {
-      is_from_guardian(trip, slip) and has_sound_contents(trip, slip)
+      is_from_guardian(trip, slip) and has_possible_date(trip, slip) and has_sound_pickup(slip)
     }
 }
 
 pub spec fn are_sound_ids(ids: [Text]) -> Bool {
-  ids.all_distinct(id => name_key(id))
-    and every id in ids { is_visible(id) and not id.contains("\u{FFFD}") }
+  ids.all_distinct(id => name_key(id)) and every id in ids { is_readable(id) }
 }
+
+pub spec fn is_readable(id: Str) -> Bool { is_visible(id) and not id.contains("\u{FFFD}") }
 
 spec fn are_spelled_as(ids: [Text], spellings: Map<Text, Text>) -> Bool {
   every id in ids {
@@ -274,16 +311,6 @@ pub spec fn has_sound_chaperones(trip: Trip) -> Bool {
   }
 }
 
-pub spec fn has_sound_activities(trip: Trip) -> Bool {
-  has_sound_activity_ids(trip)
-    and (every slip in trip.slips {
-      every id, _ in slip.activities { trip.offers(id) }
-    })
-    and every volunteer in trip.volunteers {
-      every id in volunteer.declines { trip.offers(id) }
-    }
-}
-
 pub spec fn has_sound_activity_ids(trip: Trip) -> Bool {
   (every stop in trip.stops { are_sound_ids(stop.activities.map(activity => activity.id)) })
     and spells_activities_alike(trip)
@@ -296,6 +323,18 @@ pub spec fn spells_activities_alike(trip: Trip) -> Bool {
         one == other
       }
     }
+  }
+}
+
+pub spec fn has_sound_answers(trip: Trip) -> Bool {
+  every slip in trip.slips {
+    every id, _ in slip.activities { trip.offers(id) }
+  }
+}
+
+pub spec fn has_sound_declines(trip: Trip) -> Bool {
+  every volunteer in trip.volunteers {
+    every id in volunteer.declines { trip.offers(id) }
   }
 }
 
@@ -313,8 +352,14 @@ pub spec fn is_from_guardian(trip: Trip, slip: Slip) -> Bool {
   }
 }
 
-pub spec fn has_sound_contents(trip: Trip, slip: Slip) -> Bool {
-  trip.sent_out <= slip.dated.moment <= trip.as_of and not slip.pickup.contains("\u{FFFD}")
+pub spec fn has_possible_date(trip: Trip, slip: Slip) -> Bool {
+  trip.sent_out <= slip.dated.moment <= trip.as_of
+}
+
+pub spec fn has_sound_pickup(slip: Slip) -> Bool { not slip.pickup.contains("\u{FFFD}") }
+
+spec fn are_keys_of(keys: Set<Text>, ids: [Text]) -> Bool {
+  every key: Text { keys.has(key) == ids.any(id => name_key(id) == key) }
 }
 
 proof fn first_spellings_decide(trip: Trip, spellings: Map<Text, Text>) {
