@@ -1,6 +1,8 @@
 // Shares out places that have limited room among people who can each take only some of them.
 // That's how children are placed, and how adults are posted before teams come into it.
 
+part proofs/matching
+
 import ./routing { Link, Route }
 
 // Returns a place for each person, or none. `choices` has the places that each person can take, in
@@ -120,21 +122,4 @@ pub spec fn keeps_promises(places: [Size?], choices: [List<Size>], is_promised: 
       or every person, place in places {
         if place == 0 { is_promised[person] }
       })
-}
-
-proof fn rounds_add_up(first: [Size?], second: [Size?], places: [Size?]) {
-  require first.size == second.size == places.size
-  require every person, place in places {
-    if first[person] == 0 { place == 0 and second[person] is none } else { place == second[person] }
-  }
-
-  claim every place: Int {
-    headcount(places, place)
-      == headcount(second, place) + if place == 0 { headcount(first, 0) } else { 0 }
-  }
-
-  if places.size > 0 {
-    last = places.size - 1
-    rounds_add_up(first[..last], second[..last], places[..last])
-  }
 }

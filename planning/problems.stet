@@ -1,6 +1,8 @@
 // Finds the mistakes in a trip's records. A trip that has one isn't planned, since a slip with a
 // mistyped child or activity could be hiding a guardian's no.
 
+part proofs/problems
+
 import ./text { is_visible, name_key }
 import ./trip { Slip, Trip }
 
@@ -357,18 +359,3 @@ pub spec fn has_possible_date(trip: Trip, slip: Slip) -> Bool {
 }
 
 pub spec fn has_sound_pickup(slip: Slip) -> Bool { not slip.pickup.contains("\u{FFFD}") }
-
-spec fn are_keys_of(keys: Set<Text>, ids: [Text]) -> Bool {
-  every key: Text { keys.has(key) == ids.any(id => name_key(id) == key) }
-}
-
-proof fn first_spellings_decide(trip: Trip, spellings: Map<Text, Text>) {
-  require every id: Text {
-    if trip.offers(id) { spellings.has(name_key(id)) }
-  }
-
-  require every key, first in spellings { trip.offers(first) and name_key(first) == key }
-  claim spells_activities_alike(trip) == every stop in trip.stops {
-    are_spelled_as(stop.activities.map(activity => activity.id), spellings)
-  }
-}
