@@ -11,6 +11,7 @@ import ./planning/families
 import ./planning/groups
 import ./planning/handovers
 import ./planning/problems
+import ./planning/proofs/limits { max_list_size }
 import ./planning/roster
 import ./planning/rules
 import ./planning/stops { StopPlan }
@@ -357,7 +358,9 @@ pub spec fn has_consent(trip: Trip, child: Text, question: Question) -> Bool {
   has_yes and every no in trip.slips {
     if no.child == child and answer_to(no, question) == :no {
       any yes in trip.slips {
-        is_signed_yes(yes, child, question) and yes.guardian == no.guardian and comes_after(yes, no)
+        is_signed_yes(yes, child, question)
+          and yes.guardian == no.guardian
+          and is_dated_after(yes, no)
       }
     }
   }
@@ -365,7 +368,7 @@ pub spec fn has_consent(trip: Trip, child: Text, question: Question) -> Bool {
 
 // If my slip has only a date, I may have written it at any time that day, so one with a time on the
 // same day doesn't count as coming after it.
-pub spec fn comes_after(later: Slip, slip: Slip) -> Bool {
+pub spec fn is_dated_after(later: Slip, slip: Slip) -> Bool {
   start = slip.dated.moment.micros()
   is_that_day = start <= later.dated.moment.micros() < start + 24h.micros()
   later.dated.moment > slip.dated.moment
@@ -416,7 +419,7 @@ pub spec fn is_answered_again(trip: Trip, slip: Slip) -> Bool {
     later.child == slip.child
       and later.guardian == slip.guardian
       and later.is_signed
-      and comes_after(later, slip)
+      and is_dated_after(later, slip)
       and is_visible(later.pickup)
   }
 }

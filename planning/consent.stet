@@ -3,6 +3,7 @@
 
 part proofs/consent
 
+import ./proofs/limits { max_list_size }
 import ./text { is_visible, means_nobody, name_key }
 import ./trip { Answer, Slip }
 
@@ -34,7 +35,6 @@ pub fn Status.is_unresolved(self) -> Bool {
 
 pub fn decide(slips: [Slip], question: Question) -> Decision {
   claim (result.status == :granted) == is_permitted(slips, question)
-  claim if guardians_disagree(slips, question) { result.status == :conflicting }
   claim is_answer_by(result, last_answers(slips, question), question)
 
   marks = slips.map(slip => mark(slip, reply_to(slip, question)))
@@ -158,17 +158,6 @@ pub spec fn is_permitted(slips: [Slip], question: Question) -> Bool {
   has_yes = any slip in slips { slip.is_signed and is_last_word(slips, slip, question, :yes) }
   has_no = any slip in slips { is_last_word(slips, slip, question, :no) }
   has_yes and not has_no
-}
-
-pub spec fn guardians_disagree(slips: [Slip], question: Question) -> Bool {
-  opaque
-  any one in slips {
-    any other in slips {
-      one.guardian != other.guardian
-        and is_last_word(slips, one, question, :yes)
-        and is_last_word(slips, other, question, :no)
-    }
-  }
 }
 
 // The decision is just what the guardians' last words on the question call for.

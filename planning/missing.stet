@@ -74,8 +74,6 @@ fn short_groups(lists: StopPlan) -> List<ShortGroup> {
 
 // The rest states the rules for the claims.
 
-pub spec fn adults_short(lists: StopPlan) -> Int { lists.groups.sum(group => group.adults_missing) }
-
 // Each group that isn't ready is listed once, and nothing else is.
 pub spec fn are_the_short_groups(short: [ShortGroup], stop_plans: [StopPlan]) -> Bool {
   short.size == stop_plans.sum(lists => lists.groups.count(group => not group.is_ready))

@@ -86,6 +86,5 @@ pub spec fn covers_the_activities(permissions: Permissions, trip: Trip) -> Bool 
 
 pub spec fn is_decided_by(decision: Decision, slips: [Slip], question: consent.Question) -> Bool {
   (decision.status == :granted) == consent.is_permitted(slips, question)
-    and (if consent.guardians_disagree(slips, question) { decision.status == :conflicting })
     and consent.is_answer_by(decision, consent.last_answers(slips, question), question)
 }

@@ -118,10 +118,10 @@ pub spec fn list_each_shortage(
   riders = buses.all_children(seating).size + trip.volunteers.size + lacking.adults
   missing.are_the_short_groups(lacking.groups, stop_plans)
     and missing.are_the_short_buses(lacking.buses, seating.buses)
-    and (every lists in stop_plans { missing.adults_short(lists) <= lacking.adults })
+    and (every lists in stop_plans { groups.adults_short(lists.groups) <= lacking.adults })
     and buses.adults_short(seating) <= lacking.adults
     and (buses.adults_short(seating) == lacking.adults
-      or any lists in stop_plans { missing.adults_short(lists) == lacking.adults })
+      or any lists in stop_plans { groups.adults_short(lists.groups) == lacking.adults })
     and lacking.seats == max(riders - buses.total_seats(trip.buses), 0)
     and (if lacking.adults == 0 { buses.unseated(seating) == lacking.seats })
 }

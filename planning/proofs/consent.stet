@@ -12,12 +12,12 @@ spec fn are_answers(marks: [Mark], slips: [Slip], question: Question) -> Bool {
 }
 
 proof fn answer_is_settled(marks: [Mark], last: [Slip], question: Question) {
-  require marks.size <= 1 << 48, are_answers(marks, last, question)
+  require marks.size <= max_list_size, are_answers(marks, last, question)
   claim is_answer_by(settle(marks), last, question)
 }
 
 proof fn answers_stand(marks: [Mark], slips: [Slip], question: Question) {
-  require marks.size == slips.size <= 1 << 48
+  require marks.size == slips.size <= max_list_size
   require every at, slip in slips {
     identical(marks[at].slip, slip)
       and (marks[at].reply == :yes) == says(slip, question, :yes)
@@ -53,12 +53,12 @@ spec fn are_pickups(marks: [Mark], slips: [Slip]) -> Bool {
 }
 
 proof fn pickup_is_settled(marks: [Mark], last: [Slip]) {
-  require marks.size <= 1 << 48, are_pickups(marks, last)
+  require marks.size <= max_list_size, are_pickups(marks, last)
   claim is_pickup_by(settle(marks), last)
 }
 
 proof fn pickups_stand(marks: [Mark], slips: [Slip]) {
-  require marks.size == slips.size <= 1 << 48
+  require marks.size == slips.size <= max_list_size
   require every slip in slips { pickup_reply(slip) returns _ }
   require every at, each in marks {
     identical(each.slip, slips[at]) and each.reply == pickup_reply(slips[at])
@@ -78,7 +78,7 @@ proof fn pickups_stand(marks: [Mark], slips: [Slip]) {
 }
 
 proof fn agreed_adult_may_pick_up(marks: [Mark], slips: [Slip], chosen: Slip) {
-  require marks.size == slips.size <= 1 << 48
+  require marks.size == slips.size <= max_list_size
   require any slip in slips {
     slip.is_signed and names_an_adult(slip) and slip.pickup == chosen.pickup
   }

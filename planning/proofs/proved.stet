@@ -75,7 +75,7 @@ proof fn permission_is_consent(trip: Trip, child: Text, question: Question) {
 
 // The last answer that the guardian signed after their no still stands, so it can only be a yes.
 proof fn no_was_withdrawn(slips: [Slip], no: Slip, question: Question) {
-  require slips.size <= 1 << 48
+  require slips.size <= max_list_size
   require consent.is_permitted(slips, question), slips.has(no), consent.says(no, question, :no)
   claim any yes in slips {
     consent.is_signed_after(yes, no) and consent.says(yes, question, :yes)
@@ -89,7 +89,7 @@ proof fn no_was_withdrawn(slips: [Slip], no: Slip, question: Question) {
   prove not consent.is_last_word(slips, no, question, :no)
 
   // `max_by` is ordinary code, and without this step the search for its size limit is slow.
-  prove later.size <= slips.size <= 1 << 48
+  prove later.size <= slips.size <= max_list_size
   if later.max_by(slip => slip.dated.moment) is some(last) {
     prove not consent.is_last_word(slips, last, question, :no)
   }

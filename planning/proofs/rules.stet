@@ -76,14 +76,14 @@ pub proof fn sound_seating_keeps_them(trip: Trip, children: [Permissions], seati
 pub proof fn drafts_tell_the_shortage(drafts: [Draft], stop_plans: [StopPlan], most: Int) {
   require stop_plans.size == drafts.size
   require every at, lists in stop_plans {
-    missing.adults_short(lists) == drafts[at].shortages.sum()
+    groups.adults_short(lists.groups) == drafts[at].shortages.sum()
   }
 
   require every draft in drafts { draft.shortages.sum() <= most }
   require (drafts.is_empty() and most == 0) or any draft in drafts { draft.shortages.sum() == most }
-  claim most >= 0 and every lists in stop_plans { missing.adults_short(lists) <= most }
+  claim most >= 0 and every lists in stop_plans { groups.adults_short(lists.groups) <= most }
   claim (stop_plans.is_empty() and most == 0)
-    or any lists in stop_plans { missing.adults_short(lists) == most }
+    or any lists in stop_plans { groups.adults_short(lists.groups) == most }
 }
 
 pub proof fn no_shortage_is_lacking_nobody(
