@@ -126,7 +126,7 @@ pub fn adults_at(posts: [Post], place: Place?) -> List<Text> {
     result.count_of(id) == posts.count(each => each.adult == id and each.place == place)
   }
 
-  claim result.size == posts.count(each => each.place == place)
+  claim if place is some(given) { result.size == adult_count(posts, given) }
   claim every id in result {
     any each in posts { each.adult == id and each.place == place }
   }

@@ -96,8 +96,7 @@ pub fn plan(
     }
 
     invariant every id: Text {
-      groups.times_as_adult(formed, id)
-        == posts.count(each => each.adult == id and each.place is some(own) and own < place)
+      groups.times_as_adult(formed, id) == times_posted_before(posts, id, place)
     }
 
     invariant every group in formed { group.is_ready or spares_decline(group, trip, posts) }
@@ -111,6 +110,8 @@ pub fn plan(
     supervision = places.supervision_at(trip, stop, place)
     here = placing.children_at(placements, place)
     adults = staffing.adults_at(posts, place)
+    proof one_more_place(posts, place)
+    prove trip.in_teams or adults.size <= groups.full_staff(here.size, supervision)
     formed.append(
       if trip.in_teams {
         groups.split_by_team(activity, supervision, here, adults, members)

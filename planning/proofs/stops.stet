@@ -66,3 +66,15 @@ spec fn spares_decline(group: Group, trip: Trip, posts: [Post]) -> Bool {
     if each.place is none { stop_rules.has_declined(trip.volunteers[at], group) }
   }
 }
+
+spec fn times_posted_before(posts: [Post], id: Text, place: Int) -> Int {
+  posts.count(each => each.adult == id and each.place is some(own) and own < place)
+}
+
+proof fn one_more_place(posts: [Post], place: Size) {
+  claim every id: Text {
+    times_posted_before(posts, id, place + 1)
+      == times_posted_before(posts, id, place)
+        + posts.count(each => each.adult == id and each.place == place)
+  }
+}
