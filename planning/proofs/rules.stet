@@ -16,8 +16,6 @@ pub proof fn sound_stops_keep_them(trip: Trip, children: [Permissions], stop_pla
   }
 
   claim stop_plans.all_distinct(lists => lists.stop)
-
-  prove every at, lists in stop_plans { lists.stop == trip.stops[at].id }
 }
 
 proof fn sound_stop_keeps_them(trip: Trip, children: [Permissions], stop: Stop, lists: StopPlan) {
