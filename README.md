@@ -58,11 +58,11 @@ Your program has two duties that the small caller shows. If it reads slips from 
 `go doc -all ./fieldtrip` in hosts/go describes every field, and NOTES.md has the finer rules. A plan for 1,000 children and 20 activities takes about 0.1 s, and one for 10,000 about 1.2 s, or 1.4 s in teams.
 
 ## Entering the records
-**Dates.** A trip has to say when its slips went out, in `SentOut` (`sent_out` in JSON). Give the start of that day, in the time zone that you use for the slips' dates, so that a slip which is signed on the same day counts. A slip that's dated before `SentOut` or after `AsOf` is a mistake, and stops the plan. A wrong date between the two can't be detected. `SentOut` may be later than `AsOf`, so you can plan before any slip goes out.
+**Dates.** A trip has to say when its slips went out, in `SentOut` (`sent_out` in JSON). Give the start of that day, in the time zone that you use for the slips' dates, so that a slip which is signed on the same day counts. A slip that's dated before `SentOut` or after `AsOf` is a mistake, and stops the plan. `SentOut` may be later than `AsOf`, so you can plan before any slip goes out.
 
 **Slips from the same day.** A slip that's dated exactly midnight, in the time zone that it's written in, has only a date. A slip with any other time doesn't replace it unless it's dated at least 24 hours later. Until then both stand, as two slips with the same date do, so if they disagree, the question is unresolved. That goes for the trip, each activity and pickup. If you know the order of two slips from one day, enter a time on both. Don't convert a date to another time zone before you pass it in, since it would no longer be midnight.
 
-**IDs.** Two IDs in one list that differ only in case, outer spaces or characters that can't be seen are refused as a repeat. So "mr. bell " repeats "Mr. Bell", with or without a pasted zero-width space, empty Braille cell (U+2800) or placeholder for a picture (U+FFFC). Other spellings of one person aren't detected, so "Mr Bell" or "Mr.Bell" counts as another adult. A reference to a child, a guardian, a volunteer or an activity has to match its ID exactly, and plans give IDs as they were written.
+**IDs.** Two IDs in one list that differ only in case, outer spaces or characters that can't be seen are refused as a repeat. So "mr. bell " repeats "Mr. Bell", with or without a pasted zero-width space, empty Braille cell (U+2800) or placeholder for a picture (U+FFFC). A reference to a child, a guardian, a volunteer or an activity has to match its ID exactly, and plans give IDs as they were written.
 
 **Case and accents.** Wherever case is ignored, I, i, ı and İ are one letter, so "YILMAZ" repeats "Yılmaz". Accents and other marks on Greek letters are ignored too, so "ΜΑΡΙΑ" repeats "Μαρία". Other accents still count, so "Élodie" and "ELODIE" are two people.
 
@@ -86,9 +86,28 @@ A child's wish is the volunteer in their `Chaperone`, or else the first voluntee
 A handover names the group that a child is in whenever it isn't their chaperone's. The small caller prints a card for each team, with its handovers and pickup changes, and then lists the children who didn't get their wish. Neither keeps a plan from being ready.
 
 ## Limits
+**Dates**
+- A wrong date can't be detected if it's between `SentOut` and `AsOf`. So a no that's mistyped as an earlier day can lose to the yes that it took back.
 - A slip that has only a date stands for 24 hours, even on the 25-hour day when the clocks go back. So a yes in that day's last hour replaces a no that has only the date.
+
+**Names and IDs**
+- Any pickup entry but the seven words for nobody is taken for a name, and replaces the guardian's earlier choice. That includes "No one else", "None.", "Same as before" and "TBD", so read the names in a plan.
+- Other spellings of one person aren't detected. "Mr Bell" and "Mr. Bell" count as two adults, and so do IDs that differ only in a no-break space or a curly apostrophe.
 - An iota under a Greek letter counts as the letter ι, so "ᾳ" is the same as "ΑΙ" and not as "Α".
 - No more characters are added to those that can't be seen. Others that some fonts leave blank, such as U+FFF9 to U+FFFB, U+1D159 and U+13441, count as visible.
+- A child's ID is accepted as a guardian's or a volunteer's, so nothing stops a child from being entered as their own signer or adult.
+- If two children have the same ID, the first one's slips may be reported as `not_a_guardian` too. Correct the `duplicate_id` first.
+
+**Places and teams**
+- As few children sit out as possible, so a family that leaves the alternatives blank can win a place in a full activity from one that filled in the whole slip.
+- The roster's order decides only among children who may do the same activities. So one new promise can move other children, even if it's for a child who already had the place.
+- Teams can leave one child alone with one adult, where the same trip without teams doesn't. To rule that out, ask for two adults in every group.
+- Teams can bring more adults to an activity than it needs, and its capacity counts only children.
+- If a guardian is "park" and the volunteer is "Park", the child has no wish, and so isn't listed as unmatched.
+
+**The Go package and the small caller**
+- An office program doesn't build after `go mod vendor`, which leaves out the library's built files. Use `-replace` as shown above, without vendoring.
+- The small caller separates IDs with commas, so an ID such as "Bell, Tom" reads as two people.
 
 ## What's proved
 Once a trip has been read from JSON, it's refused exactly when its records have one of the mistakes that NOTES.md lists under Slips. The rules below hold for every plan that the Stet library returns. In teams, a few of them rest on the checks in the next section.
