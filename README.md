@@ -9,39 +9,57 @@ You need Stet, Go 1.24 or later, and a C compiler.
     go run ./office office/testdata/harbor.json
     go test ./...
 
-The small caller in hosts/go/office prints [this report](hosts/go/office/testdata/harbor.txt). To use the library in your own Go module, once it's built:
+The small caller in hosts/go/office prints [this report](hosts/go/office/testdata/harbor.txt).
 
-    go mod edit -require school.example/fieldtrips@v0.0.0 -replace school.example/fieldtrips=PATH/TO/hosts/go
-
-Then import `school.example/fieldtrips/fieldtrip`, which has one function:
+## Call it from Go
+The package has one function, `MakePlan`. Once the library is built, save this as main.go in a new folder:
 
 ```go
-now := time.Date(2027, time.January, 6, 9, 0, 0, 0, time.Local)
-rule := fieldtrip.Supervision{MaxChildren: 6, Adults: 2}
-plan, err := fieldtrip.MakePlan(fieldtrip.Trip{
-	AsOf:     now,
-	SentOut:  time.Date(2026, time.December, 14, 0, 0, 0, 0, time.Local),
-	Children: []fieldtrip.Child{{ID: "ada", Guardians: []string{"ngozi"}}},
-	Slips: []fieldtrip.Slip{{
-		ID: "slip 1", Child: "ada", Guardian: "ngozi", Dated: now.AddDate(0, 0, -1), IsSigned: true,
-		Trip:       fieldtrip.Yes,
-		Activities: map[string]fieldtrip.Answer{"boat": fieldtrip.No, "beach": fieldtrip.Yes},
-	}},
-	Stops: []fieldtrip.Stop{{ID: "harbor", Activities: []fieldtrip.Activity{
-		{ID: "boat", Supervision: rule},  // The main activity.
-		{ID: "beach", Supervision: rule}, // Its alternative.
-	}}},
-	SittingOut: rule,
-	Volunteers: []fieldtrip.Volunteer{{ID: "ms-ito"}},
-	Buses:      []fieldtrip.Bus{{ID: "van", Seats: 8, Adults: 1}},
-})
-if err != nil {
-	log.Fatal(err) // An *InvalidTripError lists the mistakes in the records.
+package main
+
+import (
+	"fmt"
+	"log"
+	"time"
+
+	"school.example/fieldtrips/fieldtrip"
+)
+
+func main() {
+	now := time.Date(2027, time.January, 6, 9, 0, 0, 0, time.Local)
+	rule := fieldtrip.Supervision{MaxChildren: 6, Adults: 2}
+	plan, err := fieldtrip.MakePlan(fieldtrip.Trip{
+		AsOf:     now,
+		SentOut:  time.Date(2026, time.December, 14, 0, 0, 0, 0, time.Local),
+		Children: []fieldtrip.Child{{ID: "ada", Guardians: []string{"ngozi"}}},
+		Slips: []fieldtrip.Slip{{
+			ID: "slip 1", Child: "ada", Guardian: "ngozi", Dated: now.AddDate(0, 0, -1), IsSigned: true,
+			Trip:       fieldtrip.Yes,
+			Activities: map[string]fieldtrip.Answer{"boat": fieldtrip.No, "beach": fieldtrip.Yes},
+		}},
+		Stops: []fieldtrip.Stop{{ID: "harbor", Activities: []fieldtrip.Activity{
+			{ID: "boat", Supervision: rule},  // The main activity.
+			{ID: "beach", Supervision: rule}, // Its alternative.
+		}}},
+		SittingOut: rule,
+		Volunteers: []fieldtrip.Volunteer{{ID: "ms-ito"}},
+		Buses:      []fieldtrip.Bus{{ID: "van", Seats: 8, Adults: 1}},
+	})
+	if err != nil {
+		log.Fatal(err) // An *InvalidTripError lists the mistakes in the records.
+	}
+	group := plan.Stops[0].Groups[0]
+	fmt.Println(group.Activity, group.Children, group.IsReady, plan.Missing.Adults)
 }
-group := plan.Stops[0].Groups[0]
-fmt.Println(group.Activity, group.Children, group.IsReady, plan.Missing.Adults)
-// Output: beach [ada] false 1
 ```
+
+Then run these there, with the path to this project's hosts/go:
+
+    go mod init school.example/office
+    go mod edit -require school.example/fieldtrips@v0.0.0 -replace school.example/fieldtrips=PATH/TO/hosts/go
+    go run .
+
+It prints `beach [ada] false 1`. Ada may not go on the boat, so she goes to the beach. Her group isn't ready, and the office has one more adult to find.
 
 | The plan's | Has |
 |-|-|

@@ -8,7 +8,7 @@ import (
 	"school.example/fieldtrips/fieldtrip"
 )
 
-// This is the example in README.md.
+// README.md has this example as a whole program.
 func ExampleMakePlan() {
 	now := time.Date(2027, time.January, 6, 9, 0, 0, 0, time.Local)
 	rule := fieldtrip.Supervision{MaxChildren: 6, Adults: 2}
