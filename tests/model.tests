@@ -1,4 +1,5 @@
-// A plain model of the rules in NOTES.md. It's slow and obvious, and calls none of the planner.
+// A plain model of the rules in README.md and NOTES.md. It's slow and obvious, and calls none of
+// the planner.
 
 import time { Timestamp }
 

@@ -1,5 +1,5 @@
-// A plain model of the rules for teams in NOTES.md. It starts from the plan without teams, and
-// calls none of the planner.
+// A plain model of the rules for teams in README.md and NOTES.md. It starts from the plan without
+// teams, and calls none of the planner.
 
 import /planning/buses { Seating }
 import /planning/groups { Group }
