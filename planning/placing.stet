@@ -14,9 +14,9 @@ pub fn place_children(stop: Stop, children: [Permissions]) -> List<Placement> {
   claim passes_over_only_full(result, stop, children)
     and puts_promised_first(result, stop, children)
 
+  offered = places.activities(stop)
   choices = children.map(child => {
-    places.activities(stop)
-      .filter(place => child.decision(stop.activities[place].id).status == :granted)
+    offered.filter(place => child.decision(stop.activities[place].id).status == :granted)
   })
 
   room: List<Size> = stop.activities.map(activity => activity.capacity else children.size)

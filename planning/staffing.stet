@@ -16,8 +16,9 @@ pub fn post_adults(trip: Trip, stop: Stop, placements: [Placement]) -> List<Post
   claim are_willing(result, trip, stop)
   claim is_staffed_well(result, trip, stop, placements)
 
+  all_places = places.all(stop)
   choices = trip.volunteers.map(volunteer => {
-    places.all(stop).filter(place => is_willing(volunteer, stop, place))
+    all_places.filter(place => is_willing(volunteer, stop, place))
   })
 
   room: List<Size> = List.filled_by(places.count(stop), place => {
@@ -101,8 +102,9 @@ fn team_choices(
     if member.is_wish { wishes.increment((member.chaperone, each.place)) }
   }
 
+  all_places = places.all(stop)
   trip.volunteers.map(volunteer => {
-    willing = places.all(stop).filter(place => is_willing(volunteer, stop, place))
+    willing = all_places.filter(place => is_willing(volunteer, stop, place))
     willing.map(place => {
       key: (Text, Place) = (volunteer.id, place)
       Choice { place, children: children.get(key) else 0, wishes: wishes.get(key) else 0 }
